@@ -1,0 +1,143 @@
+// A ski area: its junctions, the lifts and runs between them, and the edits that a planner can
+// make. An edit that's refused leaves the area as it was.
+
+// Minutes since midnight.
+pub type ClockTime = Int where 0 <= it < minutes_in_day
+pub const minutes_in_day = 1440
+
+pub type TravelMinutes = Int where 1 <= it < minutes_in_day
+pub type QueueMinutes = Int where 0 <= it < minutes_in_day
+
+// Meters above sea level. The range holds all of the Earth's land.
+pub type Altitude = Int where -500 <= it <= 9000
+
+pub type Coordinate = Int where 0 <= it <= max_coordinate
+pub const max_coordinate = 999
+
+pub type Name = Text where is_name(it), "must be one line, and not blank"
+
+fn is_name(text: Str) -> Bool {
+  not text.is_blank() and not text.chars.any(char => char.is_unsafe_to_print())
+}
+
+// The difficulty of a run, and the hardest run that a skier may take. The easiest comes first.
+pub type Level = green | blue | red | black
+
+// A square of the map, which has room for one junction and its label.
+pub data Spot { x: Coordinate, y: Coordinate }
+
+pub data Junction { name: Name, spot: Spot, altitude: Altitude, is_village: Bool = false }
+
+pub data Lift { closes: ClockTime, queue: QueueMinutes }
+pub data Run { difficulty: Level, is_open: Bool = true }
+pub type Kind = lift(Lift) | run(Run)
+
+// A lift or a run, which goes one way. `from` and `to` are positions in the area's junctions.
+pub data Link { name: Name, from: Size, to: Size, minutes: TravelMinutes, kind: Kind }
+
+pub type Area { pub readonly junctions: List<Junction> = [], pub readonly links: List<Link> = [] }
+  // Every link joins two junctions of this area, and every run goes downhill.
+  claim every link in @links { is_well_laid(@junctions, link) }
+
+pub spec fn is_well_laid(junctions: [Junction], link: Link) -> Bool {
+  link.from < junctions.size
+    and link.to < junctions.size
+    and (link.kind is :lift(_) or junctions[link.to].altitude < junctions[link.from].altitude)
+}
+
+pub type Refusal = name_taken(Name) | spot_taken(Name) | same_ends(Name) | not_downhill(Name)
+
+pub fn Refusal.message(self) -> Text {
+  match self {
+    :name_taken(name) => "There's already a junction called {name}."
+    :spot_taken(name) => "{name} is already on that spot."
+    :same_ends(name) => "{name} has to end at another junction."
+    :not_downhill(name) => "{name} wouldn't go downhill, as a run must."
+  }
+}
+
+pub fn Area.new() -> Area { Area {} }
+
+pub fn Area.junction_at(self, spot: Spot) -> Size? {
+  @junctions.find_where(junction => junction.spot == spot)
+}
+
+pub fn Area.junction_named(self, name: Str) -> Size? {
+  @junctions.find_where(junction => junction.name == name)
+}
+
+pub fn Area.add_junction(edit self, take junction: Junction) {
+  @check_is_distinct(junction, ignored: none)
+  @junctions.push(junction)
+}
+
+pub fn Area.change_junction(edit self, id: Size, take junction: Junction) {
+  require id < @junctions.size
+
+  @check_is_distinct(junction, ignored: id)
+  var changed = copy @junctions
+  changed[id] = junction
+  for link in @links { check_link(changed, link) }
+  @junctions = changed
+}
+
+// Removes its lifts and runs too. The junctions after it move up by one position.
+pub fn Area.remove_junction(edit self, id: Size) {
+  require id < @junctions.size
+
+  @links = @links.filter(link => link.from != id and link.to != id).map(link => Link {
+    ..link,
+    from: after_removal(link.from, id),
+    to: after_removal(link.to, id),
+  })
+
+  @junctions.remove(id)
+}
+
+fn after_removal(id: Size, removed: Size) -> Size {
+  if id > removed { id - 1 } else { id }
+}
+
+pub fn Area.add_link(edit self, take link: Link) {
+  check_link(@junctions, link)
+  @links.push(link)
+}
+
+pub fn Area.change_link(edit self, id: Size, take link: Link) {
+  require id < @links.size
+
+  check_link(@junctions, link)
+  @links[id] = link
+}
+
+pub fn Area.remove_link(edit self, id: Size) {
+  require id < @links.size
+
+  @links.remove(id)
+}
+
+// Returns this area with one of its runs opened or closed.
+pub fn Area.with_run(self, id: Size, is_open: Bool) -> Area {
+  require id < @links.size and @links[id].kind is :run(_)
+
+  var links = copy @links
+  if edit links[id].kind is :run(run) { run.is_open = is_open }
+  Area { junctions: @junctions, links }
+}
+
+fn Area.check_is_distinct(self, junction: Junction, ignored: Size?) {
+  for id, other in @junctions {
+    if ignored == some(id) { continue }
+    if other.name == junction.name { fail Refusal.name_taken(other.name) }
+    if other.spot == junction.spot { fail Refusal.spot_taken(other.name) }
+  }
+}
+
+fn check_link(junctions: [Junction], link: Link) {
+  require link.from < junctions.size and link.to < junctions.size
+
+  if link.from == link.to { fail Refusal.same_ends(link.name) }
+  if link.kind is :run(_) and junctions[link.to].altitude >= junctions[link.from].altitude {
+    fail Refusal.not_downhill(link.name)
+  }
+}

@@ -1,0 +1,139 @@
+import random
+import ./samples {
+  clock, east, east_chair, far_side, gentle, homeward, junction, ledge, lift, peak, run, steep,
+  two_valleys, west,
+}
+
+test "each level has its own times" {
+  area = two_valleys()
+
+  // East chair closes at 16:00, so its last rider boards at 15:59, after 10 minutes in the queue.
+  expect solve(area, Skier { home: west, level: :blue }).latest
+    == [Departure.any_time, :any_time, :by(clock(15, 24)), :by(clock(15, 49))]
+  expect solve(area, Skier { home: west, level: :red }).latest
+    == [Departure.any_time, :any_time, :by(clock(15, 40)), :by(clock(15, 49))]
+  expect solve(area, Skier { home: west, level: :green }).latest
+    == [Departure.any_time, :no_way, :no_way, :no_way]
+}
+
+test "the route is the one that allows the latest start" {
+  area = two_valleys()
+  blue = solve(area, Skier { home: west, level: :blue })
+  red = solve(area, Skier { home: west, level: :red })
+  expect blue.route(area, ledge) == [gentle, east_chair, homeward]
+  expect red.route(area, ledge) == [steep, east_chair, homeward]
+  expect red.route(area, west).is_empty()
+}
+
+test "closing a run brings times forward, or cuts places off" {
+  skier = Skier { home: west, level: :red }
+  expect solve(two_valleys().with_run(steep, is_open: false), skier).latest[ledge]
+    == :by(clock(15, 24))
+  expect solve(two_valleys().with_run(homeward, is_open: false), skier).latest[ledge] == :no_way
+}
+
+// Three junctions, with a lift from each to the next. The last is home.
+fn two_lifts(first_closes: ClockTime, second_closes: ClockTime) -> Departure {
+  var area = Area.new()
+  for id in 0..3 { area.add_junction(junction("{id}", id, 0, 1000)) }
+  area.add_link(lift("First", 0, 1, first_closes, queue: 3, ride: 10))
+  area.add_link(lift("Second", 1, 2, second_closes, queue: 5, ride: 10))
+  solve(area, Skier { home: 2, level: :green }).latest[0]
+}
+
+test "whichever lift is tighter sets the time, and both queues count" {
+  expect two_lifts(clock(15, 0), clock(17, 0)) == :by(clock(14, 56))
+  expect two_lifts(clock(17, 0), clock(15, 0)) == :by(clock(14, 41))
+}
+
+test "times don't run over either end of the day" {
+  expect two_lifts(clock(23, 59), clock(23, 59)) == :by(clock(23, 40))
+  expect two_lifts(clock(23, 59), clock(0, 19)) == :by(0)
+  expect two_lifts(clock(23, 59), clock(0, 18)) == :no_way
+  expect two_lifts(clock(0, 0), clock(23, 59)) == :no_way
+}
+
+// The model below skis forward from a given minute, where `solve` works back from home.
+
+// Returns when the skier gets to the end of this link, or none if they can't take it.
+fn model_arrival(area: Area, link: Link, level: Level, now: Int) -> Int? {
+  match link.kind {
+    :lift(it) => if now + it.queue < it.closes { now + it.queue + link.minutes } else { none }
+    :run(it) => {
+      is_downhill = area.junctions[link.from].altitude > area.junctions[link.to].altitude
+      is_suitable = Level.all[..Int(level) + 1].has(it.difficulty)
+      if it.is_open and is_downhill and is_suitable { now + link.minutes } else { none }
+    }
+  }
+}
+
+// Tries every route of up to `links_left` links.
+fn model_gets_home(area: Area, skier: Skier, at: Size, now: Int, links_left: Int) -> Bool {
+  at == skier.home
+    or (links_left > 0
+      and area.links.any(
+        link => link.from == at
+          and model_arrival(area, link, skier.level, now) is some(then)
+          and model_gets_home(area, skier, link.to, then, links_left - 1)
+      ))
+}
+
+// Returns an area of six junctions, whose lifts close so near together that they often interfere.
+fn random_area(seed: u64) -> Area {
+  var rng = random.new(seed), area = Area.new()
+  for id in 0..6 { area.add_junction(junction("{id}", id, 0, rng.below(5))) }
+  first_closing = if rng.below(4) == 0 { 0 } else { clock(16, 0) }
+  for _ in 0..rng.below(18) {
+    (from, to, minutes) = (rng.below(6), rng.below(6), 1 + rng.below(12))
+    link = if rng.below(3) == 0 {
+      lift("Lift", from, to, first_closing + rng.below(40), rng.below(6), minutes)
+    } else {
+      run("Run", from, to, Level.all[rng.below(4)], minutes)
+    }
+
+    area.add_link(link) catch _ { continue }
+    if link.kind is :run(_) and rng.below(8) == 0 {
+      area = area.with_run(area.links.size - 1, is_open: false)
+    }
+  }
+
+  area
+}
+
+test "the time shown works by the route shown, and a minute later nothing does" (
+  seed: u64,
+  level: Level,
+) {
+  area = random_area(seed)
+  for home in 0..6 {
+    skier = Skier { home, level }
+    timetable = solve(area, skier)
+    for start, departure in timetable.latest {
+      if departure is not :any_time {
+        expect not model_gets_home(area, skier, start, departure.lateness() + 1, 5)
+      }
+
+      if departure is :no_way { continue }
+      var at: Size = start, now = departure.lateness()
+      for id in timetable.route(area, start) {
+        expect area.links[id].from == at
+        now = model_arrival(area, area.links[id], level, now) else panic("stuck at {at}")
+        at = area.links[id].to
+      }
+
+      expect at == home
+    }
+  }
+}
+
+test "closing any run makes no time later" (seed: u64, level: Level) {
+  area = random_area(seed)
+  skier = Skier { home: 0, level }
+  before = solve(area, skier).latest
+  for id, link in area.links {
+    if link.kind is :lift(_) { continue }
+    for at, after in solve(area.with_run(id, is_open: false), skier).latest {
+      expect after.lateness() <= before[at].lateness()
+    }
+  }
+}

@@ -120,6 +120,11 @@ pub fn Area.remove_link(edit self, id: Size) {
 pub fn Area.with_run(self, id: Size, is_open: Bool) -> Area {
   require id < @links.size and @links[id].kind is :run(_)
 
+  claim result.junctions == @junctions and result.links.size == @links.size
+  claim every other in 0..@links.size { other == id or result.links[other] == @links[other] }
+  claim @links[id].kind is :run(run)
+    and result.links[id] == Link { ..@links[id], kind: :run(Run { ..run, is_open }) }
+
   var links = copy @links
   if edit links[id].kind is :run(run) { run.is_open = is_open }
   Area { junctions: @junctions, links }

@@ -1,5 +1,8 @@
 // The last safe departure from every junction, and the route that goes with it.
-import ./area { Area, ClockTime, Level, Link, minutes_in_day }
+part proofs/timetable
+
+import ./area { Area, ClockTime, Level, Link, Run, minutes_in_day }
+import ./journey { arrival, can_take, gets_home }
 
 // Who is skiing: the junction that they have to get back to, and the hardest run that they can
 // take.
@@ -18,6 +21,15 @@ pub fn Departure.lateness(self) -> Int {
   }
 }
 
+// Says whether setting off at this minute is in time.
+pub spec fn allows(departure: Departure, now: Int) -> Bool {
+  now >= 0 and match departure {
+    :no_way => false
+    :by(time) => now <= time
+    :any_time => true
+  }
+}
+
 // Both lists have an item for each junction.
 pub type Timetable {
   pub readonly latest: List<Departure>,
@@ -29,20 +41,38 @@ pub type Timetable {
 pub fn solve(area: Area, skier: Skier) -> Timetable {
   require skier.home < area.junctions.size
 
+  claim is_solved(area, skier, result)
+  claim terminates
+
   var timetable = Timetable {
     latest: List.filled(area.junctions.size, Departure.no_way),
     first_link: List<Size?>.filled(area.junctions.size, none),
   }
 
   timetable.latest[skier.home] = :any_time
-  while timetable.improve(area, skier) {}
-  timetable
+  loop {
+    invariant is_backed(area, skier, timetable)
+    decreases room_to_improve(timetable.latest)
+
+    if not timetable.improve(area, skier) { return timetable }
+  }
 }
 
 // Tries each link once, and returns whether any departure became later.
 fn Timetable.improve(edit self, area: Area, skier: Skier) -> Bool {
+  proved require is_backed(area, skier, self)
+
+  claim is_backed(area, skier, self)
+  claim if result { room_to_improve(@latest) < room_to_improve(old @latest) }
+  claim result or every link in area.links { is_no_better(link, skier.level, @latest) }
+
   var has_improved = false
   for id, link in area.links {
+    invariant is_backed(area, skier, self)
+    invariant room_to_improve(@latest) + (if has_improved { 1 } else { 0 })
+      <= room_to_improve(old @latest)
+    invariant has_improved or every i in 0..id { is_no_better(area.links[i], skier.level, @latest) }
+
     departure = latest_start(link, skier.level, @latest[link.to])
     if departure.lateness() > @latest[link.from].lateness() {
       @latest[link.from] = departure
@@ -78,12 +108,74 @@ fn by_or_no_way(time: Int) -> Departure {
 }
 
 // Returns the links to follow from this junction. It's empty at home, or if there's no way there.
-pub fn Timetable.route(self, area: Area, start: Size) -> List<Size> {
+pub fn Timetable.route(self, area: Area, skier: Skier, start: Size) -> List<Size> {
+  proved require is_backed(area, skier, self) and start < area.junctions.size
+
+  claim result == way_home(area, skier, self, start)
+  claim terminates
+
   var route = List<Size>(), at = start
   while @first_link[at] is some(id) {
+    invariant at < area.junctions.size
+    invariant route + way_home(area, skier, self, at) == way_home(area, skier, self, start)
+    decreases distance(area, self, at)
+
     route.push(id)
     at = area.links[id].to
   }
 
   route
+}
+
+// The rules, for every area, skier and junction.
+
+// Leaving at the time shown, or earlier, gets the skier home by the route shown.
+pub proof fn leaving_in_time_gets_home(area: Area, skier: Skier, start: Size, now: Int) {
+  require skier.home < area.junctions.size and start < area.junctions.size
+  require allows(solve(area, skier).latest[start], now)
+
+  claim gets_home(
+    area,
+    skier.home,
+    skier.level,
+    start,
+    now,
+    solve(area, skier).route(area, skier, start),
+  )
+
+  way_home_works(area, skier, solve(area, skier), start, now)
+}
+
+// After the time shown, no route gets the skier home. Where there's no way, none ever does.
+pub proof fn leaving_later_never_does(
+  area: Area,
+  skier: Skier,
+  start: Size,
+  now: Int,
+  route: [Size],
+) {
+  require skier.home < area.junctions.size and start < area.junctions.size
+  require now >= 0 and not allows(solve(area, skier).latest[start], now)
+
+  claim not gets_home(area, skier.home, skier.level, start, now, route)
+
+  no_route_is_missed(area, skier, solve(area, skier), start, now, route)
+}
+
+pub proof fn closing_a_run_makes_no_time_later(area: Area, skier: Skier, run: Size, start: Size) {
+  require skier.home < area.junctions.size and start < area.junctions.size
+  require run < area.links.size and area.links[run].kind is :run(_)
+
+  claim solve(area.with_run(run, is_open: false), skier).latest[start].lateness()
+    <= solve(area, skier).latest[start].lateness()
+
+  closed = area.with_run(run, is_open: false)
+  after = solve(closed, skier)
+  now = after.latest[start].lateness()
+  if now >= 0 {
+    route = way_home(closed, skier, after, start)
+    way_home_works(closed, skier, after, start, now)
+    route_survives_opening(area, closed, skier, run, start, now, route)
+    no_route_is_missed(area, skier, solve(area, skier), start, now, route)
+  }
 }

@@ -18,11 +18,11 @@ test "each level has its own times" {
 
 test "the route is the one that allows the latest start" {
   area = two_valleys()
-  blue = solve(area, Skier { home: west, level: :blue })
-  red = solve(area, Skier { home: west, level: :red })
-  expect blue.route(area, ledge) == [gentle, east_chair, homeward]
-  expect red.route(area, ledge) == [steep, east_chair, homeward]
-  expect red.route(area, west).is_empty()
+  blue = Skier { home: west, level: :blue }
+  red = Skier { home: west, level: :red }
+  expect solve(area, blue).route(area, blue, ledge) == [gentle, east_chair, homeward]
+  expect solve(area, red).route(area, red, ledge) == [steep, east_chair, homeward]
+  expect solve(area, red).route(area, red, west).is_empty()
 }
 
 test "closing a run brings times forward, or cuts places off" {
@@ -115,7 +115,7 @@ test "the time shown works by the route shown, and a minute later nothing does" 
 
       if departure is :no_way { continue }
       var at: Size = start, now = departure.lateness()
-      for id in timetable.route(area, start) {
+      for id in timetable.route(area, skier, start) {
         expect area.links[id].from == at
         now = model_arrival(area, area.links[id], level, now) else panic("stuck at {at}")
         at = area.links[id].to

@@ -1,0 +1,58 @@
+// What it means to get home, in the spec's terms. Only claims use this. It follows a skier forward
+// in time, and shares no code with the timetable, which works back from home.
+import ./area { Area, Level }
+
+// Says whether a skier who sets off from junction `at` at minute `now`, and takes these links
+// without a break, ends up at `home`.
+pub spec fn gets_home(
+  area: Area,
+  home: Int,
+  level: Level,
+  at: Int,
+  now: Int,
+  route: [Size],
+) -> Bool {
+  if route.size == 0 { return at == home }
+  can_take(area, level, at, now, route[0])
+    and gets_home(
+      area,
+      home,
+      level,
+      area.links[route[0]].to,
+      arrival(area, now, route[0]),
+      route[1..],
+    )
+}
+
+// A run has to be open, downhill and within the skier's level. A lift has to be boarded, after its
+// queue, before it closes.
+pub spec fn can_take(area: Area, level: Level, at: Int, now: Int, id: Size) -> Bool {
+  if id >= area.links.size { return false }
+  link = area.links[id]
+  link.from == at and match link.kind {
+    :run(run) => run.is_open
+      and area.junctions[link.to].altitude < area.junctions[link.from].altitude
+      and is_within(run.difficulty, level)
+    :lift(lift) => now + lift.queue < lift.closes
+  }
+}
+
+spec fn is_within(difficulty: Level, level: Level) -> Bool {
+  match level {
+    :green => difficulty is :green
+    :blue => difficulty is :green | :blue
+    :red => difficulty is not :black
+    :black => true
+  }
+}
+
+// When a skier who comes to this link at `now` gets to its far end.
+pub spec fn arrival(area: Area, now: Int, id: Size) -> Int {
+  require id < area.links.size
+
+  link = area.links[id]
+  match link.kind {
+    :run(_) => now + link.minutes
+    :lift(lift) => now + lift.queue + link.minutes
+  }
+}

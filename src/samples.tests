@@ -1,4 +1,5 @@
 // Small areas for the tests of several modules.
+import random
 import ./area {
   Altitude, Area, ClockTime, Coordinate, Junction, Level, Lift, Link, Name, QueueMinutes, Run, Spot,
   TravelMinutes,
@@ -60,5 +61,27 @@ pub fn two_valleys() -> Area {
   area.add_link(run("Far side", peak, ledge, :green, 6))
   area.add_link(run("Gentle", ledge, east, :green, 25))
   area.add_link(run("Steep", ledge, east, :red, 9))
+  area
+}
+
+// Returns an area of six junctions, whose lifts close so near together that they often interfere.
+pub fn random_area(seed: u64) -> Area {
+  var rng = random.new(seed), area = Area.new()
+  for id in 0..6 { area.add_junction(junction("{id}", id, 0, rng.below(5))) }
+  first_closing = if rng.below(4) == 0 { 0 } else { clock(16, 0) }
+  for _ in 0..rng.below(18) {
+    (from, to, minutes) = (rng.below(6), rng.below(6), 1 + rng.below(12))
+    link = if rng.below(3) == 0 {
+      lift("Lift", from, to, first_closing + rng.below(40), rng.below(6), minutes)
+    } else {
+      run("Run", from, to, Level.all[rng.below(4)], minutes)
+    }
+
+    area.add_link(link) catch _ { continue }
+    if link.kind is :run(_) and rng.below(8) == 0 {
+      area = area.with_run(area.links.size - 1, is_open: false)
+    }
+  }
+
   area
 }

@@ -1,7 +1,6 @@
-import random
 import ./samples {
-  clock, east, east_chair, far_side, gentle, homeward, junction, ledge, lift, peak, run, steep,
-  two_valleys, west,
+  clock, east, east_chair, far_side, gentle, homeward, junction, ledge, lift, peak, random_area,
+  run, steep, two_valleys, west,
 }
 
 test "each level has its own times" {
@@ -76,28 +75,6 @@ fn model_gets_home(area: Area, skier: Skier, at: Size, now: Int, links_left: Int
           and model_arrival(area, link, skier.level, now) is some(then)
           and model_gets_home(area, skier, link.to, then, links_left - 1)
       ))
-}
-
-// Returns an area of six junctions, whose lifts close so near together that they often interfere.
-fn random_area(seed: u64) -> Area {
-  var rng = random.new(seed), area = Area.new()
-  for id in 0..6 { area.add_junction(junction("{id}", id, 0, rng.below(5))) }
-  first_closing = if rng.below(4) == 0 { 0 } else { clock(16, 0) }
-  for _ in 0..rng.below(18) {
-    (from, to, minutes) = (rng.below(6), rng.below(6), 1 + rng.below(12))
-    link = if rng.below(3) == 0 {
-      lift("Lift", from, to, first_closing + rng.below(40), rng.below(6), minutes)
-    } else {
-      run("Run", from, to, Level.all[rng.below(4)], minutes)
-    }
-
-    area.add_link(link) catch _ { continue }
-    if link.kind is :run(_) and rng.below(8) == 0 {
-      area = area.with_run(area.links.size - 1, is_open: false)
-    }
-  }
-
-  area
 }
 
 test "the time shown works by the route shown, and a minute later nothing does" (

@@ -1,0 +1,34 @@
+import ./samples { random_area, two_valleys }
+
+test "an area reads back as it was saved, with its lifts first" (seed: u64, junction: Junction) {
+  var area = random_area(seed)
+  area.add_junction(junction) catch Refusal(_) {}
+  read = decode(encode(area))
+  expect read.junctions == area.junctions
+  expect read.links == area.links.sorted_by(link => link.kind is :run(_))
+}
+
+test "the example is a valid area" {
+  expect example().junctions.count(junction => junction.is_village) == 2
+}
+
+// Returns why a file is refused once this change has been made to it.
+fn refusal_after(from: Str, to: Str) -> Text {
+  damaged = encode(two_valleys()).replace(from, to)
+  _ = decode(damaged) catch e { return e.reason }
+  "accepted"
+}
+
+test "a file that breaks a rule is refused, with the reason" {
+  expect refusal_after("2000", "2600") == "Far side wouldn't go downhill, as a run must."
+  expect refusal_after(`"to": "Ledge"`, `"to": "Edge"`) == "There's no junction called Edge."
+  expect refusal_after("Ledge", "Peak") == "There's already a junction called Peak."
+  expect refusal_after("16:30", "25:00") == "West chair needs a closing time such as 16:30."
+  expect refusal_after(`"minutes": 20`, `"minutes": 0`).contains("runs[0].minutes")
+  expect refusal_after("Steep", `\u001b[2J`).contains("must be one line")
+}
+
+test "a misspelled field is refused, since it might have closed a run" {
+  expect refusal_after(`"minutes": 20`, `"minutes": 20, "closd": true`)
+    .contains(`"runs[0].*": isn't known`)
+}

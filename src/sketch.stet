@@ -1,0 +1,108 @@
+// Curves for a terminal, in Braille dots. Each cell has two dots across and four down, which makes
+// the dots about square.
+import extra/tui { Color, Frame, Style }
+
+// A position in dots. It may be far outside the sketch.
+pub data Point { x: F64, y: F64 }
+
+pub fn cell_center(column: Int, row: Int) -> Point {
+  Point { x: F64(column) * 2.0 + 1.0, y: F64(row) * 4.0 + 2.0 }
+}
+
+// Returns the column and row that this point is in.
+pub fn Point.cell(self) -> (Int, Int) { (whole(@x).floor_div(2), whole(@y).floor_div(4)) }
+
+fn whole(dots: F64) -> Int { dots.floor().to_int() else panic("a point is on the map") }
+
+fn halfway(a: Point, b: Point) -> Point { Point { x: (a.x + b.x) / 2.0, y: (a.y + b.y) / 2.0 } }
+
+// A quadratic Bézier curve.
+pub data Curve { start: Point, control: Point, end: Point }
+
+// Returns a curve whose middle is `bend` dots to one side of the straight line. The ends must
+// differ.
+pub fn Curve.between(start: Point, end: Point, bend: F64) -> Curve {
+  (across, down) = (end.x - start.x, end.y - start.y)
+  scale = 2.0 * bend / (across * across + down * down).sqrt()
+  middle = halfway(start, end)
+  Curve { start, control: Point { x: middle.x - down * scale, y: middle.y + across * scale }, end }
+}
+
+pub fn Curve.middle(self) -> Point { halfway(halfway(@start, @control), halfway(@control, @end)) }
+
+// Returns the arrow that's nearest to the curve's direction at its middle.
+pub fn Curve.arrow(self) -> Str {
+  (across, down) = (@end.x - @start.x, @end.y - @start.y)
+  if across.abs() > 2.4 * down.abs() {
+    return if across > 0.0 { "→" } else { "←" }
+  }
+
+  if down.abs() > 2.4 * across.abs() {
+    return if down > 0.0 { "↓" } else { "↑" }
+  }
+
+  if down > 0.0 {
+    if across > 0.0 { "↘" } else { "↙" }
+  } else {
+    if across > 0.0 { "↗" } else { "↖" }
+  }
+}
+
+pub type Stroke = dotted | thin | thick
+
+// A `highlight` is a background color for the cells that the curve crosses.
+pub data Pen { stroke: Stroke, color: Color, highlight: Color? = none }
+
+// A cell has only one color, so it takes that of the last curve to cross it.
+data Cell { dots: u8 = 0, color: Color = :usual, highlight: Color? = none }
+
+pub type Sketch { columns: Size, rows: Size, cells: List<Cell> }
+
+pub fn Sketch.new(columns: Size, rows: Size) -> Sketch {
+  Sketch { columns, rows, cells: List.filled(columns * rows, Cell {}) }
+}
+
+// Halves the curve until each piece is one dot, and skips the pieces that are out of sight. So the
+// time that it takes depends only on the part that shows.
+pub fn Sketch.draw(edit self, curve: Curve, pen: Pen) {
+  Curve { start, control, end } = curve
+  (left, right) = (min(start.x, min(control.x, end.x)), max(start.x, max(control.x, end.x)))
+  (top, bottom) = (min(start.y, min(control.y, end.y)), max(start.y, max(control.y, end.y)))
+  if right < 0.0 or bottom < 0.0 or left > F64(@columns * 2) or top > F64(@rows * 4) { return }
+
+  middle = curve.middle()
+  size = if pen.stroke is :dotted { 4.0 } else { 1.0 }
+  if right - left > size or bottom - top > size {
+    @draw(Curve { start, control: halfway(start, control), end: middle }, pen)
+    @draw(Curve { start: middle, control: halfway(control, end), end }, pen)
+    return
+  }
+
+  (x, y) = (whole(middle.x), whole(middle.y))
+  @set_dot(x, y, pen)
+  if pen.stroke is :thick {
+    if right - left > bottom - top { @set_dot(x, y - 1, pen) } else { @set_dot(x - 1, y, pen) }
+  }
+}
+
+// The bit of each dot in a Braille character, by row and then column.
+const dot_bits: [[u8; 2]; 4] = [[0x01, 0x08], [0x02, 0x10], [0x04, 0x20], [0x40, 0x80]]
+
+fn Sketch.set_dot(edit self, x: Int, y: Int, pen: Pen) {
+  if not (0 <= x < @columns * 2 and 0 <= y < @rows * 4) { return }
+  edit cell = @cells[y / 4 * @columns + x / 2]
+  cell.dots |= dot_bits[y % 4][x % 2]
+  cell.color = pen.color
+  cell.highlight = pen.highlight else cell.highlight
+}
+
+// Paints the cells that have dots. `background` is given a cell's column and row.
+pub fn Sketch.paint(self, edit frame: Frame, background: fn(Int, Int) -> Color) {
+  for index, cell in @cells {
+    if cell.dots == 0 { continue }
+    (column, row) = (index % @columns, index / @columns)
+    braille = Char.of(0x2800 + u32(cell.dots)) else panic("all 256 patterns are characters")
+    style = Style { color: cell.color, background: cell.highlight else background(column, row) }
+    frame.put(column, row, "{braille}", style)
+  }
+}

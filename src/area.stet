@@ -11,7 +11,7 @@ pub type QueueMinutes = Int where 0 <= it < minutes_in_day
 // Meters above sea level. The range holds all of the Earth's land.
 pub type Altitude = Int where -500 <= it <= 9000
 
-pub type Coordinate = Int where 0 <= it <= max_coordinate
+pub type Coordinate = Int where -max_coordinate <= it <= max_coordinate
 pub const max_coordinate = 999
 
 pub type Name = Text where is_name(it), "must be one line, and not blank"
@@ -31,6 +31,9 @@ pub data Junction { name: Name, spot: Spot, altitude: Altitude, is_village: Bool
 pub data Lift { closes: ClockTime, queue: QueueMinutes }
 pub data Run { difficulty: Level, is_open: Bool = true }
 pub type Kind = lift(Lift) | run(Run)
+
+// Returns whether a skier of this level may take the run today.
+pub fn Run.suits(self, level: Level) -> Bool { @is_open and Int(@difficulty) <= Int(level) }
 
 // A lift or a run, which goes one way. `from` and `to` are positions in the area's junctions.
 pub data Link { name: Name, from: Size, to: Size, minutes: TravelMinutes, kind: Kind }
@@ -64,6 +67,15 @@ pub fn Area.junction_at(self, spot: Spot) -> Size? {
 
 pub fn Area.junction_named(self, name: Str) -> Size? {
   @junctions.find_where(junction => junction.name == name)
+}
+
+pub fn Area.villages(self) -> List<Size> {
+  var villages = List<Size>()
+  for id, junction in @junctions {
+    if junction.is_village { villages.push(id) }
+  }
+
+  villages
 }
 
 pub fn Area.add_junction(edit self, take junction: Junction) {

@@ -29,7 +29,7 @@
     {"name": "Lakeside", "from": "Col du Loup", "to": "Lac Noir", "difficulty": "blue", "minutes": 9},
     {"name": "Couloir", "from": "Aiguille", "to": "Lac Noir", "difficulty": "black", "minutes": 8},
     {"name": "Glacier", "from": "Aiguille", "to": "Refuge", "difficulty": "blue", "minutes": 14},
-    {"name": "Traverse", "from": "Refuge", "to": "Lac Noir", "difficulty": "red", "minutes": 7},
+    {"name": "Traverse", "from": "Refuge", "to": "Lac Noir", "difficulty": "blue", "minutes": 7},
     {"name": "Pasture", "from": "Refuge", "to": "Roche", "difficulty": "blue", "minutes": 16},
     {"name": "Gorge", "from": "Lac Noir", "to": "Roche", "difficulty": "red", "minutes": 11}
   ]

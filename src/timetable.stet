@@ -89,7 +89,7 @@ fn Timetable.improve(edit self, area: Area, skier: Skier) -> Bool {
 pub fn latest_start(link: Link, level: Level, onward: Departure) -> Departure {
   match link.kind {
     :run(run) => {
-      if not run.is_open or Int(run.difficulty) > Int(level) { return :no_way }
+      if not run.suits(level) { return :no_way }
       if onward is :by(time) { by_or_no_way(time - link.minutes) } else { onward }
     }
     :lift(lift) => {

@@ -1,0 +1,216 @@
+// Draws the piste map: snow, shade, lifts and runs, and each junction's label.
+import extra/tui { Color, Frame, Style }
+import ./app { App }
+import ./area { Area, Level, Link, Spot }
+import ./sketch { Curve, Pen, Point, Sketch, cell_center }
+import ./timetable { Departure, solve }
+import ./wording { departure_text, level_mark }
+
+// A spot has a row for a junction's name and one for its time, so labels never overlap.
+const spot_columns = 11
+const spot_rows = 2
+
+const snow = Color.numbered(255)
+const shade = Color.numbered(252)
+const ink = Color.numbered(16)
+const faint_ink = Color.numbered(245)
+const lift_color = Color.numbered(94)
+
+table run_color(level: Level) -> Color {
+  :green => :numbered(28)
+  :blue  => :numbered(26)
+  :red   => :numbered(160)
+  :black => ink
+}
+
+// The spots that fit in the frame. `left` and `top` are the coordinates of the first.
+data Window { left: Int, top: Int, width: Int, height: Int }
+
+fn Window.new(app: App, frame: Frame) -> Window {
+  (width, height) = (max(frame.columns / spot_columns, 1), max(frame.rows / spot_rows, 1))
+  spots = app.area.junctions.map(junction => junction.spot)
+  Window {
+    left: first_shown(spots.map(spot => Int(spot.x)), app.cursor.x, width),
+    top: first_shown(spots.map(spot => Int(spot.y)), app.cursor.y, height),
+    width,
+    height,
+  }
+}
+
+// Along one axis, the map stays still if it all fits, and otherwise scrolls to follow the cursor.
+fn first_shown(used: [Int], cursor: Int, count: Int) -> Int {
+  ends = [0, cursor, used.min() else cursor, used.max() else cursor].sorted()
+  max(ends[0], min(cursor - count / 2, ends[3] + 1 - count))
+}
+
+fn Window.shows(self, x: Int, y: Int) -> Bool {
+  @left <= x < @left + @width and @top <= y < @top + @height
+}
+
+// Returns the column and row of the middle of a spot's time.
+fn Window.cell(self, spot: Spot) -> (Int, Int) {
+  ((spot.x - @left) * spot_columns + spot_columns / 2, (spot.y - @top) * spot_rows + 1)
+}
+
+fn Window.point(self, spot: Spot) -> Point {
+  (column, row) = @cell(spot)
+  cell_center(column, row)
+}
+
+pub fn draw(edit frame: Frame, app: App) {
+  window = Window(app, frame)
+  latest = app.skier().map(skier => solve(app.area, skier).latest)
+  shaded = if latest is some(times) { shaded_cells(app.area, times, window) } else { Set() }
+  for row in 0..frame.rows {
+    frame.put(0, row, " ".repeat(frame.columns), Style { background: snow })
+  }
+
+  for (column, row) in shaded {
+    frame.put(column, row, "░", Style { color: :numbered(250), background: shade })
+  }
+
+  draw_links(edit frame, app, window, (column, row) => if shaded.has((column, row)) {
+    shade
+  } else {
+    snow
+  })
+
+  for id, _ in app.area.junctions {
+    draw_junction(edit frame, app, window, id, latest.map(times => times[id]))
+  }
+
+  if app.junction() is none {
+    (column, row) = window.cell(app.cursor)
+    frame.put(column - 1, row, " + ", Style { color: ink, background: snow, reverse: true })
+  }
+
+  draw_scroll_marks(edit frame, app.area, window)
+}
+
+// Returns the cells in an oval around each junction that has no way home.
+fn shaded_cells(area: Area, latest: [Departure], window: Window) -> Set<(Int, Int)> {
+  half_widths = [4, 7, 7, 4]
+  var cells = Set<(Int, Int)>()
+  for id, junction in area.junctions {
+    if latest[id] is not :no_way or not window.shows(junction.spot.x, junction.spot.y) { continue }
+    (column, row) = window.cell(junction.spot)
+    for line, half_width in half_widths {
+      for across in -half_width..=half_width { cells.add((column + across, row - 2 + line)) }
+    }
+  }
+
+  cells
+}
+
+fn draw_links(edit frame: Frame, app: App, window: Window, background: fn(Int, Int) -> Color) {
+  curves = link_curves(app.area, window)
+  var sketch = Sketch.new(frame.columns, frame.rows)
+  for id, link in app.area.links { sketch.draw(curves[id], link_pen(link, app.level)) }
+  sketch.paint(edit frame, background)
+
+  for id, link in app.area.links {
+    (column, row) = curves[id].middle().cell()
+    pen = link_pen(link, app.level)
+    style = Style { color: pen.color, background: background(column, row), bold: true }
+    frame.put(column - 1, row, "{link_mark(link)}{curves[id].arrow()}", style)
+  }
+}
+
+// A lift is straight and a run bends a little. Links that join the same two junctions bend further
+// and further, to either side, so that each can be seen.
+fn link_curves(area: Area, window: Window) -> List<Curve> {
+  var lanes_taken = Map<(Size, Size), Set<Int>>(), curves = List<Curve>()
+  for link in area.links {
+    edit taken =
+      lanes_taken.get_or_insert((min(link.from, link.to), max(link.from, link.to)), Set())
+    var lane = if link.kind is :lift(_) { 0 } else { 1 }
+    while taken.has(lane) {
+      lane = if lane > 0 { -lane } else { 1 - lane }
+    }
+
+    taken.add(lane)
+
+    side = if link.from < link.to { 1 } else { -1 }
+    (start, end) =
+      (window.point(area.junctions[link.from].spot), window.point(area.junctions[link.to].spot))
+    curves.push(Curve.between(start, end, F64(lane * side) * 4.0))
+  }
+
+  curves
+}
+
+// A run that this skier can't take is faint.
+fn link_pen(link: Link, level: Level) -> Pen {
+  match link.kind {
+    :lift(_) => Pen { stroke: :thick, color: lift_color }
+    :run(run) if run.suits(level) => Pen { stroke: :thin, color: run_color(run.difficulty) }
+    :run(_) => Pen { stroke: :dotted, color: faint_ink }
+  }
+}
+
+pub fn link_mark(link: Link) -> Str {
+  match link.kind {
+    :lift(_) => "╥"
+    :run(run) => if run.is_open { level_mark(run.difficulty) } else { "✕" }
+  }
+}
+
+fn draw_junction(edit frame: Frame, app: App, window: Window, id: Size, latest: Departure?) {
+  junction = app.area.junctions[id]
+  Spot { x, y } = junction.spot
+  if not window.shows(x, y) { return }
+
+  // A long name may spread into the spots beside it, if they're both empty.
+  has_room = [x - 1, x + 1].all(
+    beside => window.shows(beside, y)
+      and not app.area.junctions.any(other => other.spot.x == beside and other.spot.y == y)
+  )
+  title = if junction.is_village { "⌂ {junction.name}" } else { "{junction.name}" }
+  name = tui.truncate(title, if has_room { 2 * spot_columns - 1 } else { spot_columns - 1 })
+
+  (time, background) = match latest {
+    none => ("{junction.altitude} m", faint_ink)
+    _ if app.skier()?.home == some(id) => ("HOME", Color.numbered(22))
+    some(:no_way) => (departure_text(:no_way), Color.numbered(240))
+    some(:any_time) => (departure_text(:any_time), Color.numbered(29))
+    some(departure) => (departure_text(departure), Color.numbered(24))
+  }
+
+  (column, row) = window.cell(junction.spot)
+  is_selected = junction.spot == app.cursor
+  ground = if latest is some(:no_way) { shade } else { snow }
+  put_centered(edit frame, column, row - 1, name, Style {
+    color: ink,
+    background: ground,
+    bold: true,
+    reverse: is_selected,
+  })
+
+  put_centered(edit frame, column, row, if is_selected { "[{time}]" } else { " {time} " }, Style {
+    color: snow,
+    background,
+    bold: true,
+  })
+}
+
+fn put_centered(edit frame: Frame, column: Int, row: Int, text: Str, style: Style) {
+  frame.put(column - tui.display_width(text) / 2, row, text, style)
+}
+
+// Points to each side on which there are junctions out of sight.
+fn draw_scroll_marks(edit frame: Frame, area: Area, window: Window) {
+  spots = area.junctions.map(junction => junction.spot)
+  style = Style { color: snow, background: ink }
+
+  // This column is between two spots' labels.
+  column = window.width / 2 * spot_columns - 1
+  if spots.any(spot => spot.x < window.left) { frame.put(0, frame.rows / 2, "<", style) }
+  if spots.any(spot => spot.y < window.top) { frame.put(column, 0, "^", style) }
+  if spots.any(spot => spot.x >= window.left + window.width) {
+    frame.put(frame.columns - 1, frame.rows / 2, ">", style)
+  }
+
+  if spots.any(spot => spot.y >= window.top + window.height) {
+    frame.put(column, frame.rows - 1, "v", style)
+  }
+}

@@ -4,9 +4,15 @@ import ./area { Area, Coordinate, Level, Name, Spot }
 import ./area_file
 import ./timetable { Skier }
 
+// What's in front of the map, and takes the keys.
+pub type Mode = map | route
+
 pub type App {
   pub readonly area: Area,
   pub readonly cursor: Spot,
+  // One of the ways out of the junction that's under the cursor.
+  pub readonly selected_link: Size? = none,
+  pub mode: Mode = :map,
   pub level: Level = :blue,
   // This is a name, since a junction's position changes when another is removed.
   chosen_village: Name? = none,
@@ -39,11 +45,33 @@ pub fn App.choose_next_village(edit self) {
 // Returns the junction that's under the cursor.
 pub fn App.junction(self) -> Size? { @area.junction_at(@cursor) }
 
+pub fn App.ways_out(self) -> List<Size> {
+  here = @junction()
+  var ways = List<Size>()
+  for id, link in @area.links {
+    if here == some(link.from) { ways.push(id) }
+  }
+
+  ways
+}
+
+// After the last way out, the junction itself is selected again.
+pub fn App.select_next_link(edit self) {
+  @selected_link = @ways_out().first_where(id => id > (@selected_link else -1))
+}
+
+pub fn App.select_junction(edit self) { @selected_link = none }
+
+fn App.move_to(edit self, spot: Spot) {
+  @cursor = spot
+  @selected_link = none
+}
+
 // The cursor stops at the edges of the map.
 pub fn App.move_cursor(edit self, across: Int, down: Int) {
   x = Coordinate.of(@cursor.x + across) else return
   y = Coordinate.of(@cursor.y + down) else return
-  @cursor = Spot { x, y }
+  @move_to(Spot { x, y })
 }
 
 // Moves to the next junction in reading order, or the one before, and goes round at the ends.
@@ -55,5 +83,5 @@ pub fn App.jump(edit self, is_forward: Bool) {
     (there <= here, there)
   }) else return
 
-  @cursor = next.spot
+  @move_to(next.spot)
 }

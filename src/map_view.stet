@@ -4,7 +4,7 @@ import ./app { App }
 import ./area { Area, Level, Link, Spot }
 import ./sketch { Curve, Pen, Point, Sketch, cell_center }
 import ./timetable { Departure, solve }
-import ./wording { departure_text, level_mark }
+import ./wording { departure_text, link_mark }
 
 // A spot has a row for a junction's name and one for its time, so labels never overlap.
 const spot_columns = 11
@@ -15,6 +15,8 @@ const shade = Color.numbered(252)
 const ink = Color.numbered(16)
 const faint_ink = Color.numbered(245)
 const lift_color = Color.numbered(94)
+const route_color = Color.numbered(229)
+const selection_color = Color.numbered(219)
 
 table run_color(level: Level) -> Color {
   :green => :numbered(28)
@@ -105,15 +107,28 @@ fn shaded_cells(area: Area, latest: [Departure], window: Window) -> Set<(Int, In
 fn draw_links(edit frame: Frame, app: App, window: Window, background: fn(Int, Int) -> Color) {
   curves = link_curves(app.area, window)
   var sketch = Sketch.new(frame.columns, frame.rows)
+  (highlighted, color) = highlight(app)
   for id, link in app.area.links { sketch.draw(curves[id], link_pen(link, app.level)) }
+  for id in highlighted {
+    sketch.draw(curves[id], Pen { ..link_pen(app.area.links[id], app.level), highlight: color })
+  }
+
   sketch.paint(edit frame, background)
 
   for id, link in app.area.links {
     (column, row) = curves[id].middle().cell()
     pen = link_pen(link, app.level)
-    style = Style { color: pen.color, background: background(column, row), bold: true }
+    ground = if highlighted.has(id) { color } else { background(column, row) }
+    style = Style { color: pen.color, background: ground, bold: true }
     frame.put(column - 1, row, "{link_mark(link)}{curves[id].arrow()}", style)
   }
+}
+
+// Returns the selected link, or else the way home from the cursor, and the color to mark it in.
+fn highlight(app: App) -> (Set<Size>, Color) {
+  if app.selected_link is some(id) { return (Set.of([id]), selection_color) }
+  (some(skier), some(start)) = (app.skier(), app.junction()) else return (Set(), route_color)
+  (Set.of(solve(app.area, skier).route(app.area, skier, start)), route_color)
 }
 
 // A lift is straight and a run bends a little. Links that join the same two junctions bend further
@@ -145,13 +160,6 @@ fn link_pen(link: Link, level: Level) -> Pen {
     :lift(_) => Pen { stroke: :thick, color: lift_color }
     :run(run) if run.suits(level) => Pen { stroke: :thin, color: run_color(run.difficulty) }
     :run(_) => Pen { stroke: :dotted, color: faint_ink }
-  }
-}
-
-pub fn link_mark(link: Link) -> Str {
-  match link.kind {
-    :lift(_) => "╥"
-    :run(run) => if run.is_open { level_mark(run.difficulty) } else { "✕" }
   }
 }
 

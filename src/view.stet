@@ -3,6 +3,8 @@ import extra/term_ui as ui
 import extra/tui { Run, Style }
 import ./app { App }
 import ./area { Level }
+import ./details_view
+import ./itinerary
 import ./map_view
 import ./wording { level_title }
 
@@ -10,11 +12,40 @@ import ./wording { level_title }
 pub fn show(edit app: App) {
   header(app)
   ui.canvas((edit frame) => map_view.draw(edit frame, app))
+  details_view.show(app)
   ui.key_help()
+  match app.mode {
+    :map => map_keys(edit app)
+    :route => route_dialog(edit app)
+  }
+}
+
+fn map_keys(edit app: App) {
   if app.area.junctions.is_empty() { welcome(edit app) }
   cursor_keys(edit app)
+  if not app.ways_out().is_empty() and ui.is_pressed(:char(' '), help: "ways out") {
+    app.select_next_link()
+  }
+
+  if ui.is_pressed(:escape) { app.select_junction() }
+  if app.junction() is not none
+      and app.skier() is not none
+      and ui.is_pressed(:enter, help: "route") {
+    app.mode = :route
+  }
+
   skier_keys(edit app)
   if ui.is_pressed(:char('q'), help: "quit") { ui.quit() }
+}
+
+fn route_dialog(edit app: App) {
+  (some(skier), some(start)) = (app.skier(), app.junction()) else panic("a route has two ends")
+  lines = itinerary.lines(app.area, skier, start)
+  ui.dialog("route", "The way home for a {skier.level.name} skier", width: :fixed(64), () => {
+    ui.text(lines.join("\n"))
+    skier_keys(edit app)
+    if ui.is_pressed(:escape, help: "back") or ui.is_pressed(:enter) { app.mode = :map }
+  })
 }
 
 fn header(app: App) {

@@ -6,6 +6,7 @@ const up = "\x1b[A"
 const down = "\x1b[B"
 const right = "\x1b[C"
 const left = "\x1b[D"
+const escape = "\x1b"
 const back_tab = "\x1b[Z"
 
 // Types the keys, and returns the text on the screen.
@@ -91,4 +92,25 @@ test "neighbors with long names don't cover each other" {
 test "a screen of any size can be drawn" (columns: u8, rows: u8) {
   var app = App.new(two_valleys())
   _ = press(edit app, "1", (Int(columns), Int(rows)))
+}
+
+test "the rows below the map have the junction's time for each level" {
+  screen = screen_after("\t\t\t")
+  expect screen.contains("Ledge, 2000 m")
+  expect screen.contains("Leave by   ● green no way  ■ blue 15:24  ▲ red 15:40  ◆ black 15:40")
+  expect screen.contains("Ways out   ● Gentle  ▲ Steep")
+}
+
+test "Space goes through the ways out, and shows the times for taking each" {
+  expect screen_after("\t\t\t ").contains("Gentle to East: 25 min, green")
+  expect screen_after("\t\t\t  ").contains("● green no way  ■ blue no way  ▲ red 15:40")
+  expect screen_after("\t\t\t   ") == screen_after("\t\t\t")
+  expect screen_after(" ").contains("West chair to Peak: 12 min, queue 5 min, closes 16:30")
+  expect screen_after(" {right}{left}") == screen_after("")
+}
+
+test "Enter shows the route, which follows the level" {
+  expect screen_after("\t\t\t\r").contains("15:24  ● Gentle to East")
+  expect screen_after("\t\t\t\r3").contains("15:40  ▲ Steep to East")
+  expect screen_after("\r{escape}") == screen_after("")
 }

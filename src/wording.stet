@@ -1,10 +1,10 @@
 // The words and symbols that the screen and the printed signs share.
-import ./area { Level }
+import ./area { Level, Link }
 import ./clock_text
 import ./timetable { Departure }
 
 // Each level has a shape, so that it can be told without color.
-pub table level_mark(level: Level) -> Str {
+table level_mark(level: Level) -> Str {
   :green => "●"
   :blue  => "■"
   :red   => "▲"
@@ -12,6 +12,15 @@ pub table level_mark(level: Level) -> Str {
 }
 
 pub fn level_title(level: Level) -> Text { "{level_mark(level)} {level.name}" }
+
+pub fn link_mark(link: Link) -> Str {
+  match link.kind {
+    :lift(_) => "╥"
+    :run(run) => if run.is_open { level_mark(run.difficulty) } else { "✕" }
+  }
+}
+
+pub fn link_title(link: Link) -> Text { "{link_mark(link)} {link.name}" }
 
 pub fn departure_text(departure: Departure) -> Text {
   match departure {

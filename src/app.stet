@@ -13,6 +13,8 @@ pub type App {
   // One of the ways out of the junction that's under the cursor.
   pub readonly selected_link: Size? = none,
   pub mode: Mode = :map,
+  // Why the last key did nothing, or what it did. The next key clears it.
+  pub notice: Text = "",
   pub level: Level = :blue,
   // This is a name, since a junction's position changes when another is removed.
   chosen_village: Name? = none,
@@ -61,6 +63,15 @@ pub fn App.select_next_link(edit self) {
 }
 
 pub fn App.select_junction(edit self) { @selected_link = none }
+
+// Closes the selected run, or opens it again.
+pub fn App.toggle_run(edit self) {
+  if @selected_link is some(id) and @area.links[id].kind is :run(run) {
+    @area = @area.with_run(id, is_open: not run.is_open)
+  } else {
+    @notice = "To close a run, go to its top and press Space until it's selected."
+  }
+}
 
 fn App.move_to(edit self, spot: Spot) {
   @cursor = spot

@@ -142,6 +142,15 @@ pub fn Area.with_run(self, id: Size, is_open: Bool) -> Area {
   Area { junctions: @junctions, links }
 }
 
+pub fn Area.with_every_run_open(self) -> Area {
+  links = @links.map(link => match link.kind {
+    :run(run) => Link { ..link, kind: :run(Run { ..run, is_open: true }) }
+    :lift(_) => link
+  })
+
+  Area { junctions: @junctions, links }
+}
+
 fn Area.check_is_distinct(self, junction: Junction, ignored: Size?) {
   for id, other in @junctions {
     if ignored == some(id) { continue }

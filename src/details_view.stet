@@ -4,6 +4,7 @@ import extra/tui { Run, Style }
 import ./app { App }
 import ./area { Level }
 import ./clock_text
+import ./closures
 import ./timetable { Departure, Skier, latest_start, solve }
 import ./wording { departure_text, level_title, link_title }
 
@@ -18,7 +19,14 @@ pub fn show(app: App) {
 fn junction_rows(app: App, id: Size) {
   junction = app.area.junctions[id]
   kind = if junction.is_village { ", village" } else { "" }
-  ui.label("{junction.name}, {junction.altitude} m{kind}", style: Style { bold: true })
+  effect = app.skier().map(skier => closures.effects(app.area, skier)[id])
+  usual = if effect is some(it) and it.is_worse() {
+    " ({departure_text(it.usual)} with every run open)"
+  } else {
+    ""
+  }
+
+  ui.label("{junction.name}, {junction.altitude} m{kind}{usual}", style: Style { bold: true })
   times_by_level(app, "Leave by", skier => solve(app.area, skier).latest[id])
 }
 

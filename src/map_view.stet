@@ -2,6 +2,7 @@
 import extra/tui { Color, Frame, Style }
 import ./app { App }
 import ./area { Area, Level, Link, Spot }
+import ./closures { Effect }
 import ./sketch { Curve, Pen, Point, Sketch, cell_center }
 import ./timetable { Departure, solve }
 import ./wording { departure_text, link_mark }
@@ -23,6 +24,12 @@ table run_color(level: Level) -> Color {
   :blue  => :numbered(26)
   :red   => :numbered(160)
   :black => ink
+}
+
+table label_color(departure: Departure) -> Color {
+  :no_way   => :numbered(240)
+  :by(_)    => :numbered(24)
+  :any_time => :numbered(29)
 }
 
 // The spots that fit in the frame. `left` and `top` are the coordinates of the first.
@@ -61,8 +68,8 @@ fn Window.point(self, spot: Spot) -> Point {
 
 pub fn draw(edit frame: Frame, app: App) {
   window = Window(app, frame)
-  latest = app.skier().map(skier => solve(app.area, skier).latest)
-  shaded = if latest is some(times) { shaded_cells(app.area, times, window) } else { Set() }
+  effects = app.skier().map(skier => closures.effects(app.area, skier))
+  shaded = if effects is some(all) { shaded_cells(app.area, all, window) } else { Set() }
   for row in 0..frame.rows {
     frame.put(0, row, " ".repeat(frame.columns), Style { background: snow })
   }
@@ -78,7 +85,7 @@ pub fn draw(edit frame: Frame, app: App) {
   })
 
   for id, _ in app.area.junctions {
-    draw_junction(edit frame, app, window, id, latest.map(times => times[id]))
+    draw_junction(edit frame, app, window, id, effects.map(all => all[id]))
   }
 
   if app.junction() is none {
@@ -90,11 +97,14 @@ pub fn draw(edit frame: Frame, app: App) {
 }
 
 // Returns the cells in an oval around each junction that has no way home.
-fn shaded_cells(area: Area, latest: [Departure], window: Window) -> Set<(Int, Int)> {
+fn shaded_cells(area: Area, effects: [Effect], window: Window) -> Set<(Int, Int)> {
   half_widths = [4, 7, 7, 4]
   var cells = Set<(Int, Int)>()
   for id, junction in area.junctions {
-    if latest[id] is not :no_way or not window.shows(junction.spot.x, junction.spot.y) { continue }
+    if effects[id].today is not :no_way or not window.shows(junction.spot.x, junction.spot.y) {
+      continue
+    }
+
     (column, row) = window.cell(junction.spot)
     for line, half_width in half_widths {
       for across in -half_width..=half_width { cells.add((column + across, row - 2 + line)) }
@@ -163,7 +173,7 @@ fn link_pen(link: Link, level: Level) -> Pen {
   }
 }
 
-fn draw_junction(edit frame: Frame, app: App, window: Window, id: Size, latest: Departure?) {
+fn draw_junction(edit frame: Frame, app: App, window: Window, id: Size, effect: Effect?) {
   junction = app.area.junctions[id]
   Spot { x, y } = junction.spot
   if not window.shows(x, y) { return }
@@ -176,17 +186,16 @@ fn draw_junction(edit frame: Frame, app: App, window: Window, id: Size, latest: 
   title = if junction.is_village { "⌂ {junction.name}" } else { "{junction.name}" }
   name = tui.truncate(title, if has_room { 2 * spot_columns - 1 } else { spot_columns - 1 })
 
-  (time, background) = match latest {
+  (time, background) = match effect {
     none => ("{junction.altitude} m", faint_ink)
     _ if app.skier()?.home == some(id) => ("HOME", Color.numbered(22))
-    some(:no_way) => (departure_text(:no_way), Color.numbered(240))
-    some(:any_time) => (departure_text(:any_time), Color.numbered(29))
-    some(departure) => (departure_text(departure), Color.numbered(24))
+    some(it) if it.is_worse() => ("▼{departure_text(it.today)}", Color.numbered(166))
+    some(it) => (departure_text(it.today), label_color(it.today))
   }
 
   (column, row) = window.cell(junction.spot)
   is_selected = junction.spot == app.cursor
-  ground = if latest is some(:no_way) { shade } else { snow }
+  ground = if effect?.today is some(:no_way) { shade } else { snow }
   put_centered(edit frame, column, row - 1, name, Style {
     color: ink,
     background: ground,

@@ -3,6 +3,7 @@ import extra/term_ui as ui
 import extra/tui { Run, Style }
 import ./app { App }
 import ./area { Level }
+import ./closures
 import ./details_view
 import ./itinerary
 import ./map_view
@@ -10,9 +11,15 @@ import ./wording { level_title }
 
 // This runs again after every key, so the state is changed only inside a handler.
 pub fn show(edit app: App) {
+  ui.intercept_keys(_ => {
+    app.notice.clear()
+    false
+  })
+
   header(app)
   ui.canvas((edit frame) => map_view.draw(edit frame, app))
   details_view.show(app)
+  status_line(app)
   ui.key_help()
   match app.mode {
     :map => map_keys(edit app)
@@ -34,6 +41,7 @@ fn map_keys(edit app: App) {
     app.mode = :route
   }
 
+  if ui.is_pressed(:char('c'), help: "close") { app.toggle_run() }
   skier_keys(edit app)
   if ui.is_pressed(:char('q'), help: "quit") { ui.quit() }
 }
@@ -66,6 +74,15 @@ fn header(app: App) {
 
     ui.styled_text(levels, wraps: false)
   })
+}
+
+fn status_line(app: App) {
+  if not app.notice.is_empty() {
+    return ui.label(app.notice, style: Style { color: :cyan, bold: true })
+  }
+
+  summary = if app.skier() is some(skier) { closures.summary(app.area, skier) } else { none }
+  ui.label(summary else "", style: Style { color: :yellow, bold: true })
 }
 
 fn welcome(edit app: App) {

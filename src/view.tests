@@ -114,3 +114,26 @@ test "Enter shows the route, which follows the level" {
   expect screen_after("\t\t\t\r3").contains("15:40  ▲ Steep to East")
   expect screen_after("\r{escape}") == screen_after("")
 }
+
+test "closing a run marks the times that it brings forward" {
+  screen = screen_after("3\t\t\t  c{escape}")
+  expect labels(screen) == ["HOME", "any time", "▼15:24", "15:49"]
+  expect screen.contains("Ledge, 2000 m (15:40 with every run open)")
+  expect screen.contains("Steep is closed: 0 junctions cut off, 1 to leave earlier.")
+}
+
+test "closing a run shades the places that it cuts off, until it's opened again" {
+  screen = screen_after("\t\t c")
+  expect labels(screen) == ["HOME", "▼no way", "▼no way", "▼no way"] and screen.contains("░")
+  expect screen.contains("Homeward is closed: 3 junctions cut off, 0 to leave earlier.")
+  expect screen_after("\t\t cc") == screen_after("\t\t ")
+}
+
+test "it says when a closure doesn't matter to this skier" {
+  expect screen_after("\t\t\t  c").contains("Steep is closed: no time changes.")
+}
+
+test "only a run can be closed, and the notice goes at the next key" {
+  expect screen_after(each("c", " c")).contains("To close a run")
+  expect screen_after("c2") == screen_after("")
+}

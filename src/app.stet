@@ -15,6 +15,8 @@ pub type App {
   pub mode: Mode = :map,
   // Why the last key did nothing, or what it did. The next key clears it.
   pub notice: Text = "",
+  // Why the area isn't saved. This stays until it is.
+  pub save_problem: Text? = none,
   pub level: Level = :blue,
   // This is a name, since a junction's position changes when another is removed.
   chosen_village: Name? = none,

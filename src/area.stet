@@ -139,7 +139,7 @@ pub fn Area.with_run(self, id: Size, is_open: Bool) -> Area {
 
   var links = copy @links
   if edit links[id].kind is :run(run) { run.is_open = is_open }
-  Area { junctions: @junctions, links }
+  Area { junctions: copy @junctions, links }
 }
 
 pub fn Area.with_every_run_open(self) -> Area {

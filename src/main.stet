@@ -1,15 +1,15 @@
 // last-lift-home FILE
 //
 // Shows the ski area in FILE, with the latest time to leave each junction and still get home.
+// Changes are saved there as they're made.
 import cli
 import io
 import screen_io { ScreenIo }
-import system
 import terminal
 import extra/term_ui as ui
 import ./app { App }
-import ./area { Area }
 import ./area_file
+import ./store { Failure, Store }
 import ./view
 
 // Draws a ski area, and shows the latest time to leave any spot and still get home.
@@ -23,27 +23,24 @@ const time_to_stop = 5s
 // Every command is a single key, so Esc and a quick letter are two keys.
 const screen_options = ui.Options { uses_mouse: false, uses_alt: false }
 
-type Failure { message: LogLine }
+// How soon a change is saved, and how often a save that fails is tried again.
+const save_interval = 250ms
 
-// Returns none if there's no such file.
-fn load(path: Path) -> Area? {
-  bytes = io.read(path) catch e {
-    if e.reason is :missing { return none }
-    fail Failure { message: "can't read the area: {e}" }
-  }
+type State { app: App, store: Store }
 
-  area_file.decode(bytes) catch e {
-    fail Failure {
-      message: "that file doesn't hold a valid area: {system.unquoted_line(e.reason)}",
-    }
+fn autosave(path: Path, edit state: State) {
+  if not state.store.holds(state.app.area) and ui.every("save", save_interval) {
+    state.app.save_problem = none
+    state.store.save(path, state.app.area) catch e { state.app.save_problem = "{e.message}" }
   }
 }
 
-fn run(options: Options) -> ui.Ending {
-  var app = App.new(load(options.file.path()) else Area.new())
+// Takes over the terminal, runs the view until it ends, and then puts the terminal back.
+fn run_on_screen(path: Path, edit state: State) -> ui.Ending {
   (ending, received) = terminal.full_screen(time_to_stop, screen => with ScreenIo = screen.io() {
-    ui.run(edit app, screen_options, (edit draft, edit provider) => with ui.View = edit provider {
-      view.show(edit draft)
+    ui.run(edit state, screen_options, (edit draft, edit provider) => with ui.View = edit provider {
+      view.show(edit draft.app)
+      autosave(path, edit draft)
     })
   }) catch e {
     fail Failure { message: "can't use the terminal: {e}" }
@@ -51,6 +48,19 @@ fn run(options: Options) -> ui.Ending {
 
   // If a signal stopped the program, it exits by that signal once main has returned.
   if received is some(signal) { Signals.exit_with_signal(signal) }
+  ending
+}
+
+fn run(options: Options) -> ui.Ending {
+  path = options.file.path()
+  store = Store.open(path)
+  var state = State { app: App.new(store.area), store }
+  ending = run_on_screen(path, edit state)
+  state.store.save(path, state.app.area) catch e {
+    Console.print(area_file.encode(state.app.area))
+    fail Failure { message: "can't save the area, so it's printed above: {e.message}" }
+  }
+
   ending
 }
 

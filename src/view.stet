@@ -77,6 +77,10 @@ fn header(app: App) {
 }
 
 fn status_line(app: App) {
+  if app.save_problem is some(problem) {
+    ui.label("Not saved: {problem}", style: Style { color: :red, bold: true })
+  }
+
   if not app.notice.is_empty() {
     return ui.label(app.notice, style: Style { color: :cyan, bold: true })
   }

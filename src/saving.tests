@@ -1,0 +1,118 @@
+// These tests run the real main on a simulated machine, with a disk that can fail.
+import tasks
+import extra/tui
+import server/scenarios {
+  HostProcess, becomes_true, main_host, read_file, start_command, write_file,
+}
+import ./area { Area }
+import ./area_file
+import ./main
+import ./samples { far_side, homeward, two_valleys }
+
+// The keys that close these runs, from where the cursor starts.
+const close_homeward = "\t\t c"
+const close_far_side = "\t\t  c"
+
+fn start() -> HostProcess { start_command("area.json", has_terminal: true) }
+
+fn shows(program: HostProcess, text: Str) -> Bool {
+  becomes_true(2s, () => {
+    var pane = tui.Pane.new(80, 24, 0)
+    _ = pane.push(program.terminal_output().bytes)
+    pane.frame(0).text().contains(text)
+  })
+}
+
+fn saved_area() -> Area {
+  area_file.decode(read_file("area.json") else panic("the file is there"))
+}
+
+// Runs the scene on a machine where area.json holds `two_valleys`.
+fn with_area_file(scene: fn()) {
+  scenarios.run(
+    main.main,
+    autostart: false,
+    files: [("area.json", area_file.encode(two_valleys()).bytes)],
+    scene,
+  )
+}
+
+test "a change is saved however the program ends" with scenarios {
+  with_area_file(() => {
+    program = start()
+    program.type_text(close_homeward)
+    expect shows(program, "Homeward is closed")
+    match each(0..4) {
+      0 => program.type_text("q")
+      1 => program.type_text("\x03")
+      2 => program.signal(:term)
+      else => {
+        _ = tasks.sleep(1s)
+        program.signal(:kill)
+      }
+    }
+
+    expect program.wait_for_exit(5s) is not none
+    expect saved_area() == two_valleys().with_run(homeward, is_open: false)
+    expect shows(start(), "Homeward is closed")
+  })
+}
+
+test "of two planners who change the file at once, one is saved and the other is told"
+    with scenarios {
+  with_area_file(() => {
+    (first, second) = (start(), start())
+    expect shows(first, "HOME") and shows(second, "HOME")
+    first.type_text(close_homeward)
+    second.type_text(close_far_side)
+    _ = tasks.sleep(3s)
+
+    has_first_won = saved_area() == two_valleys().with_run(homeward, is_open: false)
+    expect has_first_won or saved_area() == two_valleys().with_run(far_side, is_open: false)
+    (winner, loser) = if has_first_won { (first, second) } else { (second, first) }
+    expect shows(loser, "Not saved: something else has changed the file")
+
+    winner.type_text("q")
+    loser.type_text("q")
+    expect winner.wait_for_exit(5s) == 0 and loser.wait_for_exit(5s) == 1
+    expect loser.terminal_output().contains(`"closed": true`)
+  })
+}
+
+test "a save that fails on a full disk is tried again" with scenarios {
+  with_area_file(() => {
+    main_host().edit_disk(disk => disk.free_bytes = 0)
+    program = start()
+    program.type_text(close_homeward)
+    expect shows(program, "Not saved") and saved_area() == two_valleys()
+
+    main_host().edit_disk(disk => disk.free_bytes = 1 << 20)
+    _ = tasks.sleep(1s)
+    expect not shows(program, "Not saved")
+    expect saved_area() == two_valleys().with_run(homeward, is_open: false)
+  })
+}
+
+test "whatever fails, the file holds the old area or the new one" with scenarios {
+  with_area_file(() => {
+    var exit_code: Int? = none
+    simulate(() => {
+      program = start()
+      program.type_text("{close_homeward}q")
+      exit_code = program.wait_for_exit(60s)
+    })
+
+    expect saved_area() == two_valleys().with_run(homeward, is_open: false)
+      or (saved_area() == two_valleys() and exit_code != 0)
+  })
+}
+
+test "looking at an area doesn't write to its file" with scenarios {
+  with_area_file(() => {
+    by_hand = area_file.encode(two_valleys()).replace("\n", "")
+    write_file("area.json", by_hand)
+    program = start()
+    program.type_text("v3\t q")
+    expect program.wait_for_exit(5s) == 0 and read_file("area.json") == by_hand
+  })
+}

@@ -1,0 +1,57 @@
+// Keeps an area in its file, and never writes over what someone else has put there.
+import io
+import system
+import ./area { Area }
+import ./area_file
+
+pub type Store {
+  // The area as it was last read or saved.
+  pub readonly area: Area,
+  // What the file may hold if nobody else has touched it. A save that fails may still have taken
+  // effect, so there can be more than one.
+  own_contents: List<List<u8>>,
+  has_failed: Bool = false,
+}
+
+pub data Failure { message: LogLine }
+
+// How long a save waits for another copy of the program to finish saving the same file.
+const longest_wait = 1s
+
+// A missing file is an empty area. The file isn't made until there's something to save.
+pub fn Store.open(path: Path) -> Store {
+  bytes = io.read(path) catch e {
+    if e.reason is :missing { return Store { area: Area.new(), own_contents: [] } }
+    fail Failure { message: "can't read the area: {e}" }
+  }
+
+  area = area_file.decode(bytes) catch e {
+    fail Failure {
+      message: "that file doesn't hold a valid area: {system.unquoted_line(e.reason)}",
+    }
+  }
+
+  Store { area, own_contents: [bytes] }
+}
+
+// Returns whether the file is known to hold this area.
+pub fn Store.holds(self, area: Area) -> Bool { @area == area and not @has_failed }
+
+pub fn Store.save(edit self, path: Path, area: Area) {
+  if @holds(area) { return }
+
+  bytes = area_file.encode(area).into_bytes()
+  @has_failed = true
+  io.update(path, wait: longest_wait, found => {
+    if found is some(contents) and not @own_contents.any(own => own == contents) {
+      fail Failure { message: "something else has changed the file" }
+    }
+
+    @own_contents.push_unique(bytes)
+    bytes
+  }) catch io.Error(e) {
+    fail Failure { message: "{e}" }
+  }
+
+  self = Store { area, own_contents: [bytes] }
+}

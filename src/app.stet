@@ -1,11 +1,16 @@
 // What the planner is looking at, and what she can do to it. This module knows nothing about the
 // screen or the keys. It keeps no times, so none that's shown can be out of date.
-import ./area { Area, Coordinate, Level, Name, Spot }
+import ./area { Area, Coordinate, Junction, Level, Name, Refusal, Spot }
 import ./area_file
+import ./form { BadAnswer, Form }
 import ./timetable { Skier }
 
-// What's in front of the map, and takes the keys.
-pub type Mode = map | route
+// What the keys are being used for.
+pub type Mode = map | route | form(Form) | placing(Placing)
+
+// The cursor is choosing a spot, for something that began at junction `start`.
+pub data Placing { purpose: Purpose, start: Size }
+pub type Purpose = move
 
 pub type App {
   pub readonly area: Area,
@@ -97,4 +102,61 @@ pub fn App.jump(edit self, is_forward: Bool) {
   }) else return
 
   @move_to(next.spot)
+}
+
+// Opens the form for what's under the cursor, or for a new junction if there's nothing.
+pub fn App.open_form(edit self) {
+  @mode = :form(
+    if @junction() is some(id) {
+      form.for_junction(@area, id)
+    } else {
+      form.new_junction(@area, @cursor)
+    }
+  )
+}
+
+// If the form is refused, it stays open and says why. Returns the question to go back to, if any.
+pub fn App.submit_form(edit self) -> form.Question? {
+  home = @skier()?.home
+  :form(open) = edit @mode else panic("a form is open")
+  open.apply(edit @area) catch e {
+    match e {
+      BadAnswer(bad) => {
+        open.problem = bad.question.rule
+        return bad.question
+      }
+      Refusal(refusal) => {
+        open.problem = refusal.message()
+        return none
+      }
+    }
+  }
+
+  // Home stays where it was, even if it has been renamed or another village now comes first.
+  @chosen_village = home.map(id => @area.junctions[id].name)
+  @mode = :map
+  none
+}
+
+pub fn App.start_placing(edit self, purpose: Purpose) {
+  start = @junction() else return @notice.add("Go to a junction first. Tab jumps to the next one.")
+  @selected_link = none
+  @mode = :placing(Placing { purpose, start })
+}
+
+// If the spot under the cursor won't do, the planner can go on to choose another.
+pub fn App.finish_placing(edit self, placing: Placing) {
+  moved = Junction { ..@area.junctions[placing.start], spot: @cursor }
+  @area.change_junction(placing.start, moved) catch refusal {
+    return @notice.add(refusal.message())
+  }
+
+  @mode = :map
+}
+
+pub fn App.delete(edit self) {
+  id = @junction() else return @notice.add("There's nothing here to delete.")
+  @notice = "Deleted {@area.junctions[id].name}, with its lifts and runs."
+  @area.remove_junction(id)
+  @selected_link = none
 }

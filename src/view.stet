@@ -1,10 +1,11 @@
 // What the screen shows, and what each key does.
 import extra/term_ui as ui
 import extra/tui { Run, Style }
-import ./app { App }
+import ./app { App, Placing }
 import ./area { Level }
 import ./closures
 import ./details_view
+import ./form_view
 import ./itinerary
 import ./map_view
 import ./wording { level_title }
@@ -24,6 +25,8 @@ pub fn show(edit app: App) {
   match app.mode {
     :map => map_keys(edit app)
     :route => route_dialog(edit app)
+    :form(_) => form_dialog(edit app)
+    :placing(placing) => placing_keys(edit app, placing)
   }
 }
 
@@ -41,9 +44,32 @@ fn map_keys(edit app: App) {
     app.mode = :route
   }
 
-  if ui.is_pressed(:char('c'), help: "close") { app.toggle_run() }
+  editing_keys(edit app)
   skier_keys(edit app)
   if ui.is_pressed(:char('q'), help: "quit") { ui.quit() }
+}
+
+fn editing_keys(edit app: App) {
+  if app.junction() is none and ui.is_pressed(:char('j'), help: "new junction") { app.open_form() }
+  if app.junction() is not none and ui.is_pressed(:char('e'), help: "edit") { app.open_form() }
+  if ui.is_pressed(:char('m')) { app.start_placing(:move) }
+  if ui.is_pressed(:char('d')) { app.delete() }
+  if ui.is_pressed(:char('c'), help: "close") { app.toggle_run() }
+}
+
+fn placing_keys(edit app: App, placing: Placing) {
+  cursor_keys(edit app)
+  if ui.is_pressed(:enter, help: "here") { app.finish_placing(placing) }
+  if ui.is_pressed(:escape, help: "cancel") { app.mode = :map }
+}
+
+fn form_dialog(edit app: App) {
+  :form(form) = edit app.mode else panic("a form is open")
+  match form_view.show(edit form) {
+    :editing => {}
+    :canceled => app.mode = :map
+    :submitted => if app.submit_form() is some(question) { ui.focus(question.name) }
+  }
 }
 
 fn route_dialog(edit app: App) {
@@ -85,12 +111,21 @@ fn status_line(app: App) {
     return ui.label(app.notice, style: Style { color: :cyan, bold: true })
   }
 
-  summary = if app.skier() is some(skier) { closures.summary(app.area, skier) } else { none }
-  ui.label(summary else "", style: Style { color: :yellow, bold: true })
+  ui.label(status(app), style: Style { color: :yellow, bold: true })
+}
+
+fn status(app: App) -> Text {
+  if app.mode is :placing(Placing { start, .. }) {
+    return "Go to the new spot for {app.area.junctions[start].name}, and press Enter."
+  }
+
+  skier = app.skier() else return ""
+  closures.summary(app.area, skier) else ""
 }
 
 fn welcome(edit app: App) {
   ui.overlay(:center, () => ui.panel("An empty map", padding: (1, 0), () => {
+    ui.label("j  place the first junction")
     ui.label("x  begin with an example area")
   }))
 

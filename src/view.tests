@@ -1,5 +1,5 @@
 // A Session runs the view with no terminal.
-import ./area { Area, Spot }
+import ./area { Area, Junction, Spot }
 import ./samples { junction, two_valleys }
 
 const up = "\x1b[A"
@@ -136,4 +136,40 @@ test "it says when a closure doesn't matter to this skier" {
 test "only a run can be closed, and the notice goes at the next key" {
   expect screen_after(each("c", " c")).contains("To close a run")
   expect screen_after("c2") == screen_after("")
+}
+
+test "a junction is placed, with what was typed or else what was suggested" {
+  var app = App.new(Area.new())
+  screen = press(edit app, "jTop\r2800\r\r{down}{down}j\r\ry\r")
+  expect app.area.junctions == [
+    junction("Top", 3, 1, 2800),
+    Junction { ..junction("Junction 1", 3, 3, 2250), is_village: true },
+  ]
+  expect label(screen, "Top") == "no way" and label(screen, "Junction 1") == "HOME"
+}
+
+test "a form that's refused says why, and can be corrected or canceled" {
+  var app = App.new(two_valleys())
+  expect press(edit app, "e\r9001\r\r").contains("from -500 to 9000")
+  expect press(edit app, "\r\x152600\r\r").contains("Homeward wouldn't go downhill")
+  expect press(edit app, escape) == screen_after("")
+  expect screen_after("ePeak\r\r\r").contains("already a junction called Peak")
+
+  // After a bad answer, the focus is back on its field.
+  _ = press(edit app, "e\rhigh\r\r\x15900\r\r")
+  expect app.area.junctions[0].altitude == 900 and app.mode is :map
+}
+
+test "home stays put when it's renamed, and moves on when it stops being a village" {
+  expect screen_after("v\teOrient\r\r\r").contains("Home: Orient")
+  expect screen_after("v\te\r\rn\r").contains("Home: West")
+  expect screen_after("d").contains("Home: East")
+  expect screen_after("d\td").contains("Home: no village yet")
+}
+
+test "a junction can be moved, but not onto another" {
+  var app = App.new(two_valleys())
+  expect press(edit app, "m\t\r").contains("East is already on that spot.")
+  expect labels(press(edit app, "{down}{left}\r")) == labels(screen_after(""))
+  expect app.area.junctions[0].spot == Spot { x: 4, y: 7 }
 }

@@ -1,6 +1,6 @@
 // What the planner is looking at, and what she can do to it. This module knows nothing about the
 // screen or the keys. It keeps no times, so none that's shown can be out of date.
-import ./area { Area, Coordinate, Junction, Level, Name, Refusal, Spot }
+import ./area { Area, Coordinate, Junction, Level, Name, Refusal, Spot, is_downhill }
 import ./area_file
 import ./form { BadAnswer, Form }
 import ./timetable { Skier }
@@ -10,7 +10,7 @@ pub type Mode = map | route | form(Form) | placing(Placing)
 
 // The cursor is choosing a spot, for something that began at junction `start`.
 pub data Placing { purpose: Purpose, start: Size }
-pub type Purpose = move
+pub type Purpose = move | lift | run
 
 pub type App {
   pub readonly area: Area,
@@ -104,15 +104,13 @@ pub fn App.jump(edit self, is_forward: Bool) {
   @move_to(next.spot)
 }
 
-// Opens the form for what's under the cursor, or for a new junction if there's nothing.
+// Opens the form for what's selected, or for a new junction if nothing is.
 pub fn App.open_form(edit self) {
-  @mode = :form(
-    if @junction() is some(id) {
-      form.for_junction(@area, id)
-    } else {
-      form.new_junction(@area, @cursor)
-    }
-  )
+  @mode = :form(match (@selected_link, @junction()) {
+    (some(link), _) => form.for_link(@area, link)
+    (none, some(junction)) => form.for_junction(@area, junction)
+    (none, none) => form.new_junction(@area, @cursor)
+  })
 }
 
 // If the form is refused, it stays open and says why. Returns the question to go back to, if any.
@@ -146,17 +144,38 @@ pub fn App.start_placing(edit self, purpose: Purpose) {
 
 // If the spot under the cursor won't do, the planner can go on to choose another.
 pub fn App.finish_placing(edit self, placing: Placing) {
-  moved = Junction { ..@area.junctions[placing.start], spot: @cursor }
-  @area.change_junction(placing.start, moved) catch refusal {
-    return @notice.add(refusal.message())
+  start = placing.start
+  if placing.purpose is :move { return @move_junction(start) }
+
+  end = @junction() else return @notice.add("There's no junction here. Tab jumps to the next one.")
+  if end == start {
+    return @notice.add("Go to the junction at the other end. Tab jumps to the next one.")
   }
+
+  if placing.purpose is :lift {
+    @mode = :form(form.new_lift(@area, start, end))
+  } else if is_downhill(@area.junctions[start], @area.junctions[end]) {
+    @mode = :form(form.new_run(@area, start, end))
+  } else {
+    @notice =
+      "A run has to go downhill, so it has to end below {@area.junctions[start].altitude} m."
+  }
+}
+
+fn App.move_junction(edit self, id: Size) {
+  moved = Junction { ..@area.junctions[id], spot: @cursor }
+  @area.change_junction(id, moved) catch refusal { return @notice.add(refusal.message()) }
 
   @mode = :map
 }
 
 pub fn App.delete(edit self) {
+  if @selected_link.take() is some(link) {
+    @notice = "Deleted {@area.links[link].name}."
+    return @area.remove_link(link)
+  }
+
   id = @junction() else return @notice.add("There's nothing here to delete.")
   @notice = "Deleted {@area.junctions[id].name}, with its lifts and runs."
   @area.remove_junction(id)
-  @selected_link = none
 }

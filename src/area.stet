@@ -28,6 +28,8 @@ pub data Spot { x: Coordinate, y: Coordinate }
 
 pub data Junction { name: Name, spot: Spot, altitude: Altitude, is_village: Bool = false }
 
+pub fn is_downhill(from: Junction, to: Junction) -> Bool { to.altitude < from.altitude }
+
 pub data Lift { closes: ClockTime, queue: QueueMinutes }
 pub data Run { difficulty: Level, is_open: Bool = true }
 pub type Kind = lift(Lift) | run(Run)
@@ -163,7 +165,7 @@ fn check_link(junctions: [Junction], link: Link) {
   require link.from < junctions.size and link.to < junctions.size
 
   if link.from == link.to { fail Refusal.same_ends(link.name) }
-  if link.kind is :run(_) and junctions[link.to].altitude >= junctions[link.from].altitude {
+  if link.kind is :run(_) and not is_downhill(junctions[link.from], junctions[link.to]) {
     fail Refusal.not_downhill(link.name)
   }
 }

@@ -1,18 +1,25 @@
-// The questions that describe a junction, and what their answers mean.
+// The questions that describe a junction, a lift or a run, and what their answers mean.
 import unicode
-import ./area { Altitude, Area, Junction, Name, Spot }
+import ./area {
+  Altitude, Area, Junction, Kind, Level, Lift, Link, Name, QueueMinutes, Run, Spot, TravelMinutes,
+}
+import ./clock_text
 
 pub table Question | label: Str      | rule: Str {
   title            | "Name"          | "A name is one line of text."
   altitude         | "Altitude (m)"  | "Give a whole number of meters, from -500 to 9000."
   village          | "Village (y/n)" | "Answer y if skiers can stay here, and n if not."
+  closes           | "Closes at"     | "Give a time on the 24-hour clock, such as 16:30."
+  queue            | "Queue (min)"   | "Give a whole number of minutes, from 0 to 1439."
+  minutes          | "Takes (min)"   | "Give a whole number of minutes, from 1 to 1439."
+  difficulty       | "Difficulty"    | "Give green, blue, red or black, or 1 to 4."
 }
 
 // If nothing is typed, the suggestion stands.
 pub data Field { question: Question, suggestion: Text, typed: Text = "" }
 
 // `id` is none for something new.
-pub type Subject = junction(id: Size?, spot: Spot)
+pub type Subject = junction(id: Size?, spot: Spot) | link(id: Size?, Link)
 
 pub data Form { title: Text, subject: Subject, fields: List<Field>, problem: Text = "" }
 
@@ -44,6 +51,47 @@ fn junction_form(title: Str, id: Size?, junction: Junction) -> Form {
   }
 }
 
+pub fn new_lift(area: Area, from: Size, to: Size) -> Form {
+  kind = Kind.lift(Lift { closes: 16 * 60 + 30, queue: 5 })
+  link_form("New lift", none, Link {
+    name: "{area.junctions[to].name} lift",
+    from,
+    to,
+    minutes: 10,
+    kind,
+  })
+}
+
+pub fn new_run(area: Area, from: Size, to: Size) -> Form {
+  kind = Kind.run(Run { difficulty: :blue })
+  link_form("New run", none, Link {
+    name: "{area.junctions[to].name} run",
+    from,
+    to,
+    minutes: 10,
+    kind,
+  })
+}
+
+pub fn for_link(area: Area, id: Size) -> Form {
+  link = area.links[id]
+  link_form(if link.kind is :lift(_) { "Lift" } else { "Run" }, id, link)
+}
+
+fn link_form(title: Str, id: Size?, link: Link) -> Form {
+  var fields: List<Field> = [Field { question: :title, suggestion: link.name }]
+  match link.kind {
+    :lift(lift) => {
+      fields.push(Field { question: :closes, suggestion: clock_text.format(lift.closes) })
+      fields.push(Field { question: :queue, suggestion: "{lift.queue}" })
+    }
+    :run(run) => fields.push(Field { question: :difficulty, suggestion: run.difficulty.name })
+  }
+
+  fields.push(Field { question: :minutes, suggestion: "{link.minutes}" })
+  Form { title, subject: :link(id, link), fields }
+}
+
 // Makes the change that the form describes. If that fails, the area is as it was.
 pub fn Form.apply(self, edit area: Area) {
   name = Name.of(@answer(:title)) else fail BadAnswer { question: :title }
@@ -56,6 +104,12 @@ pub fn Form.apply(self, edit area: Area) {
       } else {
         area.add_junction(junction)
       }
+    }
+    :link(existing, before) => {
+      kind = @kind(before.kind)
+      minutes = TravelMinutes.of(@number(:minutes)) else fail BadAnswer { question: :minutes }
+      link = Link { ..before, name, minutes, kind }
+      if existing is some(id) { area.change_link(id, link) } else { area.add_link(link) }
     }
   }
 }
@@ -75,5 +129,21 @@ fn Form.is_village(self) -> Bool {
     "y" | "yes" => true
     "n" | "no" => false
     else => fail BadAnswer { question: :village }
+  }
+}
+
+fn Form.kind(self, before: Kind) -> Kind {
+  match before {
+    :lift(_) => :lift(Lift {
+      closes: clock_text.parse(@answer(:closes)) else fail BadAnswer { question: :closes },
+      queue: QueueMinutes.of(@number(:queue)) else fail BadAnswer { question: :queue },
+    })
+    :run(run) => {
+      answer = @answer(:difficulty).lower_ascii()
+      difficulty = Level.all.first_where(
+        level => answer == level.name or answer == "{Int(level) + 1}"
+      ) else fail BadAnswer { question: :difficulty }
+      :run(Run { ..run, difficulty })
+    }
   }
 }

@@ -123,6 +123,13 @@ fn draw_links(edit frame: Frame, app: App, window: Window, background: fn(Int, I
     sketch.draw(curves[id], Pen { ..link_pen(app.area.links[id], app.level), highlight: color })
   }
 
+  // This line follows the cursor while the planner chooses a spot.
+  if app.mode is :placing(placing) and app.junction() != some(placing.start) {
+    start = window.point(app.area.junctions[placing.start].spot)
+    pen = Pen { stroke: :thin, color: ink, highlight: selection_color }
+    sketch.draw(Curve.between(start, window.point(app.cursor), 0.0), pen)
+  }
+
   sketch.paint(edit frame, background)
 
   for id, link in app.area.links {
@@ -136,6 +143,7 @@ fn draw_links(edit frame: Frame, app: App, window: Window, background: fn(Int, I
 
 // Returns the selected link, or else the way home from the cursor, and the color to mark it in.
 fn highlight(app: App) -> (Set<Size>, Color) {
+  if app.mode is :placing(_) { return (Set(), route_color) }
   if app.selected_link is some(id) { return (Set.of([id]), selection_color) }
   (some(skier), some(start)) = (app.skier(), app.junction()) else return (Set(), route_color)
   (Set.of(solve(app.area, skier).route(app.area, skier, start)), route_color)

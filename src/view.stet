@@ -52,6 +52,8 @@ fn map_keys(edit app: App) {
 fn editing_keys(edit app: App) {
   if app.junction() is none and ui.is_pressed(:char('j'), help: "new junction") { app.open_form() }
   if app.junction() is not none and ui.is_pressed(:char('e'), help: "edit") { app.open_form() }
+  if ui.is_pressed(:char('l'), help: "lift") { app.start_placing(:lift) }
+  if ui.is_pressed(:char('r'), help: "run") { app.start_placing(:run) }
   if ui.is_pressed(:char('m')) { app.start_placing(:move) }
   if ui.is_pressed(:char('d')) { app.delete() }
   if ui.is_pressed(:char('c'), help: "close") { app.toggle_run() }
@@ -115,8 +117,13 @@ fn status_line(app: App) {
 }
 
 fn status(app: App) -> Text {
-  if app.mode is :placing(Placing { start, .. }) {
-    return "Go to the new spot for {app.area.junctions[start].name}, and press Enter."
+  if app.mode is :placing(Placing { purpose, start }) {
+    name = app.area.junctions[start].name
+    return match purpose {
+      :move => "Go to the new spot for {name}, and press Enter."
+      :lift => "Go to the end of the lift from {name}, and press Enter."
+      :run => "Go to the foot of the run from {name}, and press Enter."
+    }
   }
 
   skier = app.skier() else return ""

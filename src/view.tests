@@ -1,6 +1,6 @@
 // A Session runs the view with no terminal.
 import ./area { Area, Junction, Spot }
-import ./samples { junction, two_valleys }
+import ./samples { clock, junction, lift, run, two_valleys }
 
 const up = "\x1b[A"
 const down = "\x1b[B"
@@ -172,4 +172,43 @@ test "a junction can be moved, but not onto another" {
   expect press(edit app, "m\t\r").contains("East is already on that spot.")
   expect labels(press(edit app, "{down}{left}\r")) == labels(screen_after(""))
   expect app.area.junctions[0].spot == Spot { x: 4, y: 7 }
+}
+
+test "an area is drawn from nothing, and gets its times" {
+  var app = App.new(Area.new())
+  _ = press(edit app, "jTop\r\r\r{down}{down}{left}jVale\r\ry\r{right}{right}jHut\r\r\r")
+  _ = press(edit app, "l\t\rChair\r15:45\r7\r6\r")
+  screen = press(edit app, "r\t\rLong\rRed\r14\r3")
+  expect app.area.links == [lift("Chair", 2, 0, clock(15, 45), 7, 6), run("Long", 0, 1, :red, 14)]
+  expect ["Vale", "Top", "Hut"].map(name => label(screen, name)).join(", ")
+    == "HOME, any time, 15:37"
+}
+
+test "a link needs another junction to end at, and a run needs a lower one" {
+  expect screen_after("r\t\r").contains("has to end below 1000 m")
+  expect screen_after("l\r").contains("at the other end")
+  expect screen_after("l{up}\r").contains("no junction here")
+  expect screen_after("{up}l").contains("Go to a junction first")
+  expect screen_after("l{escape}") == screen_after("")
+}
+
+test "editing a lift changes the times" {
+  expect label(screen_after("\t e\r15:00\r20\r\r"), "East") == "14:39"
+}
+
+test "a closed run stays closed when it's edited" {
+  expect screen_after("\t\t ce\r1\r\r").contains("Homeward to West: 20 min, green, closed")
+}
+
+test "each of a link's numbers is checked" {
+  expect screen_after(" e\r24:00\r\r\r").contains("such as 16:30")
+  expect screen_after(" e\r\r{each("-1", "1440", "2.5")}\r\r").contains("from 0 to 1439")
+  expect screen_after(" e\r\r\r0\r").contains("from 1 to 1439")
+  expect screen_after("\t\t e\r5\r\r").contains("green, blue, red or black")
+}
+
+test "deleting a link leaves its junctions" {
+  screen = screen_after("\t d")
+  expect screen.contains("Deleted East chair.")
+  expect labels(screen) == ["HOME", "any time", "no way", "no way"]
 }

@@ -25,7 +25,11 @@ pub type App {
   pub level: Level = :blue,
   // This is a name, since a junction's position changes when another is removed.
   chosen_village: Name? = none,
+  history: List<Frozen<Snapshot>> = [],
 }
+
+// How things stood before an edit.
+data Snapshot { area: Area, cursor: Spot, chosen_village: Name? }
 
 pub fn App.new(take area: Area) -> App {
   cursor = area.junctions.first()?.spot else Spot { x: 3, y: 1 }
@@ -33,6 +37,7 @@ pub fn App.new(take area: Area) -> App {
 }
 
 pub fn App.use_example(edit self) {
+  @remember(@snapshot())
   @area = area_file.example()
   @cursor = @area.junctions[0].spot
 }
@@ -74,6 +79,7 @@ pub fn App.select_junction(edit self) { @selected_link = none }
 // Closes the selected run, or opens it again.
 pub fn App.toggle_run(edit self) {
   if @selected_link is some(id) and @area.links[id].kind is :run(run) {
+    @remember(@snapshot())
     @area = @area.with_run(id, is_open: not run.is_open)
   } else {
     @notice = "To close a run, go to its top and press Space until it's selected."
@@ -115,7 +121,7 @@ pub fn App.open_form(edit self) {
 
 // If the form is refused, it stays open and says why. Returns the question to go back to, if any.
 pub fn App.submit_form(edit self) -> form.Question? {
-  home = @skier()?.home
+  (before, home) = (@snapshot(), @skier()?.home)
   :form(open) = edit @mode else panic("a form is open")
   open.apply(edit @area) catch e {
     match e {
@@ -129,6 +135,8 @@ pub fn App.submit_form(edit self) -> form.Question? {
       }
     }
   }
+
+  if @area != before.area { @remember(before) }
 
   // Home stays where it was, even if it has been renamed or another village now comes first.
   @chosen_village = home.map(id => @area.junctions[id].name)
@@ -163,19 +171,41 @@ pub fn App.finish_placing(edit self, placing: Placing) {
 }
 
 fn App.move_junction(edit self, id: Size) {
+  before = Snapshot { ..@snapshot(), cursor: @area.junctions[id].spot }
   moved = Junction { ..@area.junctions[id], spot: @cursor }
   @area.change_junction(id, moved) catch refusal { return @notice.add(refusal.message()) }
 
+  if @area != before.area { @remember(before) }
   @mode = :map
 }
 
 pub fn App.delete(edit self) {
   if @selected_link.take() is some(link) {
-    @notice = "Deleted {@area.links[link].name}."
+    @remember(@snapshot())
+    @notice = "Deleted {@area.links[link].name}. Press u to undo."
     return @area.remove_link(link)
   }
 
   id = @junction() else return @notice.add("There's nothing here to delete.")
-  @notice = "Deleted {@area.junctions[id].name}, with its lifts and runs."
+  @remember(@snapshot())
+  @notice = "Deleted {@area.junctions[id].name}, with its lifts and runs. Press u to undo."
   @area.remove_junction(id)
 }
+
+// Takes back the last edit, and puts the cursor where that was made.
+pub fn App.undo(edit self) {
+  before = @history.pop() else return @notice.add("There's nothing to undo.")
+  @area = before.area
+  @move_to(before.cursor)
+
+  // The edit may have renamed the village.
+  if @chosen_village is some(name) and @area.junction_named(name) is none {
+    @chosen_village = before.chosen_village
+  }
+}
+
+fn App.snapshot(self) -> Snapshot {
+  Snapshot { area: @area, cursor: @cursor, chosen_village: @chosen_village }
+}
+
+fn App.remember(edit self, take before: Snapshot) { @history.push(Frozen.of(before)) }

@@ -56,6 +56,7 @@ fn editing_keys(edit app: App) {
   if ui.is_pressed(:char('r'), help: "run") { app.start_placing(:run) }
   if ui.is_pressed(:char('m')) { app.start_placing(:move) }
   if ui.is_pressed(:char('d')) { app.delete() }
+  if ui.is_pressed(:char('u')) { app.undo() }
   if ui.is_pressed(:char('c'), help: "close") { app.toggle_run() }
 }
 

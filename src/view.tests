@@ -1,5 +1,7 @@
 // A Session runs the view with no terminal.
+import random
 import ./area { Area, Junction, Spot }
+import ./area_file
 import ./samples { clock, junction, lift, run, two_valleys }
 
 const up = "\x1b[A"
@@ -211,4 +213,74 @@ test "deleting a link leaves its junctions" {
   screen = screen_after("\t d")
   expect screen.contains("Deleted East chair.")
   expect labels(screen) == ["HOME", "any time", "no way", "no way"]
+}
+
+test "u takes back each kind of edit" {
+  var app = App.new(two_valleys())
+  keys = each(
+    "d",
+    " d",
+    "m{up}\r",
+    "eNew\r\r\r",
+    " e\r\r9\r\r",
+    "{up}j\r\r\r",
+    "l\t\r\r\r\r\r",
+    "\t\t c",
+  )
+  _ = press(edit app, keys)
+  expect app.area != two_valleys()
+  _ = press(edit app, "u")
+  expect app.area == two_valleys() and press(edit app, "u").contains("nothing to undo")
+}
+
+test "undoing the renaming of home leaves it as home" {
+  expect screen_after("v\teOrient\r\r\ru").contains("Home: East")
+}
+
+// Each is a key, or the few keys that get through a form.
+const moves: [Str] = [
+  up,
+  down,
+  left,
+  right,
+  "\t",
+  back_tab,
+  " ",
+  "\r",
+  escape,
+  "j",
+  "e",
+  "l",
+  "r",
+  "m",
+  "d",
+  "c",
+  "u",
+  "v",
+  "x",
+  "1",
+  "4",
+  "y",
+  "\r\r\r",
+  "j\r\ry\r",
+  "l\t\r\r\r\r\r",
+  "r\t\r\r\r\r",
+  " c",
+  " d",
+]
+
+test "after any keys, the area can be saved and read back, and undone to the start" (seed: u64) {
+  var rng = random.new(seed), app = App.new(two_valleys()), session = ui.Session.new((40, 16))
+  for _ in 0..40 {
+    session.send_keys(moves[rng.below(moves.size)], uses_alt: false)
+  }
+
+  _ = session.render((edit provider) => with ui.View = edit provider { show(edit app) })
+
+  read = area_file.decode(area_file.encode(app.area))
+  expect read.junctions == app.area.junctions
+  expect read.links == app.area.links.sorted_by(link => link.kind is :run(_))
+
+  for _ in 0..40 { app.undo() }
+  expect app.area == two_valleys()
 }

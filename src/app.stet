@@ -6,7 +6,7 @@ import ./form { BadAnswer, Form }
 import ./timetable { Skier }
 
 // What the keys are being used for.
-pub type Mode = map | route | form(Form) | placing(Placing)
+pub type Mode = map | route | gates | form(Form) | placing(Placing)
 
 // The cursor is choosing a spot, for something that began at junction `start`.
 pub data Placing { purpose: Purpose, start: Size }
@@ -58,6 +58,11 @@ pub fn App.choose_next_village(edit self) {
 
 // Returns the junction that's under the cursor.
 pub fn App.junction(self) -> Size? { @area.junction_at(@cursor) }
+
+pub fn App.open_gates(edit self) {
+  if @skier() is none { return @notice.add("Make a junction a village first.") }
+  @mode = :gates
+}
 
 pub fn App.ways_out(self) -> List<Size> {
   here = @junction()

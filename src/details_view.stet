@@ -5,7 +5,8 @@ import ./app { App }
 import ./area { Level }
 import ./clock_text
 import ./closures
-import ./timetable { Departure, Skier, latest_start, solve }
+import ./gates
+import ./timetable { Departure, Skier, solve }
 import ./wording { departure_text, level_title, link_title }
 
 pub fn show(app: App) {
@@ -39,11 +40,7 @@ fn link_rows(app: App, id: Size) {
 
   end = app.area.junctions[link.to].name
   ui.label("{link.name} to {end}: {link.minutes} min, {facts}", style: Style { bold: true })
-  times_by_level(
-    app,
-    "Take it by",
-    skier => latest_start(link, skier.level, solve(app.area, skier).latest[link.to]),
-  )
+  times_by_level(app, "Take it by", skier => gates.last_starts(app.area, skier)[id])
 }
 
 fn times_by_level(app: App, title: Str, departure: fn(Skier) -> Departure) {

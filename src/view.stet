@@ -6,6 +6,7 @@ import ./area { Level }
 import ./closures
 import ./details_view
 import ./form_view
+import ./gates_view
 import ./itinerary
 import ./map_view
 import ./wording { level_title }
@@ -18,13 +19,19 @@ pub fn show(edit app: App) {
   })
 
   header(app)
-  ui.canvas((edit frame) => map_view.draw(edit frame, app))
-  details_view.show(app)
+  if app.mode is :gates and app.skier() is some(skier) {
+    gates_view.show(app.area, skier)
+  } else {
+    ui.canvas((edit frame) => map_view.draw(edit frame, app))
+    details_view.show(app)
+  }
+
   status_line(app)
   ui.key_help()
   match app.mode {
     :map => map_keys(edit app)
     :route => route_dialog(edit app)
+    :gates => gates_keys(edit app)
     :form(_) => form_dialog(edit app)
     :placing(placing) => placing_keys(edit app, placing)
   }
@@ -45,6 +52,7 @@ fn map_keys(edit app: App) {
   }
 
   editing_keys(edit app)
+  if ui.is_pressed(:char('g'), help: "gates") { app.open_gates() }
   skier_keys(edit app)
   if ui.is_pressed(:char('q'), help: "quit") { ui.quit() }
 }
@@ -58,6 +66,12 @@ fn editing_keys(edit app: App) {
   if ui.is_pressed(:char('d')) { app.delete() }
   if ui.is_pressed(:char('u')) { app.undo() }
   if ui.is_pressed(:char('c'), help: "close") { app.toggle_run() }
+}
+
+fn gates_keys(edit app: App) {
+  skier_keys(edit app)
+  if ui.is_pressed(:escape, help: "back") or ui.is_pressed(:char('g')) { app.mode = :map }
+  if ui.is_pressed(:char('q'), help: "quit") { ui.quit() }
 }
 
 fn placing_keys(edit app: App, placing: Placing) {

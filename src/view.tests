@@ -258,6 +258,7 @@ const moves: [Str] = [
   "u",
   "v",
   "x",
+  "g",
   "1",
   "4",
   "y",
@@ -283,4 +284,19 @@ test "after any keys, the area can be saved and read back, and undone to the sta
 
   for _ in 0..40 { app.undo() }
   expect app.area == two_valleys()
+}
+
+fn has_row(screen: Str, row: Str) -> Bool {
+  screen.lines().any(line => line.replace("│", "").words().list().join(" ") == row)
+}
+
+test "g lists every gate's warning times for the chosen village" {
+  expect has_row(screen_after("g"), "East chair 16:00 don't ride 15:49 15:49 15:49")
+  expect has_row(screen_after("gv"), "West chair 16:30 16:24 16:24 16:24 16:24")
+  expect has_row(
+    screen_after("\t\t cg"),
+    "West chair 16:30 don't ride don't ride don't ride don't ride",
+  )
+  expect screen_after("gg") == screen_after("")
+  expect screen_after("d\tdg").contains("Make a junction a village first.")
 }

@@ -29,3 +29,8 @@ pub fn departure_text(departure: Departure) -> Text {
     :any_time => "any time"
   }
 }
+
+// A gate's sign only says that this lift won't do. There may be another way home from its foot.
+pub fn warning_text(departure: Departure) -> Text {
+  if departure is :no_way { "don't ride" } else { departure_text(departure) }
+}

@@ -1,0 +1,73 @@
+// The warning times for each lift's gate.
+import ./area { Area, Level, Lift, Link }
+import ./journey { arrival, gets_home }
+import ./timetable { Departure, Skier, allows, latest_start, solve }
+
+// Returns, for each link, how late the skier can take it and still get home. For a lift, that's the
+// time to join its queue. It can be earlier than its junction's time, which may use another way
+// out.
+pub fn last_starts(area: Area, skier: Skier) -> List<Departure> {
+  require skier.home < area.junctions.size
+
+  claim result.size == area.links.size
+
+  latest = solve(area, skier).latest
+  area.links.map(link => latest_start(link, skier.level, latest[link.to]))
+}
+
+// `times` has an item for each level, the easiest first.
+pub data Gate { link: Link, lift: Lift, times: List<Departure> }
+
+// Returns the gates in order of their lifts' names, with the times for getting to this village.
+pub fn for_village(area: Area, home: Size) -> List<Gate> {
+  by_level = Level.all.map(level => last_starts(area, Skier { home, level }))
+  var gates = List<Gate>()
+  for id, link in area.links {
+    if link.kind is :lift(lift) {
+      gates.push(Gate { link, lift, times: by_level.map(times => times[id]) })
+    }
+  }
+
+  gates.sort_by(gate => gate.link.name[..])
+  gates
+}
+
+// Joining the queue by the warning time gets the skier onto the lift, and home from its far end.
+pub proof fn heeding_the_sign_gets_home(area: Area, skier: Skier, id: Size, now: Int) {
+  require skier.home < area.junctions.size and id < area.links.size
+  require allows(last_starts(area, skier)[id], now)
+
+  claim gets_home(
+    area,
+    skier.home,
+    skier.level,
+    area.links[id].from,
+    now,
+    [id] + solve(area, skier).route(area, skier, area.links[id].to),
+  )
+
+  timetable.leaving_in_time_gets_home(area, skier, area.links[id].to, arrival(area, now, id))
+}
+
+// After the warning time, no route that begins with this lift gets them home.
+pub proof fn riding_later_never_does(area: Area, skier: Skier, id: Size, now: Int, onward: [Size]) {
+  require skier.home < area.junctions.size and id < area.links.size
+  require now >= 0 and not allows(last_starts(area, skier)[id], now)
+
+  claim not gets_home(area, skier.home, skier.level, area.links[id].from, now, [id] + onward)
+
+  (end, then) = (area.links[id].to, arrival(area, now, id))
+  if not allows(solve(area, skier).latest[end], then) {
+    timetable.leaving_later_never_does(area, skier, end, then, onward)
+  }
+}
+
+pub proof fn closing_a_run_makes_no_warning_later(area: Area, skier: Skier, run: Size, id: Size) {
+  require skier.home < area.junctions.size and id < area.links.size
+  require run < area.links.size and area.links[run].kind is :run(_)
+
+  claim last_starts(area.with_run(run, is_open: false), skier)[id].lateness()
+    <= last_starts(area, skier)[id].lateness()
+
+  timetable.closing_a_run_makes_no_time_later(area, skier, run, area.links[id].to)
+}

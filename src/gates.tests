@@ -1,0 +1,25 @@
+import ./samples { clock, east, junction, lift, peak, run, two_valleys, west }
+
+fn times(area: Area, home: Size) -> List<(Text, List<Int>)> {
+  for_village(area, home).map(gate => (gate.link.name, gate.times.map(time => time.lateness())))
+}
+
+const no_way = -1
+
+test "each gate has a time for each level" {
+  (east_time, west_time) = (clock(15, 49), clock(16, 24))
+  expect times(two_valleys(), west) == [
+    ("East chair", [no_way, east_time, east_time, east_time]),
+    ("West chair", [no_way, west_time, west_time, west_time]),
+  ]
+}
+
+test "a lift that leads into the wrong valley is warned of long before it closes" {
+  var area = two_valleys()
+  area.add_junction(junction("Spur", 9, 0, 2800))
+  area.add_link(lift("Spur drag", peak, 4, closes: clock(17, 0), queue: 2, ride: 5))
+  area.add_link(run("Gully", 4, east, :black, 12))
+
+  // Peak itself can be left at any time. East has to be reached by 15:49.
+  expect times(area, west)[1] == ("Spur drag", [no_way, no_way, no_way, clock(15, 30)])
+}

@@ -22,6 +22,8 @@ pub type App {
   pub notice: Text = "",
   // Why the area isn't saved. This stays until it is.
   pub save_problem: Text? = none,
+  // This asks main to write the signs, since it has the files.
+  pub wants_signs: Bool = false,
   pub level: Level = :blue,
   // This is a name, since a junction's position changes when another is removed.
   chosen_village: Name? = none,

@@ -1,4 +1,4 @@
-// last-lift-home FILE
+// last-lift-home [--signs OUT] FILE
 //
 // Shows the ski area in FILE, with the latest time to leave each junction and still get home.
 // Changes are saved there as they're made.
@@ -9,13 +9,17 @@ import terminal
 import extra/term_ui as ui
 import ./app { App }
 import ./area_file
+import ./signs
 import ./store { Failure, Store }
 import ./view
 
 // Draws a ski area, and shows the latest time to leave any spot and still get home.
-data Options { file: cli.File }
+data Options {
+  file: cli.File,
+  signs: cli.File?,  // print the gate signs to OUT, and not to gate-signs.txt
+}
 
-Options is cli.Cli { file as "FILE" }
+Options is cli.Cli { file as "FILE", signs as "--signs OUT" }
 
 // How long the program has to finish after a signal such as SIGTERM.
 const time_to_stop = 5s
@@ -26,6 +30,8 @@ const screen_options = ui.Options { uses_mouse: false, uses_alt: false }
 // How soon a change is saved, and how often a save that fails is tried again.
 const save_interval = 250ms
 
+data Paths { area: Path, signs: Path }
+
 type State { app: App, store: Store }
 
 fn autosave(path: Path, edit state: State) {
@@ -35,12 +41,38 @@ fn autosave(path: Path, edit state: State) {
   }
 }
 
+// Returns what to tell the planner.
+fn print_signs(paths: Paths, edit state: State) -> Text {
+  text =
+    signs.text(state.app.area) else return "There are no signs until there's a lift and a village."
+  {
+    // A new area's file has to be there before it can be told from the other.
+    if not io.exists(paths.area) { state.store.save(paths.area, state.app.area) }
+    if io.is_same_file(paths.area, paths.signs) {
+      return "Not printed: the signs would replace the area's own file."
+    }
+
+    io.save(paths.signs, text)
+  } catch e {
+    return match e {
+      Failure(failure) => "Not printed: {failure.message}"
+      io.Error(problem) => "Not printed: {problem}"
+    }
+  }
+
+  "The signs are in {paths.signs.display()}."
+}
+
 // Takes over the terminal, runs the view until it ends, and then puts the terminal back.
-fn run_on_screen(path: Path, edit state: State) -> ui.Ending {
+fn run_on_screen(paths: Paths, edit state: State) -> ui.Ending {
   (ending, received) = terminal.full_screen(time_to_stop, screen => with ScreenIo = screen.io() {
     ui.run(edit state, screen_options, (edit draft, edit provider) => with ui.View = edit provider {
       view.show(edit draft.app)
-      autosave(path, edit draft)
+      if replace(edit draft.app.wants_signs, false) {
+        draft.app.notice = print_signs(paths, edit draft)
+      }
+
+      autosave(paths.area, edit draft)
     })
   }) catch e {
     fail Failure { message: "can't use the terminal: {e}" }
@@ -55,7 +87,8 @@ fn run(options: Options) -> ui.Ending {
   path = options.file.path()
   store = Store.open(path)
   var state = State { app: App.new(store.area), store }
-  ending = run_on_screen(path, edit state)
+  signs_path: Path = if options.signs is some(file) { file.path() } else { "gate-signs.txt" }
+  ending = run_on_screen(Paths { area: path, signs: signs_path }, edit state)
   state.store.save(path, state.app.area) catch e {
     Console.print(area_file.encode(state.app.area))
     fail Failure { message: "can't save the area, so it's printed above: {e.message}" }

@@ -7,6 +7,7 @@ import server/scenarios {
 import ./area { Area }
 import ./area_file
 import ./main
+import ./signs
 import ./samples { far_side, homeward, two_valleys }
 
 // The keys that close these runs, from where the cursor starts.
@@ -114,5 +115,35 @@ test "looking at an area doesn't write to its file" with scenarios {
     program = start()
     program.type_text("v3\t q")
     expect program.wait_for_exit(5s) == 0 and read_file("area.json") == by_hand
+  })
+}
+
+test "p prints the signs for the area as it is now" with scenarios {
+  with_area_file(() => {
+    (arguments, path) =
+      each(("area.json", "gate-signs.txt"), ("--signs out.txt area.json", "out.txt"))
+    program = start_command(arguments, has_terminal: true)
+    program.type_text("p{close_homeward}gp")
+    expect shows(program, "don't ride") and shows(program, "The signs are in {path}.")
+    expect read_file(path) == signs.text(two_valleys().with_run(homeward, is_open: false))
+  })
+}
+
+test "the signs never replace the area's file, even a new one" with scenarios {
+  with_area_file(() => {
+    path = each("area.json", "new.json")
+    program = start_command("--signs {path} {path}", has_terminal: true)
+    program.type_text("xp")
+    expect shows(program, "Not printed: the signs would replace")
+    expect not area_file.decode(read_file(path) else "").links.is_empty()
+  })
+}
+
+test "it says so if the signs can't be written" with scenarios {
+  with_area_file(() => {
+    main_host().edit_disk(disk => disk.free_bytes = 0)
+    program = start()
+    program.type_text("p")
+    expect shows(program, "Not printed")
   })
 }

@@ -53,6 +53,7 @@ fn map_keys(edit app: App) {
 
   editing_keys(edit app)
   if ui.is_pressed(:char('g'), help: "gates") { app.open_gates() }
+  if ui.is_pressed(:char('p')) { app.wants_signs = true }
   skier_keys(edit app)
   if ui.is_pressed(:char('q'), help: "quit") { ui.quit() }
 }
@@ -69,6 +70,7 @@ fn editing_keys(edit app: App) {
 }
 
 fn gates_keys(edit app: App) {
+  if ui.is_pressed(:char('p'), help: "print signs") { app.wants_signs = true }
   skier_keys(edit app)
   if ui.is_pressed(:escape, help: "back") or ui.is_pressed(:char('g')) { app.mode = :map }
   if ui.is_pressed(:char('q'), help: "quit") { ui.quit() }

@@ -6,7 +6,7 @@ import ./form { BadAnswer, Form }
 import ./timetable { Skier }
 
 // What the keys are being used for.
-pub type Mode = map | route | gates | form(Form) | placing(Placing)
+pub type Mode = map | route | gates | help | form(Form) | placing(Placing)
 
 // The cursor is choosing a spot, for something that began at junction `start`.
 pub data Placing { purpose: Purpose, start: Size }

@@ -11,8 +11,10 @@ pub fn show(area: Area, skier: Skier) {
   all = gates.for_village(area, skier.home)
   title = "Last time to join each queue and get home to {area.junctions[skier.home].name}"
   ui.panel(title, height: :fill, padding: (1, 0), () => {
-    table_row("Lift", "Closes", Level.all.map(level => level_title(level)), skier.level, Style {
-      underline: true,
+    ui.row(() => {
+      levels = Level.all.map(level => level_title(level))
+      table_row("Lift", "Closes", levels, skier.level, Style { underline: true })
+      ui.label(" ")  // This stands above the list's scrollbar.
     })
 
     ui.scroll_list("gates", all.size, index => {

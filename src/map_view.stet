@@ -16,7 +16,7 @@ const shade = Color.numbered(252)
 const ink = Color.numbered(16)
 const faint_ink = Color.numbered(245)
 const lift_color = Color.numbered(94)
-const route_color = Color.numbered(229)
+const route_color = Color.numbered(227)
 const selection_color = Color.numbered(219)
 
 table run_color(level: Level) -> Color {

@@ -11,6 +11,8 @@ import ./itinerary
 import ./map_view
 import ./wording { level_title }
 
+const help_text: Str = embed "help.txt"
+
 // This runs again after every key, so the state is changed only inside a handler.
 pub fn show(edit app: App) {
   ui.intercept_keys(_ => {
@@ -32,15 +34,17 @@ pub fn show(edit app: App) {
     :map => map_keys(edit app)
     :route => route_dialog(edit app)
     :gates => gates_keys(edit app)
+    :help => help_dialog(edit app)
     :form(_) => form_dialog(edit app)
     :placing(placing) => placing_keys(edit app, placing)
   }
 }
 
 fn map_keys(edit app: App) {
+  if ui.is_pressed(:char('?'), help: "help") { app.mode = :help }
   if app.area.junctions.is_empty() { welcome(edit app) }
   cursor_keys(edit app)
-  if not app.ways_out().is_empty() and ui.is_pressed(:char(' '), help: "ways out") {
+  if not app.ways_out().is_empty() and ui.is_pressed(:char(' '), help: "select") {
     app.select_next_link()
   }
 
@@ -58,15 +62,23 @@ fn map_keys(edit app: App) {
   if ui.is_pressed(:char('q'), help: "quit") { ui.quit() }
 }
 
+// The line of keys has room only for those that suit what's selected. The rest still say why they
+// can't be used.
 fn editing_keys(edit app: App) {
+  is_on_junction = app.junction() is not none and app.selected_link is none
+  is_on_run = app.selected_link is some(id) and app.area.links[id].kind is :run(_)
   if app.junction() is none and ui.is_pressed(:char('j'), help: "new junction") { app.open_form() }
+  if ui.is_pressed(:char('l'), help: listed_if(is_on_junction, "lift")) { app.start_placing(:lift) }
+  if ui.is_pressed(:char('r'), help: listed_if(is_on_junction, "run")) { app.start_placing(:run) }
+  if ui.is_pressed(:char('c'), help: listed_if(is_on_run, "close/open")) { app.toggle_run() }
   if app.junction() is not none and ui.is_pressed(:char('e'), help: "edit") { app.open_form() }
-  if ui.is_pressed(:char('l'), help: "lift") { app.start_placing(:lift) }
-  if ui.is_pressed(:char('r'), help: "run") { app.start_placing(:run) }
   if ui.is_pressed(:char('m')) { app.start_placing(:move) }
   if ui.is_pressed(:char('d')) { app.delete() }
   if ui.is_pressed(:char('u')) { app.undo() }
-  if ui.is_pressed(:char('c'), help: "close") { app.toggle_run() }
+}
+
+fn listed_if(is_listed: Bool, help: Str) -> Str {
+  if is_listed { help } else { "" }
 }
 
 fn gates_keys(edit app: App) {
@@ -91,6 +103,13 @@ fn form_dialog(edit app: App) {
   }
 }
 
+fn help_dialog(edit app: App) {
+  ui.dialog("help", "Keys and symbols", width: :fixed(76), () => {
+    ui.text(help_text.trim_end())
+    if ui.is_pressed(:escape, help: "back") or ui.is_pressed(:char('?')) { app.mode = :map }
+  })
+}
+
 fn route_dialog(edit app: App) {
   (some(skier), some(start)) = (app.skier(), app.junction()) else panic("a route has two ends")
   lines = itinerary.lines(app.area, skier, start)
@@ -110,7 +129,7 @@ fn header(app: App) {
 
   ui.row(gap: 1, () => {
     ui.label("Last Lift Home", style: Style { bold: true })
-    ui.label("Home: {home}", align: :center, width: :fill)
+    ui.label("Home: {home} (v)", align: :center, width: :fill)
     var levels = List<Run>()
     for index, level in Level.all {
       style = Style { reverse: level == app.level }
@@ -166,7 +185,7 @@ fn cursor_keys(edit app: App) {
 }
 
 fn skier_keys(edit app: App) {
-  if ui.is_pressed(:char('v'), help: "village") { app.choose_next_village() }
+  if ui.is_pressed(:char('v')) { app.choose_next_village() }
   for index, digit in "1234".char_list() {
     if ui.is_pressed(:char(digit)) { app.level = Level.all[index] }
   }

@@ -300,3 +300,9 @@ test "g lists every gate's warning times for the chosen village" {
   expect screen_after("gg") == screen_after("")
   expect screen_after("d\tdg").contains("Make a junction a village first.")
 }
+
+test "? shows all of the help, and the line of keys fits in 80 columns" {
+  for line in help_text.lines() { expect screen_after("?").contains(line) }
+  expect screen_after("??") == screen_after("")
+  expect screen_after(each("", " ", "\t\t ", up, "g")).trim_end().ends_with("q quit")
+}

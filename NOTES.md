@@ -24,3 +24,18 @@
 ## Other rules
 - Times are whole minutes of one day, 00:00 to 23:59. A way home that would mean leaving before
   00:00 counts as none. Lifts have no opening time.
+- A lift's queue is the same all day, and a run takes the same time at every level.
+- A lift goes one way, up, down or level. One that can be ridden both ways is drawn twice.
+- "Downhill" goes by the junctions' altitudes, from -500 to 9000 m, and not by where they are on the
+  map. A run between equal altitudes is refused, and so is a change of altitude that would make one.
+- Where routes tie, any of them may be shown, and it needn't be the quickest.
+- No two junctions share a name or a spot. The map has 1,999 spots each way.
+- Deleting a junction deletes its lifts and runs. Undo reaches back to the start of the session.
+- Closures are saved with the area, and their effect is measured against a day with every run open.
+  The chosen village and level aren't saved: a session starts with the first village and blue.
+- A gate's sign covers every village and level, and names the closed runs that it allows for. It says
+  "don't ride" if that lift leads to no way home, even where another way leaves from its foot.
+- If something else changes the file while it's open, the program doesn't write over that. It shows
+  "Not saved", as it does for any save that fails, and keeps trying. If the area is still unsaved at
+  the end, it's printed on standard output, and the exit code is 1.
+- A file with an unknown field, or one that breaks a rule above, is refused with the reason.

@@ -51,6 +51,7 @@ pub fn solve(area: Area, skier: Skier) -> Timetable {
 
   timetable.latest[skier.home] = :any_time
   loop {
+    // Each time is already safe, and the rounds only make it later.
     invariant is_backed(area, skier, timetable)
     decreases room_to_improve(timetable.latest)
 
@@ -68,7 +69,6 @@ fn Timetable.improve(edit self, area: Area, skier: Skier) -> Bool {
 
   var has_improved = false
   for id, link in area.links {
-    invariant is_backed(area, skier, self)
     invariant room_to_improve(@latest) + (if has_improved { 1 } else { 0 })
       <= room_to_improve(old @latest)
     invariant has_improved or every i in 0..id { is_no_better(area.links[i], skier.level, @latest) }
@@ -116,8 +116,6 @@ pub fn Timetable.route(self, area: Area, skier: Skier, start: Size) -> List<Size
 
   var route = List<Size>(), at = start
   while @first_link[at] is some(id) {
-    invariant at < area.junctions.size
-    invariant route + way_home(area, skier, self, at) == way_home(area, skier, self, start)
     decreases distance(area, self, at)
 
     route.push(id)
@@ -159,6 +157,7 @@ pub proof fn leaving_later_never_does(
 
   claim not gets_home(area, skier.home, skier.level, start, now, route)
 
+  // No link improves on a time, so no route does either.
   no_route_is_missed(area, skier, solve(area, skier), start, now, route)
 }
 

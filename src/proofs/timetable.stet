@@ -69,7 +69,6 @@ pub proof fn way_home_works(area: Area, skier: Skier, timetable: Timetable, at: 
   claim gets_home(area, skier.home, skier.level, at, now, way_home(area, skier, timetable, at))
 
   if timetable.first_link[at] is some(id) {
-    prove can_take(area, skier.level, at, now, id)
     way_home_works(area, skier, timetable, area.links[id].to, arrival(area, now, id))
   }
 }

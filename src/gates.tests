@@ -1,4 +1,8 @@
-import ./samples { clock, east, junction, lift, peak, run, two_valleys, west }
+import ./model
+import ./samples {
+  clock, east, four_levels, junction, lift, peak, random_resort, run, two_valleys, west,
+}
+import ./wording { warning_text }
 
 fn times(area: Area, home: Size) -> List<(Text, List<Int>)> {
   for_village(area, home).map(gate => (gate.link.name, gate.times.map(time => time.lateness())))
@@ -22,4 +26,21 @@ test "a lift that leads into the wrong valley is warned of long before it closes
 
   // Peak itself can be left at any time. East has to be reached by 15:49.
   expect times(area, west)[1] == ("Spur drag", [no_way, no_way, no_way, clock(15, 30)])
+}
+
+test "no level is given another's time" {
+  expect times(four_levels(), west)[1]
+    == ("Spur drag", [clock(15, 2), clock(15, 12), clock(15, 22), clock(15, 32)])
+}
+
+test "every lift has a gate, whose times a plain search agrees with" (seed: u64) {
+  area = random_resort(seed)
+  lifts = area.links.filter(link => link.kind is :lift(_)).sorted_by(link => link.name[..])
+  for home in area.villages() {
+    gates = for_village(area, home)
+    expect gates.map(gate => gate.link) == lifts
+    for gate in gates {
+      expect gate.times.map(time => warning_text(time)) == model.warnings(area, home, gate.link)
+    }
+  }
 }

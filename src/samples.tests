@@ -85,3 +85,48 @@ pub fn random_area(seed: u64) -> Area {
 
   area
 }
+
+// Returns `two_valleys` with a drag from Peak to Spur, where each level has its own run to East.
+// The harder the run, the quicker it is, and a green skier can get back to West too.
+pub fn four_levels() -> Area {
+  var area = two_valleys()
+  area.add_junction(junction("Spur", 4, 0, 2800))
+  area.add_link(lift("Spur drag", peak, spur, closes: clock(17, 0), queue: 2, ride: 5))
+  area.add_link(run("Road", spur, east, :green, 40))
+  area.add_link(run("Bowl", spur, east, :blue, 30))
+  area.add_link(run("Face", spur, east, :red, 20))
+  area.add_link(run("Gully", spur, east, :black, 10))
+  area.add_link(run("Track", peak, west, :green, 50))
+  area
+}
+
+pub const spur: Size = 4
+
+// Returns an area as a planner might draw it, with villages and closed runs. Its six junctions are
+// often side by side, and some of its lifts share a name. The harder runs are the quicker ones, so
+// that the levels get different times.
+pub fn random_resort(seed: u64) -> Area {
+  var rng = random.new(seed), area = Area.new(), spots = List.filled_by(12, index => index)
+  rng.shuffle(edit spots)
+  for id, name in ["Alp", "Bec", "Col", "Dru", "Eau", "Fer"] {
+    place = junction(name, 1 + spots[id] % 4, 1 + spots[id] / 4, 1000 + 100 * rng.below(9))
+    area.add_junction(Junction { ..place, is_village: id == 2 or rng.below(4) == 0 })
+  }
+
+  for number in 0..8 + rng.below(12) {
+    (from, to, level) = (rng.below(6), rng.below(6), rng.below(4))
+    link = if area.junctions[to].altitude < area.junctions[from].altitude and rng.below(6) > 0 {
+      run("Run {number}", from, to, Level.all[level], 22 - 7 * level + rng.below(6))
+    } else {
+      closes = clock(16, 0) + rng.below(60)
+      lift("Lift {rng.below(9)}", from, to, closes, queue: rng.below(9), ride: 1 + rng.below(9))
+    }
+
+    area.add_link(link) catch _ { continue }
+    if link.kind is :run(_) and rng.below(4) == 0 {
+      area = area.with_run(area.links.size - 1, is_open: false)
+    }
+  }
+
+  area
+}

@@ -1,3 +1,4 @@
+import ./model
 import ./samples {
   clock, east, east_chair, far_side, gentle, homeward, junction, ledge, lift, peak, random_area,
   run, steep, two_valleys, west,
@@ -52,31 +53,6 @@ test "times don't run over either end of the day" {
   expect two_lifts(clock(0, 0), clock(23, 59)) == :no_way
 }
 
-// The model below skis forward from a given minute, where `solve` works back from home.
-
-// Returns when the skier gets to the end of this link, or none if they can't take it.
-fn model_arrival(area: Area, link: Link, level: Level, now: Int) -> Int? {
-  match link.kind {
-    :lift(it) => if now + it.queue < it.closes { now + it.queue + link.minutes } else { none }
-    :run(it) => {
-      is_downhill = area.junctions[link.from].altitude > area.junctions[link.to].altitude
-      is_suitable = Level.all[..Int(level) + 1].has(it.difficulty)
-      if it.is_open and is_downhill and is_suitable { now + link.minutes } else { none }
-    }
-  }
-}
-
-// Tries every route of up to `links_left` links.
-fn model_gets_home(area: Area, skier: Skier, at: Size, now: Int, links_left: Int) -> Bool {
-  at == skier.home
-    or (links_left > 0
-      and area.links.any(
-        link => link.from == at
-          and model_arrival(area, link, skier.level, now) is some(then)
-          and model_gets_home(area, skier, link.to, then, links_left - 1)
-      ))
-}
-
 test "the time shown works by the route shown, and a minute later nothing does" (
   seed: u64,
   level: Level,
@@ -87,14 +63,14 @@ test "the time shown works by the route shown, and a minute later nothing does" 
     timetable = solve(area, skier)
     for start, departure in timetable.latest {
       if departure is not :any_time {
-        expect not model_gets_home(area, skier, start, departure.lateness() + 1, 5)
+        expect not model.gets_home(area, skier, start, departure.lateness() + 1)
       }
 
       if departure is :no_way { continue }
       var at: Size = start, now = departure.lateness()
       for id in timetable.route(area, skier, start) {
         expect area.links[id].from == at
-        now = model_arrival(area, area.links[id], level, now) else panic("stuck at {at}")
+        now = model.arrival(area, area.links[id], level, now) else panic("stuck at {at}")
         at = area.links[id].to
       }
 

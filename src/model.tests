@@ -1,0 +1,69 @@
+// A slow, plain version of the times, for tests to compare with. It skis forward from a given
+// minute and tries every route, where `solve` works back from home. Keep it apart from the
+// program's code, even for wording.
+import ./area { Area, Level, Link }
+import ./timetable { Skier }
+
+// Returns when the skier gets to the end of this link, or none if they can't take it.
+pub fn arrival(area: Area, link: Link, level: Level, now: Int) -> Int? {
+  match link.kind {
+    :lift(it) => if now + it.queue < it.closes { now + it.queue + link.minutes } else { none }
+    :run(it) => {
+      is_downhill = area.junctions[link.from].altitude > area.junctions[link.to].altitude
+      is_suitable = Level.all[..Int(level) + 1].has(it.difficulty)
+      if it.is_open and is_downhill and is_suitable { now + link.minutes } else { none }
+    }
+  }
+}
+
+pub fn gets_home(area: Area, skier: Skier, at: Size, now: Int) -> Bool {
+  gets_home_within(area, skier, at, now, area.junctions.size - 1)
+}
+
+// Tries every route of up to `links_left` links.
+fn gets_home_within(area: Area, skier: Skier, at: Size, now: Int, links_left: Int) -> Bool {
+  at == skier.home
+    or (links_left > 0
+      and area.links.any(
+        link => link.from == at
+          and arrival(area, link, skier.level, now) is some(then)
+          and gets_home_within(area, skier, link.to, then, links_left - 1)
+      ))
+}
+
+// Returns the label for leaving this junction.
+pub fn leave_by(area: Area, skier: Skier, at: Size) -> Text {
+  last_minute(now => gets_home(area, skier, at, now))
+}
+
+// Returns the label for leaving by this link.
+pub fn take_by(area: Area, skier: Skier, link: Link) -> Text {
+  last_minute(
+    now => arrival(area, link, skier.level, now) is some(then)
+      and gets_home(area, skier, link.to, then)
+  )
+}
+
+// Returns what a lift's gate should say, for green, blue, red and black in that order.
+pub fn warnings(area: Area, home: Size, lift: Link) -> List<Text> {
+  [Level.green, :blue, :red, :black].map(
+    level => take_by(area, Skier { home, level }, lift).replace("no way", "don't ride")
+  )
+}
+
+// It can search by halves, since a route that works at one time also works earlier.
+fn last_minute(works: fn(Int) -> Bool) -> Text {
+  var good = 0, bad = 24 * 60
+  if not works(good) { return "no way" }
+  if works(bad) { return "any time" }
+  while bad - good > 1 {
+    middle = (good + bad) / 2
+    if works(middle) { good = middle } else { bad = middle }
+  }
+
+  time_text(good)
+}
+
+pub fn time_text(minutes: Int) -> Text {
+  "{(minutes / 60).zero_pad(2)}:{(minutes % 60).zero_pad(2)}"
+}

@@ -15,21 +15,49 @@ pub fn last_starts(area: Area, skier: Skier) -> List<Departure> {
   area.links.map(link => latest_start(link, skier.level, latest[link.to]))
 }
 
-// `times` has an item for each level, the easiest first.
-pub data Gate { link: Link, lift: Lift, times: List<Departure> }
+// `id` is the lift's position in the area's links. `times` has an item for each level, the easiest
+// first.
+pub data Gate { id: Size, link: Link, lift: Lift, times: List<Departure> }
+
+// Says whether this is the gate of one of the area's lifts, with each level's own time.
+pub spec fn is_right(area: Area, home: Size, gate: Gate) -> Bool {
+  home < area.junctions.size
+    and gate.id < area.links.size
+    and gate.link == area.links[gate.id]
+    and gate.link.kind == :lift(gate.lift)
+    and gate.times.size == 4
+    and every level: Level {
+      gate.times[Int(level)] == last_starts(area, Skier { home, level })[gate.id]
+    }
+}
 
 // Returns the gates in order of their lifts' names, with the times for getting to this village.
 pub fn for_village(area: Area, home: Size) -> List<Gate> {
+  require home < area.junctions.size
+
+  claim every gate in result { is_right(area, home, gate) }
+  claim result.map(gate => gate.id) == lifts_by_name(area)
+
   by_level = Level.all.map(level => last_starts(area, Skier { home, level }))
-  var gates = List<Gate>()
+  lifts_by_name(area).map(id => {
+    link = area.links[id]
+    :lift(lift) = link.kind else panic("only lifts are listed")
+    Gate { id, link, lift, times: by_level.map(times => times[id]) }
+  })
+}
+
+// Returns the lifts' positions in the area's links.
+pub fn lifts_by_name(area: Area) -> List<Size> {
+  claim every id in result { id < area.links.size and area.links[id].kind is :lift(_) }
+  claim every id in 0..area.links.size { area.links[id].kind is :run(_) or result.has(id) }
+
+  var lifts = List<Size>()
   for id, link in area.links {
-    if link.kind is :lift(lift) {
-      gates.push(Gate { link, lift, times: by_level.map(times => times[id]) })
-    }
+    if link.kind is :lift(_) { lifts.push(id) }
   }
 
-  gates.sort_by(gate => gate.link.name[..])
-  gates
+  lifts.sort_by(id => area.links[id].name[..])
+  lifts
 }
 
 // Joining the queue by the warning time gets the skier onto the lift, and home from its far end.
@@ -70,4 +98,28 @@ pub proof fn closing_a_run_makes_no_warning_later(area: Area, skier: Skier, run:
     <= last_starts(area, skier)[id].lateness()
 
   timetable.closing_a_run_makes_no_time_later(area, skier, run, area.links[id].to)
+}
+
+// The same two rules, for the time that a gate lists under the skier's level.
+pub proof fn a_gate_gives_the_last_safe_time(
+  area: Area,
+  skier: Skier,
+  gate: Gate,
+  now: Int,
+  onward: [Size],
+) {
+  require is_right(area, skier.home, gate) and now >= 0
+
+  claim if allows(gate.times[Int(skier.level)], now) {
+    route = solve(area, skier).route(area, skier, gate.link.to)
+    gets_home(area, skier.home, skier.level, gate.link.from, now, [gate.id] + route)
+  } else {
+    not gets_home(area, skier.home, skier.level, gate.link.from, now, [gate.id] + onward)
+  }
+
+  if allows(gate.times[Int(skier.level)], now) {
+    heeding_the_sign_gets_home(area, skier, gate.id, now)
+  } else {
+    riding_later_never_does(area, skier, gate.id, now, onward)
+  }
 }

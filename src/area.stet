@@ -72,6 +72,9 @@ pub fn Area.junction_named(self, name: Str) -> Size? {
 }
 
 pub fn Area.villages(self) -> List<Size> {
+  claim every id in result { id < @junctions.size and @junctions[id].is_village }
+  claim every id, junction in @junctions { not junction.is_village or result.has(id) }
+
   var villages = List<Size>()
   for id, junction in @junctions {
     if junction.is_village { villages.push(id) }

@@ -5,16 +5,58 @@ import ./area { Area, Level }
 import ./clock_text
 import ./closures
 import ./gates { Gate }
+import ./timetable { Skier }
 import ./wording { level_title, warning_text }
 
 const rule = "=".repeat(72)
 
-// Returns none if the area has no lifts or no villages.
-pub fn text(area: Area) -> Text? {
+// `rows` is the sign's table, cell by cell.
+data Sign { gate: Gate, rows: List<List<Text>> }
+
+// Returns a sign for each lift, in order of their names. There are none if there are no villages.
+fn all_signs(area: Area) -> List<Sign> {
+  claim area.villages().is_empty() or result.map(sign => sign.gate.id) == gates.lifts_by_name(area)
+  claim every sign in result { is_right(area, sign) }
+
   villages = area.villages()
   by_village = villages.map(home => gates.for_village(area, home))
-  first = try by_village.first()
-  if first.is_empty() { return none }
+  first = by_village.first() else return []
+  List.filled_by(first.size, index => {
+    rows =
+      List.filled_by(villages.size, at => village_row(area, villages[at], by_village[at][index]))
+    Sign { gate: first[index], rows: [titles()] + rows }
+  })
+}
+
+// Below the titles, each village has a row. The cell under a level's title has that level's time
+// for riding this lift and getting to that village.
+spec fn is_right(area: Area, sign: Sign) -> Bool {
+  villages = area.villages()
+  villages.size > 0
+    and gates.is_right(area, villages[0], sign.gate)
+    and sign.rows.size == villages.size + 1
+    and (every row in sign.rows { row.size == 5 })
+    and every at, home in villages {
+      sign.rows[at + 1][0] == area.junctions[home].name and every level: Level {
+        time = gates.last_starts(area, Skier { home, level })[sign.gate.id]
+        sign.rows[0][Int(level) + 1] == level_title(level)
+          and sign.rows[at + 1][Int(level) + 1] == warning_text(time)
+      }
+    }
+}
+
+fn titles() -> List<Text> {
+  ["Home village"] + Level.all.map(level => level_title(level))
+}
+
+fn village_row(area: Area, home: Size, gate: Gate) -> List<Text> {
+  [area.junctions[home].name] + gate.times.map(time => warning_text(time))
+}
+
+// Returns none if the area has no lifts or no villages.
+pub fn text(area: Area) -> Text? {
+  signs = all_signs(area)
+  if signs.is_empty() { return none }
 
   // Each sign says which closures it allows for, so that one that's out of date can be spotted.
   closed = closures.closed_runs(area).map(run => run.name)
@@ -24,19 +66,9 @@ pub fn text(area: Area) -> Text? {
     "Closed runs: {closed.join(", ")}."
   }
 
-  var signs = List<Text>()
-  for index, gate in first {
-    var rows: List<List<Text>> = [["Home village"] + Level.all.map(level => level_title(level))]
-    for row, home in villages {
-      rows.push(
-        [area.junctions[home].name] + by_village[row][index].times.map(time => warning_text(time))
-      )
-    }
-
-    signs.push("{heading(area, gate)}\n{unicode.format_table(rows, [])}\n{footer}\n")
-  }
-
-  signs.join("\n")
+  signs
+    .map(sign => "{heading(area, sign.gate)}\n{unicode.format_table(sign.rows, [])}\n{footer}\n")
+    .join("\n")
 }
 
 fn heading(area: Area, gate: Gate) -> Text {

@@ -1,4 +1,5 @@
-import ./samples { homeward, steep, two_valleys }
+import ./model
+import ./samples { four_levels, homeward, random_resort, steep, two_valleys }
 
 test "a sign has a row for each village and a column for each level" {
   expect text(two_valleys()) == """
@@ -40,4 +41,48 @@ test "there are no signs without both a lift and a village" {
   var area = two_valleys()
   for _ in 0..2 { area.remove_link(0) }
   expect text(area) is none
+}
+
+test "each level's time is in its own column" {
+  signs = text(four_levels()) else ""
+  expect signs.contains("""
+    Spur drag: Peak to Spur, closes at 17:00
+
+    To ride this lift and still get home, join the queue no later than:
+
+    Home village  ● green  ■ blue  ▲ red  ◆ black
+    West          15:02    15:12   15:22  15:32
+    East          16:57    16:57   16:57  16:57
+    """)
+}
+
+test "every line of every sign agrees with a plain search" (seed: u64) {
+  area = random_resort(seed)
+  closed = area.links.filter(link => link.kind is :run(run) and not run.is_open)
+  var expected = List<Text>()
+  for link in area.links.sorted_by(link => link.name[..]) {
+    :lift(lift) = link.kind else continue
+    (from, to) = (area.junctions[link.from].name, area.junctions[link.to].name)
+    expected.push("=".repeat(72))
+    expected.push("{link.name}: {from} to {to}, closes at {model.time_text(lift.closes)}")
+    expected.push("To ride this lift and still get home, join the queue no later than:")
+    expected.push("Home village ● green ■ blue ▲ red ◆ black")
+    for home, junction in area.junctions {
+      if junction.is_village {
+        expected.push("{junction.name} {model.warnings(area, home, link).join(" ")}")
+      }
+    }
+
+    expected.push(
+      if closed.is_empty() {
+        "These times are for a day with every run open."
+      } else {
+        "Closed runs: {closed.map(run => run.name).join(", ")}."
+      }
+    )
+  }
+
+  signs = text(area) else ""
+  printed = signs.lines().filter(line => not line.is_blank())
+  expect printed.map(line => line.words().list().join(" ")) == expected
 }

@@ -1,8 +1,43 @@
 // The way home from one junction, step by step, for a skier who leaves at the last safe minute.
-import ./area { Area, Link }
+import ./area { Area, ClockTime, Link }
 import ./clock_text
+import ./journey { arrival, can_take, gets_home }
 import ./timetable { Skier, solve }
 import ./wording { link_title }
+
+// When the skier comes to link `id`, is through its queue if it has one, and gets to its far end.
+data Step { id: Size, starts: Size, boards: Size, ends: Size }
+
+// Times each link of a route, for a skier who sets off at `departure`.
+fn steps(area: Area, route: [Size], departure: ClockTime) -> List<Step> {
+  require every id in route { id < area.links.size }
+
+  claim is_timed(area, route, departure, result)
+
+  var steps = List<Step>(), now: Size = departure
+  for at, id in route {
+    invariant is_timed(area, route[..at], departure, steps)
+    invariant now == if at == 0 { departure } else { steps[at - 1].ends }
+
+    link = area.links[id]
+    boards = if link.kind is :lift(lift) { now + lift.queue } else { now }
+    steps.push(Step { id, starts: now, boards, ends: boards + link.minutes })
+    now = boards + link.minutes
+  }
+
+  steps
+}
+
+// Each step starts as the one before it ends, and takes as long as its queue and its ride.
+spec fn is_timed(area: Area, route: [Size], departure: Int, steps: [Step]) -> Bool {
+  steps.size == route.size and every at, step in steps {
+    step.id == route[at]
+      and step.id < area.links.size
+      and step.starts == (if at == 0 { departure } else { steps[at - 1].ends })
+      and step.ends == arrival(area, step.starts, step.id)
+      and step.boards == step.ends - area.links[step.id].minutes
+  }
+}
 
 pub fn lines(area: Area, skier: Skier, start: Size) -> List<Text> {
   require skier.home < area.junctions.size and start < area.junctions.size
@@ -11,31 +46,83 @@ pub fn lines(area: Area, skier: Skier, start: Size) -> List<Text> {
   if start == skier.home { return ["{home} is home."] }
 
   timetable = solve(area, skier)
-  route = timetable.route(area, skier, start).map(id => area.links[id])
+  route = timetable.route(area, skier, start)
   match timetable.latest[start] {
     :no_way => ["No {skier.level.name} skier can get from {here} to {home}, at any time of day."]
     :any_time => {
       var lines: List<Text> = ["Leave {here} at any time. No lift is needed."]
-      for link in route { lines.push("  {step(area, link)}, {link.minutes} min") }
-      lines + ["Home at {home} after {route.sum(link => Int(link.minutes))} min."]
+      for id in route { lines.push("  {describe(area, area.links[id])}") }
+      lines + ["Home at {home} after {route.sum(id => Int(area.links[id].minutes))} min."]
     }
     :by(departure) => {
-      var lines: List<Text> = ["Leave {here} by {clock_text.format(departure)}."]
-      var now: Size = departure
-      for link in route {
-        lines.push("{clock_text.format(now)}  {step(area, link)}, {link.minutes} min")
-        if link.kind is :lift(lift) {
-          now += lift.queue
-          (boards, closes) = (clock_text.format(now), clock_text.format(lift.closes))
-          lines.push("         queue {lift.queue} min, board at {boards}, closes {closes}")
-        }
-
-        now += link.minutes
-      }
-
-      lines + ["{clock_text.format(now)}  Home at {home}."]
+      timed = steps(area, route, departure)
+      last = timed.last() else panic("a route from anywhere but home has a step")
+      ["Leave {here} by {clock_text.format(departure)}."]
+        + timed.flat_map(step => step_lines(area, step))
+        + ["{clock_text.format(last.ends)}  Home at {home}."]
     }
   }
 }
 
-fn step(area: Area, link: Link) -> Text { "{link_title(link)} to {area.junctions[link.to].name}" }
+fn step_lines(area: Area, step: Step) -> List<Text> {
+  link = area.links[step.id]
+  first = "{clock_text.format(step.starts)}  {describe(area, link)}"
+  :lift(lift) = link.kind else return [first]
+  (boards, closes) = (clock_text.format(step.boards), clock_text.format(lift.closes))
+  [first, "         queue {lift.queue} min, board at {boards}, closes {closes}"]
+}
+
+fn describe(area: Area, link: Link) -> Text {
+  "{link_title(link)} to {area.junctions[link.to].name}, {link.minutes} min"
+}
+
+// A skier who keeps to the steps' times can take each one, and boards each lift before it closes.
+pub proof fn every_step_can_be_taken(
+  area: Area,
+  skier: Skier,
+  start: Size,
+  departure: ClockTime,
+  at: Size,
+) {
+  require skier.home < area.junctions.size and start < area.junctions.size
+  require solve(area, skier).latest[start] == :by(departure)
+
+  claim if steps(area, solve(area, skier).route(area, skier, start), departure).get(at)
+      is some(step) {
+    link = area.links[step.id]
+    can_take(area, skier.level, link.from, step.starts, step.id)
+      and (if link.kind is :lift(lift) { step.boards < lift.closes })
+  }
+
+  route = solve(area, skier).route(area, skier, start)
+  timetable.leaving_in_time_gets_home(area, skier, start, departure)
+  if at < route.size {
+    the_rest_gets_home(area, skier, start, departure, route, steps(area, route, departure), at)
+  }
+}
+
+proof fn the_rest_gets_home(
+  area: Area,
+  skier: Skier,
+  start: Size,
+  departure: Int,
+  route: [Size],
+  steps: [Step],
+  at: Size,
+) {
+  require is_timed(area, route, departure, steps) and at < route.size
+  require gets_home(area, skier.home, skier.level, start, departure, route)
+
+  claim gets_home(
+    area,
+    skier.home,
+    skier.level,
+    area.links[route[at]].from,
+    steps[at].starts,
+    route[at..],
+  )
+
+  if at > 0 {
+    the_rest_gets_home(area, skier, start, departure, route, steps, at - 1)
+  }
+}

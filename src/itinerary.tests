@@ -1,4 +1,8 @@
-import ./samples { ledge, peak, two_valleys, west }
+import ./area { Level }
+import ./model
+import ./samples {
+  clock, east, four_levels, junction, ledge, lift, peak, random_resort, spur, two_valleys, west,
+}
 
 test "each step has its time, and each lift its queue" {
   expect lines(two_valleys(), Skier { home: west, level: :red }, ledge).join("\n") == """
@@ -24,4 +28,66 @@ test "it says when there's nowhere to go" {
   expect lines(two_valleys(), skier, west).join("\n") == "West is home."
   expect lines(two_valleys(), skier, peak).join("\n")
     == "No green skier can get from Peak to West, at any time of day."
+}
+
+test "each lift of a route has its own boarding time" {
+  expect lines(four_levels(), Skier { home: spur, level: :blue }, ledge).join("\n") == """
+    Leave Ledge by 15:24.
+    15:24  ● Gentle to East, 25 min
+    15:49  ╥ East chair to Peak, 8 min
+             queue 10 min, board at 15:59, closes 16:00
+    16:07  ╥ Spur drag to Spur, 5 min
+             queue 2 min, board at 16:09, closes 17:00
+    16:14  Home at Spur.
+    """
+}
+
+test "a journey can end after midnight" {
+  var area = two_valleys()
+  area.add_link(lift("Night bus", east, west, closes: clock(23, 59), queue: 0, ride: 30))
+  expect lines(area, Skier { home: west, level: :green }, east).last() == "00:28+1d  Home at West."
+}
+
+// Skis the route with the model, and writes down each step.
+fn model_lines(area: Area, skier: Skier, start: Size) -> List<Text> {
+  (here, home) = (area.junctions[start].name, area.junctions[skier.home].name)
+  route = solve(area, skier).route(area, skier, start).map(id => area.links[id])
+  titles =
+    route.map(link => "{link_title(link)} to {area.junctions[link.to].name}, {link.minutes} min")
+  label = model.leave_by(area, skier, start)
+  if label == "no way" {
+    return ["No {skier.level.name} skier can get from {here} to {home}, at any time of day."]
+  }
+
+  if label == "any time" {
+    expect route.all(link => link.kind is :run(_))
+    return ["Leave {here} at any time. No lift is needed."]
+      + titles.map(title => "  {title}")
+      + ["Home at {home} after {route.sum(link => Int(link.minutes))} min."]
+  }
+
+  var lines: List<Text> = ["Leave {here} by {label}."]
+  var now: Int = clock_text.parse(label) else panic("{label} isn't a time")
+  for at, link in route {
+    lines.push("{model.time_text(now)}  {titles[at]}")
+    now = model.arrival(area, link, skier.level, now) else panic("{link.name} can't be taken")
+    if link.kind is :lift(it) {
+      (boards, closes) = (model.time_text(now - link.minutes), model.time_text(it.closes))
+      lines.push("         queue {it.queue} min, board at {boards}, closes {closes}")
+    }
+  }
+
+  lines + ["{model.time_text(now)}  Home at {home}."]
+}
+
+test "every line agrees with skiing the route" (seed: u64, level: Level) {
+  area = random_resort(seed)
+  for home in area.villages() {
+    skier = Skier { home, level }
+    for start in 0..area.junctions.size {
+      if start != home {
+        expect lines(area, skier, start) == model_lines(area, skier, start)
+      }
+    }
+  }
 }

@@ -112,6 +112,7 @@ pub fn Timetable.route(self, area: Area, skier: Skier, start: Size) -> List<Size
   proved require is_backed(area, skier, self) and start < area.junctions.size
 
   claim result == way_home(area, skier, self, start)
+  claim every id in result { id < area.links.size }
   claim terminates
 
   var route = List<Size>(), at = start

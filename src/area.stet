@@ -148,6 +148,15 @@ pub fn Area.with_run(self, id: Size, is_open: Bool) -> Area {
 }
 
 pub fn Area.with_every_run_open(self) -> Area {
+  claim result.junctions == @junctions and result.links.size == @links.size
+  claim every id, link in @links {
+    match link.kind {
+      :lift(_) => result.links[id] == link
+      :run(run) => result.links[id]
+        == Link { ..link, kind: :run(Run { difficulty: run.difficulty, is_open: true }) }
+    }
+  }
+
   links = @links.map(link => match link.kind {
     :run(run) => Link { ..link, kind: :run(Run { ..run, is_open: true }) }
     :lift(_) => link

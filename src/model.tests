@@ -67,3 +67,13 @@ fn last_minute(works: fn(Int) -> Bool) -> Text {
 pub fn time_text(minutes: Int) -> Text {
   "{(minutes / 60).zero_pad(2)}:{(minutes % 60).zero_pad(2)}"
 }
+
+// Returns the area as it is on a day with no closures.
+pub fn reopened(area: Area) -> Area {
+  var open = copy area
+  for id, link in area.links {
+    if link.kind is :run(_) { open = open.with_run(id, is_open: true) }
+  }
+
+  open
+}

@@ -169,13 +169,5 @@ pub proof fn closing_a_run_makes_no_time_later(area: Area, skier: Skier, run: Si
   claim solve(area.with_run(run, is_open: false), skier).latest[start].lateness()
     <= solve(area, skier).latest[start].lateness()
 
-  closed = area.with_run(run, is_open: false)
-  after = solve(closed, skier)
-  now = after.latest[start].lateness()
-  if now >= 0 {
-    route = way_home(closed, skier, after, start)
-    way_home_works(closed, skier, after, start, now)
-    route_survives_opening(area, closed, skier, run, start, now, route)
-    no_route_is_missed(area, skier, solve(area, skier), start, now, route)
-  }
+  opening_runs_makes_no_time_earlier(area.with_run(run, is_open: false), area, skier, start)
 }

@@ -100,32 +100,61 @@ pub proof fn no_route_is_missed(
   }
 }
 
-proof fn route_survives_opening(
-  area: Area,
-  closed: Area,
+// Says whether two areas are the same, except that some runs may be open in the second alone.
+pub spec fn only_opens_runs(before: Area, after: Area) -> Bool {
+  after.junctions == before.junctions
+    and after.links.size == before.links.size
+    and every id, link in before.links {
+      after.links[id] == link
+        or (link.kind is :run(run)
+          and after.links[id] == Link { ..link, kind: :run(Run { ..run, is_open: true }) })
+    }
+}
+
+pub proof fn opening_runs_makes_no_time_earlier(
+  before: Area,
+  after: Area,
   skier: Skier,
-  run: Size,
+  start: Size,
+) {
+  require only_opens_runs(before, after)
+  require skier.home < before.junctions.size and start < before.junctions.size
+
+  claim solve(before, skier).latest[start].lateness()
+    <= solve(after, skier).latest[start].lateness()
+
+  timetable = solve(before, skier)
+  now = timetable.latest[start].lateness()
+  if now >= 0 {
+    route = way_home(before, skier, timetable, start)
+    way_home_works(before, skier, timetable, start, now)
+    route_survives_opening(before, after, skier, start, now, route)
+    no_route_is_missed(after, skier, solve(after, skier), start, now, route)
+  }
+}
+
+proof fn route_survives_opening(
+  before: Area,
+  after: Area,
+  skier: Skier,
   at: Int,
   now: Int,
   route: [Size],
 ) {
-  require closed.junctions == area.junctions and closed.links.size == area.links.size
-  require every id in 0..area.links.size { id == run or closed.links[id] == area.links[id] }
-  require run < closed.links.size and closed.links[run].kind is :run(Run { is_open: false, .. })
+  require only_opens_runs(before, after)
 
-  claim if gets_home(closed, skier.home, skier.level, at, now, route) {
-    gets_home(area, skier.home, skier.level, at, now, route)
+  claim if gets_home(before, skier.home, skier.level, at, now, route) {
+    gets_home(after, skier.home, skier.level, at, now, route)
   }
 
-  if route.size > 0 and can_take(closed, skier.level, at, now, route[0]) {
+  if route.size > 0 and can_take(before, skier.level, at, now, route[0]) {
     id = route[0]
     route_survives_opening(
-      area,
-      closed,
+      before,
+      after,
       skier,
-      run,
-      closed.links[id].to,
-      arrival(closed, now, id),
+      before.links[id].to,
+      arrival(before, now, id),
       route[1..],
     )
   }

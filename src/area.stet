@@ -41,12 +41,23 @@ pub fn Run.suits(self, level: Level) -> Bool { @is_open and Int(@difficulty) <= 
 pub data Link { name: Name, from: Size, to: Size, minutes: TravelMinutes, kind: Kind }
 
 pub type Area { pub readonly junctions: List<Junction> = [], pub readonly links: List<Link> = [] }
-  // Every link joins two junctions of this area, and every run goes downhill.
+  // Every link joins two different junctions of this area, and every run goes downhill.
   claim every link in @links { is_well_laid(@junctions, link) }
+  // A file names the ends of its links, and wouldn't be read back if this were broken.
+  claim are_distinct(@junctions)
+
+pub spec fn are_distinct(junctions: [Junction]) -> Bool {
+  every id, junction in junctions {
+    every other_id, other in junctions { id == other_id or not clashes(junction, other) }
+  }
+}
+
+pub spec fn clashes(a: Junction, b: Junction) -> Bool { a.name == b.name or a.spot == b.spot }
 
 pub spec fn is_well_laid(junctions: [Junction], link: Link) -> Bool {
   link.from < junctions.size
     and link.to < junctions.size
+    and link.from != link.to
     and (link.kind is :lift(_) or junctions[link.to].altitude < junctions[link.from].altitude)
 }
 
@@ -84,12 +95,22 @@ pub fn Area.villages(self) -> List<Size> {
 }
 
 pub fn Area.add_junction(edit self, take junction: Junction) {
+  claim fails == (old @junctions).any(other => clashes(other, junction))
+  claim @junctions == if fails { old @junctions } else { old @junctions + [junction] }
+  claim @links == old @links
+
   @check_is_distinct(junction, ignored: none)
   @junctions.push(junction)
 }
 
 pub fn Area.change_junction(edit self, id: Size, take junction: Junction) {
   require id < @junctions.size
+
+  claim if fails { self == old self } else { @junctions[id] == junction and @links == old @links }
+  claim @junctions.size == (old @junctions).size
+  claim every other in 0..@junctions.size {
+    other == id or @junctions[other] == (old @junctions)[other]
+  }
 
   @check_is_distinct(junction, ignored: id)
   var changed = copy @junctions
@@ -101,6 +122,16 @@ pub fn Area.change_junction(edit self, id: Size, take junction: Junction) {
 // Removes its lifts and runs too. The junctions after it move up by one position.
 pub fn Area.remove_junction(edit self, id: Size) {
   require id < @junctions.size
+
+  claim @junctions == (old @junctions)[..id] + (old @junctions)[id + 1..]
+
+  // The other links stay as they were, between the same two junctions.
+  spec kept = (old @links).filter(link => link.from != id and link.to != id)
+  claim @links.size == kept.size and every at, link in @links {
+    @junctions[link.from] == (old @junctions)[kept[at].from]
+      and @junctions[link.to] == (old @junctions)[kept[at].to]
+      and link == Link { ..kept[at], from: link.from, to: link.to }
+  }
 
   @links = @links.filter(link => link.from != id and link.to != id).map(link => Link {
     ..link,
@@ -116,6 +147,10 @@ fn after_removal(id: Size, removed: Size) -> Size {
 }
 
 pub fn Area.add_link(edit self, take link: Link) {
+  claim succeeds == is_well_laid(@junctions, link)
+  claim @links == if fails { old @links } else { old @links + [link] }
+  claim @junctions == old @junctions
+
   check_link(@junctions, link)
   @links.push(link)
 }
@@ -123,12 +158,19 @@ pub fn Area.add_link(edit self, take link: Link) {
 pub fn Area.change_link(edit self, id: Size, take link: Link) {
   require id < @links.size
 
+  claim succeeds == is_well_laid(@junctions, link)
+  claim @links
+    == if fails { old @links } else { (old @links)[..id] + [link] + (old @links)[id + 1..] }
+  claim @junctions == old @junctions
+
   check_link(@junctions, link)
   @links[id] = link
 }
 
 pub fn Area.remove_link(edit self, id: Size) {
   require id < @links.size
+
+  claim @links == (old @links)[..id] + (old @links)[id + 1..] and @junctions == old @junctions
 
   @links.remove(id)
 }

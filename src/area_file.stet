@@ -1,8 +1,10 @@
 // An area as JSON. A file names the ends of its lifts and runs, so that a person can edit it.
+part proofs/area_file
+
 import json { Json }
 import ./area {
   Altitude, Area, Coordinate, Junction, Level, Lift, Link, Name, QueueMinutes, Refusal, Run, Spot,
-  TravelMinutes,
+  TravelMinutes, is_well_laid,
 }
 import ./clock_text
 
@@ -38,56 +40,94 @@ data SavedRun {
 pub data Unreadable { reason: Text }
 
 pub fn encode(area: Area) -> Text {
-  var saved = SavedArea { junctions: [], lifts: [], runs: [] }
-  for Junction { name, spot, altitude, is_village } in area.junctions {
-    saved.junctions.push(SavedJunction {
-      name,
-      x: spot.x,
-      y: spot.y,
-      altitude,
-      village: is_village,
-    })
-  }
+  claim holds(result, to_saved(area))
 
-  for link in area.links {
-    (name, from, to) = (link.name, area.junctions[link.from].name, area.junctions[link.to].name)
-    match link.kind {
-      :lift(lift) => saved.lifts.push(SavedLift {
-        name,
-        from,
-        to,
-        closes: clock_text.format(lift.closes),
-        queue_minutes: lift.queue,
-        ride_minutes: link.minutes,
-      })
-      :run(run) => saved.runs.push(SavedRun {
-        name,
-        from,
-        to,
-        difficulty: run.difficulty,
-        minutes: link.minutes,
-        closed: not run.is_open,
-      })
-    }
-  }
+  json.pretty(json.encode(to_saved(area))) + "\n"
+}
 
-  json.pretty(json.encode(saved)) + "\n"
+fn to_saved(area: Area) -> SavedArea {
+  claim describes(result, area)
+
+  SavedArea {
+    junctions: area.junctions.map(junction => saved_junction(junction)),
+    lifts: area.links.filter(link => link.kind is :lift(_)).map(link => saved_lift(area, link)),
+    runs: area.links.filter(link => link.kind is :run(_)).map(link => saved_run(area, link)),
+  }
+}
+
+fn saved_junction(junction: Junction) -> SavedJunction {
+  Junction { name, spot, altitude, is_village } = junction
+  SavedJunction { name, x: spot.x, y: spot.y, altitude, village: is_village }
+}
+
+fn saved_lift(area: Area, link: Link) -> SavedLift {
+  proved require link.kind is :lift(_) and is_well_laid(area.junctions, link)
+
+  claim is_same_lift(area, result, link)
+
+  :lift(lift) = link.kind else panic("it's a lift")
+  proof clock_text.every_time_reads_back(lift.closes)
+  SavedLift {
+    name: link.name,
+    from: area.junctions[link.from].name,
+    to: area.junctions[link.to].name,
+    closes: clock_text.format(lift.closes),
+    queue_minutes: lift.queue,
+    ride_minutes: link.minutes,
+  }
+}
+
+fn saved_run(area: Area, link: Link) -> SavedRun {
+  proved require link.kind is :run(_) and is_well_laid(area.junctions, link)
+
+  claim is_same_run(area, result, link)
+
+  :run(run) = link.kind else panic("it's a run")
+  SavedRun {
+    name: link.name,
+    from: area.junctions[link.from].name,
+    to: area.junctions[link.to].name,
+    difficulty: run.difficulty,
+    minutes: link.minutes,
+    closed: not run.is_open,
+  }
 }
 
 // The file's contents go through the same edits as the planner's do, so the same rules apply. The
 // lifts come before the runs in the result.
 pub fn decode(bytes: [u8]) -> Area {
+  claim every area: Area {
+    every saved: SavedArea {
+      if holds(bytes, saved) and describes(saved, area) { succeeds and is_same_area(result, area) }
+    }
+  }
+
   saved = json.decode_saved<SavedArea>(bytes) catch e { fail Unreadable { reason: "{e}" } }
   build(saved) catch Refusal(refusal) { fail Unreadable { reason: refusal.message() } }
 }
 
 fn build(saved: SavedArea) -> Area {
+  claim every original: Area {
+    if describes(saved, original) { succeeds and is_same_area(result, original) }
+  }
+
   var area = Area.new()
-  for SavedJunction { name, x, y, altitude, village } in saved.junctions {
+  for at, SavedJunction { name, x, y, altitude, village } in saved.junctions {
+    invariant area.links.is_empty()
+    invariant every original: Area {
+      if describes(saved, original) { area.junctions == original.junctions[..at] }
+    }
+
     area.add_junction(Junction { name, spot: Spot { x, y }, altitude, is_village: village })
   }
 
-  for lift in saved.lifts {
+  for at, lift in saved.lifts {
+    invariant every original: Area {
+      if describes(saved, original) {
+        area.junctions == original.junctions and area.links == lifts_of(original)[..at]
+      }
+    }
+
     closes = clock_text.parse(lift.closes)
       else fail Unreadable { reason: "{lift.name} needs a closing time such as 16:30." }
     area.add_link(Link {
@@ -99,7 +139,14 @@ fn build(saved: SavedArea) -> Area {
     })
   }
 
-  for run in saved.runs {
+  for at, run in saved.runs {
+    invariant every original: Area {
+      if describes(saved, original) {
+        area.junctions == original.junctions
+          and area.links == lifts_of(original) + runs_of(original)[..at]
+      }
+    }
+
     area.add_link(Link {
       name: run.name,
       from: find_junction(area, run.from),
@@ -113,8 +160,15 @@ fn build(saved: SavedArea) -> Area {
 }
 
 fn find_junction(area: Area, name: Str) -> Size {
+  claim every id, junction in area.junctions {
+    if junction.name == name { succeeds and result == id }
+  }
+
   area.junction_named(name) else fail Unreadable { reason: "There's no junction called {name}." }
 }
+
+// Whatever area is saved, its file is accepted, and gives the same junctions, lifts and runs.
+pub proof fn every_area_reads_back(area: Area) { claim is_same_area(decode(encode(area)), area) }
 
 // An invented area of two valleys, for a newcomer to try.
 pub fn example() -> Area {

@@ -16,6 +16,8 @@ pub fn parse(text: Str) -> ClockTime? {
   if hour < 24 and minute < 60 { Int(hour) * 60 + Int(minute) } else { none }
 }
 
+pub proof fn every_time_reads_back(time: ClockTime) { claim parse(format(time)) == time }
+
 expect format(0) == "00:00" and format(989) == "16:29" and format(1445) == "00:05+1d"
 expect parse("9:05") == 545 and parse("23:59") == 1439
 

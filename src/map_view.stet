@@ -61,6 +61,11 @@ fn Window.cell(self, spot: Spot) -> (Int, Int) {
   ((spot.x - @left) * spot_columns + spot_columns / 2, (spot.y - @top) * spot_rows + 1)
 }
 
+// Returns the coordinates of the spot that this column and row are in.
+fn Window.spot_at(self, cell: (Int, Int)) -> (Int, Int) {
+  (@left + cell.0.floor_div(spot_columns), @top + cell.1.floor_div(spot_rows))
+}
+
 fn Window.point(self, spot: Spot) -> Point {
   (column, row) = @cell(spot)
   cell_center(column, row)
@@ -96,19 +101,57 @@ pub fn draw(edit frame: Frame, app: App) {
   draw_scroll_marks(edit frame, app.area, window)
 }
 
-// Returns the cells in an oval around each junction that has no way home.
+// Returns the cells in an oval around each junction that has no way home. An oval is larger than a
+// spot, so it leaves out the spots of the neighbors that do have a way.
 fn shaded_cells(area: Area, effects: [Effect], window: Window) -> Set<(Int, Int)> {
-  half_widths = [4, 7, 7, 4]
-  var cells = Set<(Int, Int)>()
+  require effects.size == area.junctions.size
+
+  claim every id, junction in area.junctions {
+    if effects[id].today is :no_way {
+      not window.shows(junction.spot.x, junction.spot.y) or result.has(window.cell(junction.spot))
+    } else {
+      every cell in result {
+        window.spot_at(cell) != (Int(junction.spot.x), Int(junction.spot.y))
+      }
+    }
+  }
+
+  var shaded = Set<(Int, Int)>(), clear = Set<(Int, Int)>()
   for id, junction in area.junctions {
-    if effects[id].today is not :no_way or not window.shows(junction.spot.x, junction.spot.y) {
-      continue
+    invariant every done in 0..id {
+      spot = area.junctions[done].spot
+      if effects[done].today is :no_way {
+        not window.shows(spot.x, spot.y) or shaded.has(window.cell(spot))
+      } else {
+        clear.has((spot.x, spot.y))
+      }
     }
 
-    (column, row) = window.cell(junction.spot)
-    for line, half_width in half_widths {
-      for across in -half_width..=half_width { cells.add((column + across, row - 2 + line)) }
+    invariant every other in 0..area.junctions.size {
+      spot = area.junctions[other].spot
+      effects[other].today is not :no_way or not clear.has((spot.x, spot.y))
     }
+
+    if effects[id].today is not :no_way {
+      clear.add((junction.spot.x, junction.spot.y))
+    } else if window.shows(junction.spot.x, junction.spot.y) {
+      shaded.extend(oval(window.cell(junction.spot)))
+    }
+  }
+
+  shaded.retain(cell => not clear.has(window.spot_at(cell)))
+  shaded
+}
+
+fn oval(center: (Int, Int)) -> List<(Int, Int)> {
+  claim result.has(center)
+
+  (column, row) = center
+  var cells = List<(Int, Int)>()
+  for line, half_width in [4, 7, 7, 4] {
+    invariant line <= 2 or cells.has(center)
+
+    for across in -half_width..=half_width { cells.push((column + across, row - 2 + line)) }
   }
 
   cells
@@ -135,9 +178,10 @@ fn draw_links(edit frame: Frame, app: App, window: Window, background: fn(Int, I
   for id, link in app.area.links {
     (column, row) = curves[id].middle().cell()
     pen = link_pen(link, app.level)
-    ground = if highlighted.has(id) { color } else { background(column, row) }
-    style = Style { color: pen.color, background: ground, bold: true }
-    frame.put(column - 1, row, "{link_mark(link)}{curves[id].arrow()}", style)
+    for (at, text) in [(column - 1, link_mark(link)), (column, curves[id].arrow())] {
+      ground = if highlighted.has(id) { color } else { background(at, row) }
+      frame.put(at, row, text, Style { color: pen.color, background: ground, bold: true })
+    }
   }
 }
 

@@ -1,0 +1,110 @@
+// These tests read whole screens, cell by cell and with their colors, and compare them with the
+// plain search in model.tests.
+import extra/term_ui as ui
+import extra/tui { Color, Frame, Style }
+import ./app { App }
+import ./area { Area, Junction, Level }
+import ./model
+import ./samples { junction, random_resort, run }
+import ./timetable { Skier }
+import ./view
+
+fn press(edit app: App, keys: Str, size: (Int, Int) = (80, 24)) -> Frame {
+  var session = ui.Session.new(size)
+  session.send_keys(keys, uses_alt: false)
+  session.render((edit provider) => with ui.View = edit provider { view.show(edit app) })
+}
+
+data Cell { char: Char, style: Style }
+
+// Returns the rows between the header and the details.
+fn map_cells(frame: Frame) -> List<List<Cell>> {
+  frame.runs()[1..frame.rows - 5]
+    .map(runs => runs.flat_map(run => run.text.char_list()
+      .map(char => Cell { char, style: run.style })))
+}
+
+fn text_of(cells: [Cell]) -> Text {
+  var text = ""
+  for cell in cells { text.push_char(cell.char) }
+  text
+}
+
+const shade = Color.numbered(252)
+
+// What's drawn in a junction's spot, which is 11 columns by 2 rows.
+data Place { label: Text, is_shaded: Bool }
+
+// Finds the junction by its name, and returns none if that's out of sight.
+fn place(cells: [List<Cell>], name: Str) -> Place? {
+  for row, line in cells {
+    (before, some(_)) = text_of(line).cut_text(name) else continue
+    left = before.char_count() / 11 * 11
+    (above, below) = (line[left..left + 11], cells[row + 1][left..left + 11])
+
+    // A label is the only thing that's written in white.
+    label = text_of(below.filter(cell => cell.style.color == :numbered(255)))
+    return Place {
+      label: label.trim_chars(ascii_set(" []<>^v")),
+      is_shaded: (above + below).any(cell => cell.style.background == shade),
+    }
+  }
+
+  none
+}
+
+fn expected_place(area: Area, skier: Skier, id: Size) -> Place {
+  today = model.leave_by(area, skier, id)
+  mark = if today == model.leave_by(model.reopened(area), skier, id) { "" } else { "▼" }
+  Place {
+    label: if id == skier.home { "HOME" } else { "{mark}{today}" },
+    is_shaded: today == "no way",
+  }
+}
+
+// Chooses one of the villages and a level by their keys, and returns who that should be.
+fn choose_skier(edit app: App, turns: u8, level: Level) -> Skier {
+  villages = app.area.villages()
+  _ = press(edit app, "{"v".repeat(turns % 3)}{Int(level) + 1}")
+  Skier { home: villages[turns % 3 % villages.size], level }
+}
+
+test "every label, mark and shade on the map agrees with a plain search" (
+  seed: u64,
+  turns: u8,
+  level: Level,
+) {
+  var app = App.new(random_resort(seed))
+  skier = choose_skier(edit app, turns, level)
+  cells = map_cells(press(edit app, ""))
+  for id, junction in app.area.junctions {
+    expect place(cells, junction.name) == expected_place(app.area, skier, id)
+  }
+}
+
+test "they still agree when the map has scrolled" (seed: u64, level: Level) {
+  var app = App.new(random_resort(seed))
+  skier = choose_skier(edit app, 0, level)
+  expected = List.filled_by(6, id => expected_place(app.area, skier, id))
+  for _ in 0..6 {
+    cells = map_cells(press(edit app, "\t", (35, 10)))
+    for id, junction in app.area.junctions {
+      shown = place(cells, junction.name)
+      expect shown == expected[id] or (shown is none and junction.spot != app.cursor)
+    }
+  }
+}
+
+test "shade doesn't spill onto a neighbor that has a way home" {
+  var area = Area.new()
+  area.add_junction(Junction { ..junction("Vale", 0, 6, 1000), is_village: true })
+  area.add_junction(junction("Trap", 3, 2, 2000))
+  (x, y) = each((3, 1), (3, 3), (2, 2), (4, 2))
+  area.add_junction(junction("Safe", x, y, 2000))
+  area.add_link(run("Way", 2, 0, :green, 5))
+
+  var app = App.new(area)
+  cells = map_cells(press(edit app, ""))
+  expect place(cells, "Trap") == Place { label: "no way", is_shaded: true }
+  expect place(cells, "Safe") == Place { label: "any time", is_shaded: false }
+}

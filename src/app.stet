@@ -46,6 +46,13 @@ pub fn App.use_example(edit self) {
 
 // Home is the village that was chosen, or else the first one. It's none if there are no villages.
 pub fn App.skier(self) -> Skier? {
+  claim match result {
+    some(skier) => skier.level == @level
+      and skier.home < @area.junctions.size
+      and @area.junctions[skier.home].is_village
+    none => every junction in @area.junctions { not junction.is_village }
+  }
+
   villages = @area.villages()
   chosen = villages.first_where(id => @chosen_village == some(@area.junctions[id].name))
   Skier { home: try (chosen else villages.first()), level: @level }

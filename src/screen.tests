@@ -4,6 +4,7 @@ import extra/term_ui as ui
 import extra/tui { Color, Frame, Style }
 import ./app { App }
 import ./area { Area, Junction, Level }
+import ./itinerary
 import ./model
 import ./samples { junction, random_resort, run }
 import ./timetable { Skier }
@@ -107,4 +108,79 @@ test "shade doesn't spill onto a neighbor that has a way home" {
   cells = map_cells(press(edit app, ""))
   expect place(cells, "Trap") == Place { label: "no way", is_shaded: true }
   expect place(cells, "Safe") == Place { label: "any time", is_shaded: false }
+}
+
+// Returns the screen's rows, without borders and with one space between words.
+fn rows(frame: Frame) -> List<Text> {
+  frame.text().lines().map(line => words(line.replace("│", " ")))
+}
+
+fn words(line: Str) -> Text { line.words().list().join(" ") }
+
+const titles = ["● green", "■ blue", "▲ red", "◆ black"]
+
+fn by_level(time: fn(Level) -> Text) -> Text {
+  Level.all.map(level => "{titles[Int(level)]} {time(level)}").join(" ")
+}
+
+test "the header and the rows below the map agree with a plain search" (
+  seed: u64,
+  turns: u8,
+  level: Level,
+) {
+  area = random_resort(seed)
+  var app = App.new(area)
+  skier = choose_skier(edit app, turns, level)
+  frame = press(edit app, "\t".repeat(turns % 7))
+  id = app.junction() else panic("Tab goes to a junction")
+  expect rows(frame)[0].contains("Home: {area.junctions[skier.home].name} (v)")
+  expect rows(frame)[20]
+    == "Leave by {by_level(it => model.leave_by(area, Skier { ..skier, level: it }, id))}"
+
+  // The chosen level stands out, in the header and among the times.
+  (today, title) = (model.leave_by(area, skier, id), titles[Int(level)])
+  highlighted = ui.highlighted_text(frame).lines().map(line => words(line))
+  expect highlighted[0] == "{Int(level) + 1} {title}" and highlighted.last() == "{title} {today}"
+
+  usual = model.leave_by(model.reopened(area), skier, id)
+  expect rows(frame)[19].ends_with("({usual} with every run open)") == (usual != today)
+
+  for link in area.links.filter(link => link.from == id) {
+    shown = rows(press(edit app, " "))
+    expect shown[19].starts_with(
+      "{link.name} to {area.junctions[link.to].name}: {link.minutes} min"
+    )
+    expect shown[20]
+      == "Take it by {by_level(it => model.take_by(area, Skier { ..skier, level: it }, link))}"
+  }
+}
+
+test "the table of gates agrees with a plain search" (seed: u64, turns: u8, level: Level) {
+  area = random_resort(seed)
+  var app = App.new(area)
+  skier = choose_skier(edit app, turns, level)
+  var expected: List<Text> = ["Lift Closes {titles.join(" ")}"]
+  for link in area.links.sorted_by(link => link.name[..]) {
+    :lift(lift) = link.kind else continue
+    times = model.warnings(area, skier.home, link)
+    expected.push("{link.name} {model.time_text(lift.closes)} {times.join(" ")}")
+  }
+
+  shown = rows(press(edit app, "g", (80, 30)))
+  expect shown[1].contains("get home to {area.junctions[skier.home].name}")
+  expect shown[2..26].filter(row => not row.is_empty()) == expected
+}
+
+test "the route that's shown is for the chosen junction, village and level" (
+  seed: u64,
+  turns: u8,
+  level: Level,
+) {
+  var app = App.new(random_resort(seed))
+  skier = choose_skier(edit app, turns, level)
+  screen = press(edit app, "{"\t".repeat(turns % 7)}\r").text()
+  start = app.junction() else panic("Tab goes to a junction")
+  expect screen.contains("The way home for a {level.name} skier")
+  expect screen.lines().filter_map(line => line.split_text("│").get(1).map(inside => words(inside)))
+    == itinerary.lines(app.area, skier, start).map(line => words(line))
 }

@@ -1,0 +1,31 @@
+import ./samples { two_valleys, steep }
+
+// Returns the marks of the links that are drawn in this way, in the order of the help's legend.
+fn marks(app: App, is_wanted: fn(Style) -> Bool) -> Text {
+  var frame = Frame.new((80, 18))
+  draw(edit frame, app)
+  wanted = frame.runs().flat_map(row => row).filter(run => is_wanted(run.style))
+  text = wanted.map(run => run.text).join("")
+  ["╥", "●", "■", "▲", "◆", "✕"].map(mark => mark.repeat(text.count(mark))).join("")
+}
+
+// Returns an app whose cursor is on Ledge.
+fn at_ledge(take area: Area, level: Level) -> App {
+  var app = App.new(area)
+  app.move_cursor(4, -4)
+  app.level = level
+  app
+}
+
+test "the way home is marked in yellow, and no other link is" {
+  (level, expected) = each((Level.green, ""), (Level.blue, "╥●■"), (Level.red, "╥■▲"))
+  expect marks(at_ledge(two_valleys(), level), style => style.background == route_color) == expected
+}
+
+test "a run is faint if it's closed or too hard, and otherwise has its own color" {
+  closed = two_valleys().with_run(steep, is_open: false)
+  expect marks(at_ledge(two_valleys(), :green), style => style.color == faint_ink) == "■▲"
+  expect marks(at_ledge(two_valleys(), :red), style => style.color == faint_ink) == ""
+  expect marks(at_ledge(closed, :red), style => style.color == faint_ink) == "✕"
+  expect marks(at_ledge(two_valleys(), :red), style => style.color == :numbered(160)) == "▲"
+}

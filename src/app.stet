@@ -29,6 +29,22 @@ pub type App {
   chosen_village: Name? = none,
   history: List<Frozen<Snapshot>> = [],
 }
+  // Every change to the area can be undone, and only an undo takes anything from the history.
+  claim every pub method except [undo] {
+    (@area == old @area and @history == old @history)
+      or is_one_edit_later(old @area, old @history, @history)
+  }
+
+// Says whether `later` is this history, followed by a snapshot of this area.
+spec fn is_one_edit_later(
+  area: Area,
+  history: [Frozen<Snapshot>],
+  later: [Frozen<Snapshot>],
+) -> Bool {
+  later.size == history.size + 1
+    and later[..history.size] == history
+    and later[history.size].area == area
+}
 
 // How things stood before an edit.
 data Snapshot { area: Area, cursor: Spot, chosen_village: Name? }
@@ -92,6 +108,12 @@ pub fn App.select_junction(edit self) { @selected_link = none }
 
 // Closes the selected run, or opens it again.
 pub fn App.toggle_run(edit self) {
+  claim if old @selected_link is some(id) and (old @area).links.get(id)?.kind is some(:run(run)) {
+    @area == (old @area).with_run(id, is_open: not run.is_open)
+  } else {
+    @area == old @area
+  }
+
   if @selected_link is some(id) and @area.links[id].kind is :run(run) {
     @remember(@snapshot())
     @area = @area.with_run(id, is_open: not run.is_open)
@@ -208,6 +230,12 @@ pub fn App.delete(edit self) {
 
 // Takes back the last edit, and puts the cursor where that was made.
 pub fn App.undo(edit self) {
+  claim if (old @history).is_empty() {
+    @area == old @area
+  } else {
+    is_one_edit_later(@area, @history, old @history)
+  }
+
   before = @history.pop() else return @notice.add("There's nothing to undo.")
   @area = before.area
   @move_to(before.cursor)

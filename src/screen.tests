@@ -96,6 +96,31 @@ test "they still agree when the map has scrolled" (seed: u64, level: Level) {
   }
 }
 
+type Edit = next_junction | next_link | close_or_open | delete | undo | next_village
+
+table key(made: Edit) -> Str {
+  :next_junction => "\t"
+  :next_link     => " "
+  :close_or_open => " c"
+  :delete        => "d"
+  :undo          => "u"
+  :next_village  => "v"
+}
+
+type Edits = List<Edit> where it.size <= 12
+
+test "the map is up to date after every edit" (seed: u64, level: Level, edits: Edits) {
+  var app = App.new(random_resort(seed))
+  _ = choose_skier(edit app, 0, level)
+  for made in edits {
+    cells = map_cells(press(edit app, key(made)))
+    skier = app.skier() else continue
+    for id, junction in app.area.junctions {
+      expect place(cells, junction.name) == expected_place(app.area, skier, id)
+    }
+  }
+}
+
 test "shade doesn't spill onto a neighbor that has a way home" {
   var area = Area.new()
   area.add_junction(Junction { ..junction("Vale", 0, 6, 1000), is_village: true })

@@ -233,6 +233,20 @@ test "u takes back each kind of edit" {
   expect app.area == two_valleys() and press(edit app, "u").contains("nothing to undo")
 }
 
+test "u takes back one edit at a time" {
+  var app = App.new(two_valleys()), earlier = List<Area>()
+  for keys in ["\t\t c", "e\r1\r\r", "d", "eTop\r\r\r", "m{right}\r", "d"] {
+    earlier.push(app.area)
+    _ = press(edit app, keys)
+    expect app.area != earlier[earlier.size - 1]
+  }
+
+  for area in reverse earlier {
+    _ = press(edit app, "u")
+    expect app.area == area
+  }
+}
+
 test "undoing the renaming of home leaves it as home" {
   expect screen_after("v\teOrient\r\r\ru").contains("Home: East")
 }

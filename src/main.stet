@@ -13,6 +13,9 @@ import ./signs
 import ./store { Failure, Store }
 import ./view
 
+// The area's file is only written by the store, which looks at what's there first.
+claim never uses files except [Store.open, Store.save, print_signs]
+
 // Draws a ski area, and shows the latest time to leave any spot and still get home.
 data Options {
   file: cli.File,
@@ -36,13 +39,21 @@ type State { app: App, store: Store }
 
 fn autosave(path: Path, edit state: State) {
   if not state.store.holds(state.app.area) and ui.every("save", save_interval) {
-    state.app.save_problem = none
     state.store.save(path, state.app.area) catch e { state.app.save_problem = "{e.message}" }
+  }
+
+  // Printing the signs can save the area too.
+  if state.app.save_problem is not none and state.store.holds(state.app.area) {
+    state.app.save_problem = none
   }
 }
 
 // Returns what to tell the planner.
 fn print_signs(paths: Paths, edit state: State) -> Text {
+  // The signs never take the place of the area.
+  claim before io.save(path, _) { last io.is_same_file(paths.area, path) returned false }
+  claim never uses files except [Store.save, io.exists, io.is_same_file, io.save]
+
   text =
     signs.text(state.app.area) else return "There are no signs until there's a lift and a village."
   {

@@ -59,6 +59,50 @@ test "a change is saved however the program ends" with scenarios {
   })
 }
 
+test "a change that's only just been made is saved when the program is stopped" with scenarios {
+  with_area_file(() => {
+    program = start()
+    expect shows(program, "HOME")
+    program.type_text(close_homeward)
+    _ = tasks.sleep(50ms)
+    expect saved_area() == two_valleys()
+    match each(0..3) {
+      0 => program.signal(:hup)
+      1 => program.signal(:term)
+      else => program.close_input()
+    }
+
+    expect program.wait_for_exit(10s) is not none
+    expect saved_area() == two_valleys().with_run(homeward, is_open: false)
+  })
+}
+
+test "a change is saved while a dialog is open" with scenarios {
+  with_area_file(() => {
+    program = start()
+    program.type_text("{close_homeward}{each("?", "\r", "e", "g", "m")}")
+    _ = tasks.sleep(1s)
+    expect saved_area() == two_valleys().with_run(homeward, is_open: false)
+  })
+}
+
+test "an edit by hand isn't written over, and the unsaved area is printed whole" with scenarios {
+  with_area_file(() => {
+    program = start()
+    program.type_text(close_homeward)
+    _ = tasks.sleep(1s)
+
+    // Putting back what the file held at first counts as a change too.
+    by_hand = each("half an edit", area_file.encode(two_valleys()))
+    write_file("area.json", by_hand)
+    program.type_text(" cq")
+    expect program.wait_for_exit(5s) == 1 and read_file("area.json") == by_hand
+
+    unsaved = two_valleys().with_run(homeward, is_open: false).with_run(far_side, is_open: false)
+    expect program.terminal_output().replace("\r\n", "\n").contains(area_file.encode(unsaved))
+  })
+}
+
 test "of two planners who change the file at once, one is saved and the other is told"
     with scenarios {
   with_area_file(() => {
@@ -145,5 +189,21 @@ test "it says so if the signs can't be written" with scenarios {
     program = start()
     program.type_text("p")
     expect shows(program, "Not printed")
+  })
+}
+
+test "the warning goes once a new area is saved, even if printing the signs saved it"
+    with scenarios {
+  with_area_file(() => {
+    main_host().edit_disk(disk => disk.free_bytes = 0)
+    program = start_command("new.json", has_terminal: true)
+    program.type_text("x")
+    expect shows(program, "Not saved")
+
+    main_host().edit_disk(disk => disk.free_bytes = 1 << 20)
+    program.type_text("p")
+    _ = tasks.sleep(1s)
+    expect read_file("new.json") == area_file.encode(area_file.example())
+    expect shows(program, "The signs are in") and not shows(program, "Not saved")
   })
 }

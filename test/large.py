@@ -41,15 +41,17 @@ def make_area():
 
 
 def press(terminal, keys, expected):
-    """Types the keys, waits for the text, and prints how long that took."""
+    """Types the keys, waits for the text, and prints how long that took.
+
+    It types nothing while it waits, not even Ctrl-L, since any key clears a notice and puts off the
+    next frame. Only changes are drawn, so the text has to be new.
+    """
     start, output = time.monotonic(), b""
     os.write(terminal, keys.encode())
     while expected.encode() not in output:
         assert time.monotonic() - start < 30, f"{keys!r} didn't show {expected!r}"
         if select.select([terminal], [], [], 0.5)[0]:
             output += os.read(terminal, 1 << 16)
-        else:
-            os.write(terminal, b"\x0c")  # Only changes are drawn, so ask for the whole screen.
     print(f"{keys!r}: {time.monotonic() - start:.2f} s")
 
 

@@ -22,6 +22,11 @@ test "the way home is marked in yellow, and no other link is" {
   expect marks(at_ledge(two_valleys(), level), style => style.background == route_color) == expected
 }
 
+test "the yellow way home goes round a closed run" {
+  app = at_ledge(two_valleys().with_run(steep, is_open: false), :red)
+  expect marks(app, style => style.background == route_color) == "╥●■"
+}
+
 test "a run is faint if it's closed or too hard, and otherwise has its own color" {
   closed = two_valleys().with_run(steep, is_open: false)
   expect marks(at_ledge(two_valleys(), :green), style => style.color == faint_ink) == "■▲"

@@ -113,6 +113,7 @@ fn build(saved: SavedArea) -> Area {
 
   var area = Area.new()
   for at, SavedJunction { name, x, y, altitude, village } in saved.junctions {
+    // Each loop rebuilds one more part of the area that was saved: junctions, lifts and then runs.
     invariant area.links.is_empty()
     invariant every original: Area {
       if describes(saved, original) { area.junctions == original.junctions[..at] }

@@ -16,6 +16,7 @@ fn steps(area: Area, route: [Size], departure: ClockTime) -> List<Step> {
 
   var steps = List<Step>(), now: Size = departure
   for at, id in route {
+    // The steps so far are right, and the next one starts as the last of them ends.
     invariant is_timed(area, route[..at], departure, steps)
     invariant now == if at == 0 { departure } else { steps[at - 1].ends }
 
@@ -101,6 +102,7 @@ pub proof fn every_step_can_be_taken(
   }
 }
 
+// From any step, at its time, the rest of the route still gets the skier home.
 proof fn the_rest_gets_home(
   area: Area,
   skier: Skier,

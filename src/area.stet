@@ -106,6 +106,9 @@ pub fn Area.add_junction(edit self, take junction: Junction) {
 pub fn Area.change_junction(edit self, id: Size, take junction: Junction) {
   require id < @junctions.size
 
+  spec wanted = (old @junctions)[..id] + [old junction] + (old @junctions)[id + 1..]
+  claim succeeds
+    == (are_distinct(wanted) and every link in old @links { is_well_laid(wanted, link) })
   claim if fails { self == old self } else { @junctions[id] == junction and @links == old @links }
   claim @junctions.size == (old @junctions).size
   claim every other in 0..@junctions.size {

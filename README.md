@@ -23,18 +23,48 @@ The file is made if it's new, and each change is saved as you go. The terminal s
 deletes and `u` undoes. The file is JSON that can be edited by hand, as in src/example.json.
 
 ## What's proved
-These hold for every area, village and level. src/journey.stet says what "gets home" means.
+These hold for every area, village and level. src/journey.stet says what "gets home" means. The
+proofs are about the answers that the code gives, and don't rule out a panic in place of an answer.
+
+**The times**
 - A skier who leaves a junction by its time, and follows its route, gets home. They're through every
   queue before that lift closes, and take only runs that are open, downhill and within their level.
 - After that time no route gets them home, and where there's "no way" none does at any time.
 - The same two things hold of the warning time for joining each lift's queue.
 - Closing a run makes no junction's time and no warning time later.
-- No edit or file can give an area a run that doesn't go downhill.
 - The search for the times ends, and no route goes round in a circle.
 
+**What's made from them**
+- Every lift has a gate, which lists each level's own warning time.
+- If there's a village, every lift has a sign, with a row for each village. The cell under a level's
+  title has that level's time for that lift and village. Wording a time and laying out the sign, with
+  its heading and its list of closed runs, are only tested.
+- A route's steps are timed with every queue and ride before them. For a skier who leaves at the last
+  safe minute, each boarding time is before that lift closes. Choosing the route and the minute to
+  time, and writing the steps out, are only tested.
+- The times that the map is given are today's, and a time counts as changed (▼) exactly when it's
+  earlier than with every run open. Drawing the labels is only tested.
+- Given those times, the shade covers the middle of each junction in sight that has no way home, and
+  no part of the spot of one that has a way. Placing the spots on the screen, and painting the shade,
+  are only tested.
+
+**The area**
+- No edit or file can give an area a run that doesn't go downhill, a lift that ends where it starts,
+  or two junctions with the same name or spot.
+- Adding, changing or deleting a junction, a lift or a run leaves the rest alone, apart from a deleted
+  junction's own lifts and runs. An edit is refused only if it would break the rule above, and then it
+  changes nothing. Turning keys and a form's answers into those edits is only tested.
+- Every change to the area is kept for undo, and an undo brings back the area from before the latest.
+- The JSON that's written for any area reads back with the same junctions, lifts and runs, the lifts
+  first. Getting it onto the disk and back is only tested.
+- The signs are only written after a check has found that their file isn't the area's. No code uses
+  files except to open the area, save it and print the signs.
+
 ## What's only tested
-The proofs are about the times and routes as they're worked out. Putting them on the map, in the
-shading, in a route's steps and on the signs is only tested. So are the keys, the forms, undo, and
-reading and saving the file, which is tried with a full disk, crashes and two planners at once. The
-times are also compared with a plain search of every route on random areas, and the built program is
-run on an area of 2,000 junctions and 6,000 lifts and runs.
+- **What's shown and printed.** On random areas of six junctions, the map's labels, marks and shade,
+  the rows below it, the table of gates, a route's steps and the signs are compared with a plain
+  search of every route (src/model.tests). The yellow route, the runs' colors, the keys and the forms
+  are tried on examples.
+- **Saving,** with a full disk, crashes, signals, a closed terminal, a file that's edited by hand and
+  two planners at once. So is refusing a bad file and leaving it alone.
+- **Size.** The built program is run on an area of 2,000 junctions and 6,000 lifts and runs.

@@ -2,7 +2,7 @@
 import tasks
 import extra/tui
 import server/scenarios {
-  HostProcess, becomes_true, main_host, read_file, start_command, write_file,
+  HostProcess, becomes_true, main_host, read_file, remove_file, start_command, write_file,
 }
 import ./area { Area }
 import ./area_file
@@ -103,6 +103,22 @@ test "an edit by hand isn't written over, and the unsaved area is printed whole"
   })
 }
 
+test "work that was saved and then written over is reported at the end" with scenarios {
+  with_area_file(() => {
+    program = start()
+    program.type_text(close_homeward)
+    _ = tasks.sleep(1s)
+
+    // An editor that still has the old area open saves it.
+    write_file("area.json", area_file.encode(two_valleys()))
+    program.type_text("q")
+    expect program.wait_for_exit(5s) == 1 and saved_area() == two_valleys()
+
+    drawn = two_valleys().with_run(homeward, is_open: false)
+    expect program.terminal_output().replace("\r\n", "\n").contains(area_file.encode(drawn))
+  })
+}
+
 test "of two planners who change the file at once, one is saved and the other is told"
     with scenarios {
   with_area_file(() => {
@@ -180,6 +196,16 @@ test "the signs never replace the area's file, even a new one" with scenarios {
     program.type_text("xp")
     expect shows(program, "Not printed: the signs would replace")
     expect not area_file.decode(read_file(path) else "").links.is_empty()
+  })
+}
+
+test "the signs don't take the place of an area's file that's been removed" with scenarios {
+  with_area_file(() => {
+    program = start_command("--signs area.json area.json", has_terminal: true)
+    expect shows(program, "HOME")
+    remove_file("area.json")
+    program.type_text("p")
+    expect shows(program, "Not printed: the signs would replace") and saved_area() == two_valleys()
   })
 }
 

@@ -4,11 +4,11 @@ import extra/tui
 import server/scenarios {
   HostProcess, becomes_true, main_host, read_file, remove_file, start_command, write_file,
 }
-import ./area { Area }
+import ./area { Area, Junction }
 import ./area_file
 import ./main
 import ./signs
-import ./samples { far_side, homeward, two_valleys }
+import ./samples { far_side, homeward, two_valleys, west }
 
 // The keys that close these runs, from where the cursor starts.
 const close_homeward = "\t\t c"
@@ -116,6 +116,62 @@ test "work that was saved and then written over is reported at the end" with sce
 
     drawn = two_valleys().with_run(homeward, is_open: false)
     expect program.terminal_output().replace("\r\n", "\n").contains(area_file.encode(drawn))
+  })
+}
+
+// What the planner does, and what something else does to her file meanwhile.
+type Event = rename | print | pause | overwrite | remove
+
+// `other_contents` is what something else has left in the file, if that's still there.
+data Outcome { drawn: Area, other_contents: Text? = none }
+
+fn play(program: HostProcess, events: [Event]) -> Outcome {
+  expect shows(program, "HOME")
+  var outcome = Outcome { drawn: two_valleys() }
+  for number, event in events {
+    match event {
+      :rename => {
+        program.type_text("eWest {number}\r\r\r")
+        renamed = Junction { ..outcome.drawn.junctions[west], name: "West {number}" }
+        outcome.drawn.change_junction(west, renamed)
+      }
+      :print => program.type_text("p")
+      :pause => _ = tasks.sleep(1s)
+      :overwrite => {
+        contents = "edit {number}"
+        write_file("area.json", contents)
+        outcome.other_contents = contents
+      }
+      :remove => {
+        remove_file("area.json")
+        outcome.other_contents = none
+      }
+    }
+
+    _ = tasks.sleep(30ms)
+  }
+
+  outcome
+}
+
+test "whatever is done to the file, and whenever, nobody's work is lost" with scenarios {
+  with_area_file(() => {
+    events = [each(Event.all), each(Event.all), each(Event.all)]
+    signs_path = each("signs.txt", "area.json")
+    program = start_command("--signs {signs_path} area.json", has_terminal: true)
+    Outcome { drawn, other_contents } = play(program, events)
+    program.type_text("q")
+    exit_code = program.wait_for_exit(5s)
+
+    if other_contents is not none { expect read_file("area.json") == other_contents }
+    if not events.has(:rename) {
+      expect exit_code == 0
+    } else if other_contents is none {
+      expect exit_code == 0 and saved_area() == drawn
+    } else {
+      expect exit_code == 1
+      expect program.terminal_output().replace("\r\n", "\n").contains(area_file.encode(drawn))
+    }
   })
 }
 

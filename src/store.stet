@@ -38,6 +38,9 @@ pub fn Store.open(path: Path) -> Store {
 pub fn Store.holds(self, area: Area) -> Bool { @area == area and not @has_failed }
 
 pub fn Store.save(edit self, path: Path, area: Area) {
+  // Something else may have changed the file since the last save, so no save takes it on trust.
+  claim if succeeds { io.update returned _ }
+
   if @holds(area) { return }
 
   bytes = area_file.encode(area).into_bytes()

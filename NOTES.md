@@ -38,7 +38,9 @@
   The chosen village and level aren't saved: a session starts with the first village and blue.
 - A gate's sign covers every village and level, and names the closed runs that it allows for. It says
   "don't ride" if that lift leads to no way home, even where another way leaves from its foot.
-- If something else changes the file while it's open, the program doesn't write over that. It shows
-  "Not saved", as it does for any save that fails, and keeps trying. If the area is still unsaved at
-  the end, it's printed on standard output, and the exit code is 1.
+- If something else changes the file while it's open, the program doesn't write over that. From the
+  next edit it shows "Not saved", as it does for any save that fails, and keeps trying. A file that's
+  been removed is made again by the next save.
+- A session that changed the area checks the file again at the end. If the area isn't there and can't
+  be saved, it's printed on standard output, and the exit code is 1.
 - A file with an unknown field, or one that breaks a rule above, is refused with the reason.

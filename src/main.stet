@@ -14,7 +14,7 @@ import ./store { Failure, Store }
 import ./view
 
 // The area's file is only written by the store, which looks at what's there first.
-claim never uses files except [Store.open, Store.save, print_signs]
+claim never uses files except [Store.open, Store.is_safe_to_leave, Store.save, print_signs]
 
 // Draws a ski area, and shows the latest time to leave any spot and still get home.
 data Options {
@@ -57,7 +57,7 @@ fn print_signs(paths: Paths, edit state: State) -> Text {
   text =
     signs.text(state.app.area) else return "There are no signs until there's a lift and a village."
   {
-    // A new area's file has to be there before it can be told from the other.
+    // The area's file has to be there before it can be told from the other.
     if not io.exists(paths.area) { state.store.save(paths.area, state.app.area) }
     if io.is_same_file(paths.area, paths.signs) {
       return "Not printed: the signs would replace the area's own file."
@@ -100,6 +100,8 @@ fn run(options: Options) -> ui.Ending {
   var state = State { app: App.new(store.area), store }
   signs_path: Path = if options.signs is some(file) { file.path() } else { "gate-signs.txt" }
   ending = run_on_screen(Paths { area: path, signs: signs_path }, edit state)
+  if state.store.is_safe_to_leave(path, state.app.area) { return ending }
+
   state.store.save(path, state.app.area) catch e {
     Console.print(area_file.encode(state.app.area))
     fail Failure { message: "can't save the area, so it's printed above: {e.message}" }

@@ -11,6 +11,8 @@ pub type Store {
   // effect, so there can be more than one.
   own_contents: List<List<u8>>,
   has_failed: Bool = false,
+  // Until a change has been saved, the file holds none of this session's work.
+  has_saved_work: Bool = false,
 }
 
 pub data Failure { message: LogLine }
@@ -34,14 +36,22 @@ pub fn Store.open(path: Path) -> Store {
   Store { area, own_contents: [bytes] }
 }
 
-// Returns whether the file is known to hold this area.
+// Returns whether the file held this area when it was last read or saved.
 pub fn Store.holds(self, area: Area) -> Bool { @area == area and not @has_failed }
+
+// Returns whether the program can end now without losing any work. It looks at the file, which
+// something else may have replaced or removed.
+pub fn Store.is_safe_to_leave(self, path: Path, area: Area) -> Bool {
+  if not @holds(area) { return false }
+  if not @has_saved_work { return true }
+
+  contents = io.read(path) catch _ { return false }
+  @own_contents.has(contents)
+}
 
 pub fn Store.save(edit self, path: Path, area: Area) {
   // Something else may have changed the file since the last save, so no save takes it on trust.
   claim if succeeds { io.update returned _ }
-
-  if @holds(area) { return }
 
   bytes = area_file.encode(area).into_bytes()
   @has_failed = true
@@ -56,5 +66,5 @@ pub fn Store.save(edit self, path: Path, area: Area) {
     fail Failure { message: "{e}" }
   }
 
-  self = Store { area, own_contents: [bytes] }
+  self = Store { area, own_contents: [bytes], has_saved_work: @has_saved_work or area != @area }
 }

@@ -2,13 +2,14 @@
 import tasks
 import extra/tui
 import server/scenarios {
-  HostProcess, becomes_true, main_host, read_file, remove_file, start_command, write_file,
+  HostProcess, becomes_true, count_files_containing, main_host, read_file, remove_file,
+  start_command, write_file,
 }
 import ./area { Area, Junction }
 import ./area_file
 import ./main
 import ./signs
-import ./samples { far_side, homeward, two_valleys, west }
+import ./samples { far_side, homeward, junction, two_valleys, west }
 
 // The keys that close these runs, from where the cursor starts.
 const close_homeward = "\t\t c"
@@ -193,6 +194,41 @@ test "of two planners who change the file at once, one is saved and the other is
     loser.type_text("q")
     expect winner.wait_for_exit(5s) == 0 and loser.wait_for_exit(5s) == 1
     expect loser.terminal_output().contains(`"closed": true`)
+  })
+}
+
+test "areas that can't be saved are each kept in a file, however their sessions end"
+    with scenarios {
+  with_area_file(() => {
+    path = each("area.json", "no-such-folder/area.json")
+    remove_file("area.json")
+    programs = List.filled_by(3, _ => start_command(path, has_terminal: true))
+    expect programs.all(program => shows(program, "An empty map"))
+    write_file("area.json", "someone else's")
+    for number, program in programs { program.type_text("jDrawn by {number}\r\r\r") }
+    expect programs.all(program => shows(program, "Not saved"))
+
+    // They all end at once.
+    ending = each(0..5)
+    for program in programs {
+      match ending {
+        0 => program.type_text("q")
+        1 => program.type_text("\x03")
+        2 => program.signal(:term)
+        3 => program.signal(:hup)
+        else => program.close_input()
+      }
+    }
+
+    for number, program in programs {
+      expect program.wait_for_exit(10s) is some(code) and code != 0
+
+      var drawn = Area.new()
+      drawn.add_junction(junction("Drawn by {number}", 3, 1, 2750))
+      expect count_files_containing(area_file.encode(drawn)) == 1
+    }
+
+    expect read_file("area.json") == "someone else's"
   })
 }
 

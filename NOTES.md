@@ -42,5 +42,6 @@
   next edit it shows "Not saved", as it does for any save that fails, and keeps trying. A file that's
   been removed is made again by the next save.
 - A session that changed the area checks the file again at the end. If the area isn't there and can't
-  be saved, it's printed on standard output, and the exit code is 1.
+  be saved, it's kept in unsaved-areas/ and printed on standard output. The exit code is then 1,
+  unless a signal ended the program.
 - A file with an unknown field, or one that breaks a rule above, is refused with the reason.

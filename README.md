@@ -10,6 +10,9 @@ see what that changes, and print a sign with the warning times for each lift gat
 The file is made if it's new, and each change is saved as you go. The terminal should have at least
 80 columns and 24 rows. Press `?` for all of the keys and symbols.
 
+If the area can't be saved when the program ends, it's kept in the current folder as
+unsaved-areas/1.json, or the next free number. Open that like any other area.
+
 **To look around,** press `x` on the empty map for an example area.
 - `v` chooses the home village, and `1` to `4` the level, from green to black.
 - The arrows and Tab move the cursor, and Enter shows the way home from a junction.
@@ -58,7 +61,7 @@ proofs are about the answers that the code gives, and don't rule out a panic in 
 - The JSON that's written for any area reads back with the same junctions, lifts and runs, the lifts
   first. Getting it onto the disk and back is only tested.
 - The signs are only written after a check has found that their file isn't the area's. No code uses
-  files except to open the area, save it and print the signs.
+  files except to open the area, save it or a copy of it, and print the signs.
 
 ## What's only tested
 - **What's shown and printed.** On random areas of six junctions, the map's labels, marks and shade,

@@ -8,13 +8,20 @@ import screen_io { ScreenIo }
 import terminal
 import extra/term_ui as ui
 import ./app { App }
+import ./area { Area }
 import ./area_file
 import ./signs
-import ./store { Failure, Store }
+import ./store { Failure, Store, keep_copy }
 import ./view
 
 // The area's file is only written by the store, which looks at what's there first.
-claim never uses files except [Store.open, Store.is_safe_to_leave, Store.save, print_signs]
+claim never uses files except [
+  Store.open,
+  Store.is_safe_to_leave,
+  Store.save,
+  keep_copy,
+  print_signs,
+]
 
 // Draws a ski area, and shows the latest time to leave any spot and still get home.
 data Options {
@@ -94,6 +101,19 @@ fn run_on_screen(paths: Paths, edit state: State) -> ui.Ending {
   ending
 }
 
+// Puts an area that can't be saved where the planner can get it back, and returns what to tell her.
+fn rescue(area: Area) -> LogLine {
+  // The copy comes first, since the terminal may be gone.
+  whereabouts: LogLine = {
+    "It's printed above, and kept in {keep_copy(area)}."
+  } catch e {
+    "It's only printed above, since a copy failed too: {e}"
+  }
+
+  Console.print(area_file.encode(area))
+  whereabouts
+}
+
 fn run(options: Options) -> ui.Ending {
   path = options.file.path()
   store = Store.open(path)
@@ -103,8 +123,8 @@ fn run(options: Options) -> ui.Ending {
   if state.store.is_safe_to_leave(path, state.app.area) { return ending }
 
   state.store.save(path, state.app.area) catch e {
-    Console.print(area_file.encode(state.app.area))
-    fail Failure { message: "can't save the area, so it's printed above: {e.message}" }
+    whereabouts = rescue(state.app.area)
+    fail Failure { message: "can't save the area: {e.message}. {whereabouts}" }
   }
 
   ending

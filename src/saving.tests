@@ -232,6 +232,30 @@ test "areas that can't be saved are each kept in a file, however their sessions 
   })
 }
 
+test "the last message says where an unsaved area is, even if no copy could be made"
+    with scenarios {
+  with_area_file(() => {
+    program = start()
+    expect shows(program, "HOME")
+    write_file("area.json", "someone else's")
+    write_file("unsaved-areas/1.json", "an earlier copy")
+    is_full = each(false, true)
+    if is_full { main_host().edit_disk(disk => disk.free_bytes = 0) }
+    program.type_text("{close_homeward}q")
+    expect program.wait_for_exit(5s) == 1
+
+    unsaved = area_file.encode(two_valleys().with_run(homeward, is_open: false))
+    expect program.terminal_output().replace("\r\n", "\n").contains(unsaved)
+    expect read_file("unsaved-areas/1.json") == "an earlier copy"
+    if is_full {
+      expect program.stderr().contains("It's only printed above")
+    } else {
+      expect program.stderr().contains("unsaved-areas/2.json")
+      expect read_file("unsaved-areas/2.json") == unsaved
+    }
+  })
+}
+
 test "a save that fails on a full disk is tried again" with scenarios {
   with_area_file(() => {
     main_host().edit_disk(disk => disk.free_bytes = 0)

@@ -68,3 +68,22 @@ pub fn Store.save(edit self, path: Path, area: Area) {
 
   self = Store { area, own_contents: [bytes], has_saved_work: @has_saved_work or area != @area }
 }
+
+// Saves an area that its own file can't take, under the first number that's free. Returns where.
+pub fn keep_copy(area: Area) -> Path {
+  // A copy never replaces an earlier one, or any other file.
+  claim never uses files except [io.make_folders, io.save_new]
+
+  io.make_folders("unsaved-areas")
+  text = area_file.encode(area)
+  var number = 1
+  loop {
+    path: Path = "unsaved-areas/{number}.json"
+    io.save_new(path, text, wait: longest_wait) catch io.Error { reason: :exists, .. } {
+      number += 1
+      continue
+    }
+
+    return path
+  }
+}

@@ -1,5 +1,7 @@
 import ./model
-import ./samples { four_levels, homeward, random_resort, steep, two_valleys }
+import ./samples {
+  clock, four_levels, homeward, lift, peak, random_resort, steep, two_valleys, west,
+}
 
 test "a sign has a row for each village and a column for each level" {
   expect text(two_valleys()) == """
@@ -33,6 +35,12 @@ test "each sign allows for the closed runs, and names them" {
     text(two_valleys().with_run(homeward, is_open: false).with_run(steep, is_open: false)) else ""
   expect signs.count("Closed runs: Homeward, Steep.") == 2
   expect signs.count("West          don't ride  don't ride  don't ride  don't ride") == 2
+}
+
+test "two lifts that run side by side under one name have different headings" {
+  var area = two_valleys()
+  area.add_link(lift("West chair", west, peak, closes: clock(16, 30), queue: 25, ride: 12))
+  expect Set.of(all_signs(area).map(sign => heading(area, sign.gate))).size == 3
 }
 
 test "there are no signs without both a lift and a village" {

@@ -315,6 +315,20 @@ test "g lists every gate's warning times for the chosen village" {
   expect screen_after("d\tdg").contains("Make a junction a village first.")
 }
 
+test "the table of gates tells apart two lifts that were given the same suggested name" {
+  var app = App.new(two_valleys())
+  _ = press(edit app, "l\t\t\t\r\r\r\r\r{back_tab}{back_tab}l\t\t\r\r\r\r\r")
+  expect app.area.links.count(link => link.name == "Ledge lift") == 2
+
+  screen = press(edit app, "g")
+  expect screen.contains("West to Ledge") and screen.contains("East to Ledge")
+}
+
+test "the table of gates shows the end of a long name" {
+  screen = screen_after(" eGrande Rochette express north\r\r\r\rg")
+  expect screen.contains("north")
+}
+
 test "? shows all of the help, and the line of keys fits in 80 columns" {
   for line in help_text.lines() { expect screen_after("?").contains(line) }
   expect screen_after("??") == screen_after("")

@@ -130,3 +130,22 @@ pub fn random_resort(seed: u64) -> Area {
 
   area
 }
+
+// Returns a `random_resort` whose lifts are hard to tell apart. They have one of two long names,
+// all close at 16:30, and each has a twin that differs in its queue, its ride or its name.
+pub fn lookalike_resort(seed: u64) -> Area {
+  var rng = random.new(seed), area = random_resort(seed)
+  for id, link in copy area.links {
+    :lift(it) = link.kind else continue
+    name: Name = "Grande Rochette express {rng.below(2)}"
+    first = lift(name, link.from, link.to, clock(16, 30), it.queue, link.minutes)
+    area.change_link(id, first)
+    area.add_link(match rng.below(3) {
+      0 => Link { ..first, kind: :lift(Lift { closes: clock(16, 30), queue: it.queue + 10 }) }
+      1 => Link { ..first, minutes: link.minutes + 30 }
+      else => Link { ..first, name: "{name} bis" }
+    })
+  }
+
+  area
+}

@@ -6,7 +6,7 @@ import ./app { App }
 import ./area { Area, Junction, Level }
 import ./itinerary
 import ./model
-import ./samples { junction, random_resort, run }
+import ./samples { junction, lookalike_resort, random_resort, run }
 import ./timetable { Skier }
 import ./view
 
@@ -194,6 +194,26 @@ test "the table of gates agrees with a plain search" (seed: u64, turns: u8, leve
   shown = rows(press(edit app, "g", (80, 30)))
   expect shown[1].contains("get home to {area.junctions[skier.home].name}")
   expect shown[2..26].filter(row => not row.is_empty()) == expected
+}
+
+// `about` is all that the table says of a gate, apart from its warning times.
+data GateEntry { about: Text, times: Text }
+
+test "gates that could be taken for each other in the table give the same times" (seed: u64) {
+  var app = App.new(lookalike_resort(seed)), entries = List<GateEntry>()
+  for row in rows(press(edit app, "g", (80, 200)))[3..197] {
+    // An entry begins with the row that has its closing time.
+    if row.cut_text("16:30") is (name, some(times)) {
+      entries.push(GateEntry { about: name, times })
+    } else if not row.is_empty() {
+      entries[entries.size - 1].about.add(row)
+    }
+  }
+
+  expect entries.size == app.area.links.count(link => link.kind is :lift(_))
+  for entry in entries {
+    expect entries.all(other => other.about != entry.about or other.times == entry.times)
+  }
 }
 
 test "the route that's shown is for the chosen junction, village and level" (

@@ -1,6 +1,7 @@
 import ./model
 import ./samples {
-  clock, four_levels, homeward, lift, peak, random_resort, steep, two_valleys, west,
+  clock, four_levels, homeward, lift, lookalike_resort, peak, random_resort, steep, two_valleys,
+  west,
 }
 
 test "a sign has a row for each village and a column for each level" {
@@ -41,6 +42,14 @@ test "two lifts that run side by side under one name have different headings" {
   var area = two_valleys()
   area.add_link(lift("West chair", west, peak, closes: clock(16, 30), queue: 25, ride: 12))
   expect Set.of(all_signs(area).map(sign => heading(area, sign.gate))).size == 3
+}
+
+test "signs that could be taken for each other give the same times" (seed: u64) {
+  var times_by_heading = Map<Text, Text>()
+  for sign in (text(lookalike_resort(seed)) else "").split_text(rule) {
+    (top, some(times)) = sign.cut_text("Home village") else continue
+    expect times_by_heading.get_or_insert(top, times.trim()) == times.trim()
+  }
 }
 
 test "there are no signs without both a lift and a village" {

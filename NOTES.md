@@ -30,8 +30,8 @@
   map. A run between equal altitudes is refused, and so is a change of altitude that would make one.
 - Where routes tie, any of them may be shown, and it needn't be the quickest.
 - No two junctions share a name or a spot. The map has 1,999 spots each way.
-- Lifts and runs may share a name. The table of gates shows only a lift's name, and its sign also
-  names its ends.
+- Lifts and runs may share a name, but two gates that read alike never give different times. A sign
+  has its lift's ends, ride and queue, and so does the table of gates where a name is shared.
 - A file lists the lifts before the runs, so they come first among the ways out once it's reopened.
 - Deleting a junction deletes its lifts and runs. Undo reaches back to the start of the session.
 - Closures are saved with the area, and their effect is measured against a day with every run open.

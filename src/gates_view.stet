@@ -5,7 +5,7 @@ import ./area { Area, Level }
 import ./clock_text
 import ./gates
 import ./timetable { Skier }
-import ./wording { level_title, warning_text }
+import ./wording { level_title, lift_details, warning_text }
 
 pub fn show(area: Area, skier: Skier) {
   all = gates.for_village(area, skier.home)
@@ -21,13 +21,16 @@ pub fn show(area: Area, skier: Skier) {
       gate = all[index]
       times = gate.times.map(time => warning_text(time))
       table_row(gate.link.name, clock_text.format(gate.lift.closes), times, skier.level, Style {})
+      if all.count(other => other.link.name == gate.link.name) > 1 {
+        ui.text("  {lift_details(area, gate.link, gate.lift)}", style: Style { dim: true })
+      }
     })
   })
 }
 
 fn table_row(lift: Str, closes: Str, by_level: [Text], chosen: Level, style: Style) {
   ui.row(gap: 2, () => {
-    ui.label(lift, style: style, width: :fill)
+    ui.text(lift, style: style, width: :fill)
     ui.label(closes, style: style, width: :fixed(6))
     for index, text in by_level {
       ui.label(text, style: Style { ..style, bold: index == Int(chosen) }, width: :fixed(10))

@@ -189,11 +189,15 @@ test "the table of gates agrees with a plain search" (seed: u64, turns: u8, leve
     :lift(lift) = link.kind else continue
     times = model.warnings(area, skier.home, link)
     expected.push("{link.name} {model.time_text(lift.closes)} {times.join(" ")}")
+    if area.links.count(other => other.name == link.name) > 1 {
+      (from, to) = (area.junctions[link.from].name, area.junctions[link.to].name)
+      expected.push("{from} to {to}, {link.minutes} min, queue {lift.queue} min")
+    }
   }
 
-  shown = rows(press(edit app, "g", (80, 30)))
+  shown = rows(press(edit app, "g", (80, 50)))
   expect shown[1].contains("get home to {area.junctions[skier.home].name}")
-  expect shown[2..26].filter(row => not row.is_empty()) == expected
+  expect shown[2..46].filter(row => not row.is_empty()) == expected
 }
 
 // `about` is all that the table says of a gate, apart from its warning times.

@@ -6,7 +6,7 @@ import ./clock_text
 import ./closures
 import ./gates { Gate }
 import ./timetable { Skier }
-import ./wording { level_title, warning_text }
+import ./wording { level_title, lift_details, warning_text }
 
 const rule = "=".repeat(72)
 
@@ -72,10 +72,10 @@ pub fn text(area: Area) -> Text? {
 }
 
 fn heading(area: Area, gate: Gate) -> Text {
-  (from, to) = (area.junctions[gate.link.from].name, area.junctions[gate.link.to].name)
   """
     {rule}
-    {gate.link.name}: {from} to {to}, closes at {clock_text.format(gate.lift.closes)}
+    {gate.link.name}, closes at {clock_text.format(gate.lift.closes)}
+    {lift_details(area, gate.link, gate.lift)}
 
     To ride this lift and still get home, join the queue no later than:
 

@@ -7,7 +7,8 @@ import ./samples {
 test "a sign has a row for each village and a column for each level" {
   expect text(two_valleys()) == """
     ========================================================================
-    East chair: East to Peak, closes at 16:00
+    East chair, closes at 16:00
+    East to Peak, 8 min, queue 10 min
 
     To ride this lift and still get home, join the queue no later than:
 
@@ -18,7 +19,8 @@ test "a sign has a row for each village and a column for each level" {
     These times are for a day with every run open.
 
     ========================================================================
-    West chair: West to Peak, closes at 16:30
+    West chair, closes at 16:30
+    West to Peak, 12 min, queue 5 min
 
     To ride this lift and still get home, join the queue no later than:
 
@@ -63,7 +65,8 @@ test "there are no signs without both a lift and a village" {
 test "each level's time is in its own column" {
   signs = text(four_levels()) else ""
   expect signs.contains("""
-    Spur drag: Peak to Spur, closes at 17:00
+    Spur drag, closes at 17:00
+    Peak to Spur, 5 min, queue 2 min
 
     To ride this lift and still get home, join the queue no later than:
 
@@ -81,7 +84,8 @@ test "every line of every sign agrees with a plain search" (seed: u64) {
     :lift(lift) = link.kind else continue
     (from, to) = (area.junctions[link.from].name, area.junctions[link.to].name)
     expected.push("=".repeat(72))
-    expected.push("{link.name}: {from} to {to}, closes at {model.time_text(lift.closes)}")
+    expected.push("{link.name}, closes at {model.time_text(lift.closes)}")
+    expected.push("{from} to {to}, {link.minutes} min, queue {lift.queue} min")
     expected.push("To ride this lift and still get home, join the queue no later than:")
     expected.push("Home village ● green ■ blue ▲ red ◆ black")
     for home, junction in area.junctions {

@@ -1,5 +1,5 @@
 // The words and symbols that the screen and the printed signs share.
-import ./area { Level, Link }
+import ./area { Area, Level, Lift, Link }
 import ./clock_text
 import ./timetable { Departure }
 
@@ -21,6 +21,13 @@ pub fn link_mark(link: Link) -> Str {
 }
 
 pub fn link_title(link: Link) -> Text { "{link_mark(link)} {link.name}" }
+
+// With its closing time, this is all that a lift's warning times depend on. So it tells apart any
+// two lifts of one name whose times differ.
+pub fn lift_details(area: Area, link: Link, lift: Lift) -> Text {
+  (from, to) = (area.junctions[link.from].name, area.junctions[link.to].name)
+  "{from} to {to}, {link.minutes} min, queue {lift.queue} min"
+}
 
 pub fn departure_text(departure: Departure) -> Text {
   match departure {

@@ -251,6 +251,10 @@ test "undoing the renaming of home leaves it as home" {
   expect screen_after("v\teOrient\r\r\ru").contains("Home: East")
 }
 
+test "so does undoing the renaming of a village that has been chosen since" {
+  expect screen_after("\teOrient\r\r\rvu").contains("Home: East")
+}
+
 // Each is a key, or the few keys that get through a form.
 const moves: [Str] = [
   up,

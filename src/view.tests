@@ -255,6 +255,25 @@ test "so does undoing the renaming of a village that has been chosen since" {
   expect screen_after("\teOrient\r\r\rvu").contains("Home: East")
 }
 
+// These choose home, undo, and rename, make, unmake and delete villages.
+const village_moves: [Str] = ["v", "u", "\teNew\r\r\r", "\te\r\ry\r", "eOld\r\rn\r", "d"]
+
+// Returns how many villages there are, and which of them is home.
+fn home_among_villages(app: App) -> (Size, Size?) {
+  villages = app.area.villages()
+  (villages.size, villages.find_where(id => app.skier()?.home == some(id)))
+}
+
+test "home only moves if another is chosen, or a village comes or goes" {
+  var app = App.new(two_valleys())
+  for _ in 0..4 {
+    (keys, before) = (village_moves[each(0..village_moves.size)], home_among_villages(app))
+    _ = press(edit app, "{keys}{escape}", (20, 8))
+    after = home_among_villages(app)
+    expect keys == "v" or after.0 != before.0 or after == before
+  }
+}
+
 // Each is a key, or the few keys that get through a form.
 const moves: [Str] = [
   up,

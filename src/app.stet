@@ -237,13 +237,18 @@ pub fn App.undo(edit self) {
   }
 
   before = @history.pop() else return @notice.add("There's nothing to undo.")
+
+  // If the edit renamed the village, it had its old name on the same spot. If the edit added it,
+  // the earlier choice comes back.
+  if @chosen_village is some(name)
+      and @area.junction_named(name) is some(id)
+      and before.area.junction_named(name) is none {
+    renamed = before.area.junction_at(@area.junctions[id].spot)
+    @chosen_village = renamed.map(at => before.area.junctions[at].name) else before.chosen_village
+  }
+
   @area = before.area
   @move_to(before.cursor)
-
-  // The edit may have renamed the village.
-  if @chosen_village is some(name) and @area.junction_named(name) is none {
-    @chosen_village = before.chosen_village
-  }
 }
 
 fn App.snapshot(self) -> Snapshot {

@@ -60,8 +60,9 @@ proofs are about the answers that the code gives, and don't rule out a panic in 
 - Every change to the area is kept for undo, and an undo brings back the area from before the latest.
 - The JSON that's written for any area reads back with the same junctions, lifts and runs, the lifts
   first. Getting it onto the disk and back is only tested.
-- The signs are only written after a check has found that their file isn't the area's. No code uses
-  files except to open the area, save it or a copy of it, and print the signs.
+- The signs are only written once the area's file has been found or saved, and a check has found that
+  theirs is another. No code uses files except to read the area, save it or a copy of it, and print
+  the signs.
 
 ## What's only tested
 - **What's shown and printed.** On random areas of six junctions, the map's labels, marks and shade,

@@ -57,14 +57,18 @@ fn autosave(path: Path, edit state: State) {
 
 // Returns what to tell the planner.
 fn print_signs(paths: Paths, edit state: State) -> Text {
-  // The signs never take the place of the area.
+  // The signs never take the place of the area. A missing file isn't the same as any other, so the
+  // area's has to be there first.
   claim before io.save(path, _) { last io.is_same_file(paths.area, path) returned false }
+  claim before io.is_same_file(path, _) {
+    io.exists(path) returned true or Store.save(path: path) returned _
+  }
+
   claim never uses files except [Store.save, io.exists, io.is_same_file, io.save]
 
   text =
     signs.text(state.app.area) else return "There are no signs until there's a lift and a village."
   {
-    // The area's file has to be there before it can be told from the other.
     if not io.exists(paths.area) { state.store.save(paths.area, state.app.area) }
     if io.is_same_file(paths.area, paths.signs) {
       return "Not printed: the signs would replace the area's own file."

@@ -9,6 +9,17 @@
   and the patrol's last sweep aren't counted.
 - **What is a gate's warning time?** We take it to be the last minute to join that lift's queue,
   ride it, and still get home. That can be long before the lift closes.
+- **Should the route shown be the quickest or easiest of those that tie?** We show any of them. A
+  black skier can be sent down a 90-minute black run beside a 5-minute green one.
+- **Does any lift run past midnight?** We say no. A closing time of 00:30 is taken as that morning's,
+  so its sign says 00:24 or so, and the lift is no way home in the evening.
+- **Should names that look alike be refused?** Only junctions with exactly the same name are. A file
+  can have villages "Vale" and "Vale ", which a sign can't tell apart. Runs to one junction are given
+  the same suggested name, and "Closed runs: Vale run" doesn't say which. Refusing those would also
+  refuse some files that open today.
+- **Should the program follow changes that others make to its file?** It doesn't. If a colleague
+  closes a run in the file, the map and the signs go on using the area that was opened, with no
+  warning until the next edit.
 
 ## Rules that must always hold
 1. If I leave at the time shown, or earlier, and follow the route shown, I get home. I'm through
@@ -28,7 +39,6 @@
 - A lift goes one way, up, down or level. One that can be ridden both ways is drawn twice.
 - "Downhill" goes by the junctions' altitudes, from -500 to 9000 m, and not by where they are on the
   map. A run between equal altitudes is refused, and so is a change of altitude that would make one.
-- Where routes tie, any of them may be shown, and it needn't be the quickest.
 - No two junctions share a name or a spot. The map has 1,999 spots each way.
 - Lifts and runs may share a name, but two gates that read alike never give different times. A sign
   has its lift's ends, ride and queue, and so does the table of gates where a name is shared.
@@ -36,6 +46,7 @@
 - Deleting a junction deletes its lifts and runs. Undo reaches back to the start of the session.
 - Closures are saved with the area, and their effect is measured against a day with every run open.
   The chosen village and level aren't saved: a session starts with the first village and blue.
+- Home only moves if another village is chosen, or if an edit or an undo adds or removes a village.
 - A gate's sign covers every village and level, and names the closed runs that it allows for. It says
   "don't ride" if that lift leads to no way home, even where another way leaves from its foot.
 - If something else changes the file while it's open, the program doesn't write over that. From the
@@ -43,5 +54,6 @@
   been removed is made again by the next save.
 - A session that changed the area checks the file again at the end. If the area isn't there and can't
   be saved, it's kept in unsaved-areas/ and printed on standard output. The exit code is then 1,
-  unless a signal ended the program.
+  unless a signal ended the program. Unsaved work is still lost if the program is killed outright, or
+  if the terminal is closed when no copy can be made, as on a full disk.
 - A file with an unknown field, or one that breaks a rule above, is refused with the reason.

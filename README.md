@@ -68,7 +68,9 @@ proofs are about the answers that the code gives, and don't rule out a panic in 
 - **What's shown and printed.** On random areas of six junctions, the map's labels, marks and shade,
   the rows below it, the table of gates, a route's steps and the signs are compared with a plain
   search of every route (src/model.tests). The yellow route, the runs' colors, the keys and the forms
-  are tried on examples.
-- **Saving,** with a full disk, crashes, signals, a closed terminal, a file that's edited by hand and
-  two planners at once. So is refusing a bad file and leaving it alone.
+  are tried on examples. Gates that read alike are checked to give the same times.
+- **Which village is home.** It's proved to be a village, and tested to be the one that was chosen.
+- **Saving,** with a full disk, crashes, signals, a closed terminal, a file that's edited by hand or
+  removed, and two planners at once. So is keeping a copy of an area that can't be saved, and refusing
+  a bad file and leaving it alone.
 - **Size.** The built program is run on an area of 2,000 junctions and 6,000 lifts and runs.

@@ -1,22 +1,10 @@
 # Notes
 
 ## Open questions about the spec
-- **Is boarding in the closing minute "before it closes"?** We say no, which is the safer reading.
-  A lift that closes at 16:30 takes its last rider at 16:29, so with a queue of 10 minutes its gate
-  has to be reached by 16:19.
-- **Is there a time by which everyone must be home?** The spec gives closing times only to lifts.
-  So a junction from which the skier can get home on runs alone is labeled "any time", and darkness
-  and the patrol's last sweep aren't counted.
-- **What is a gate's warning time?** We take it to be the last minute to join that lift's queue,
-  ride it, and still get home. That can be long before the lift closes.
 - **Should the route shown be the quickest or easiest of those that tie?** We show any of them. A
   black skier can be sent down a 90-minute black run beside a 5-minute green one.
-- **Does any lift run past midnight?** We say no. A closing time of 00:30 is taken as that morning's,
-  so its sign says 00:24 or so, and the lift is no way home in the evening.
-- **Should names that look alike be refused?** Only junctions with exactly the same name are. A file
-  can have villages "Vale" and "Vale ", which a sign can't tell apart. Runs to one junction are given
-  the same suggested name, and "Closed runs: Vale run" doesn't say which. Refusing those would also
-  refuse some files that open today.
+- **Should a sign say which run is closed?** Runs to one junction are given the same suggested name,
+  and "Closed runs: Vale run" doesn't say which.
 - **Should the program follow changes that others make to its file?** It doesn't. If a colleague
   closes a run in the file, the map and the signs go on using the area that was opened, with no
   warning until the next edit.
@@ -35,11 +23,19 @@
 ## Other rules
 - Times are whole minutes of one day, 00:00 to 23:59. A way home that would mean leaving before
   00:00 counts as none. Lifts have no opening time.
+- No lift runs past midnight. A closing time of 00:30 is that morning's.
+- Boarding in the closing minute is too late. A lift that closes at 16:30 takes its last rider at
+  16:29, so with a queue of 10 minutes its gate has to be reached by 16:19.
+- A gate's time is the last minute to join its queue, ride it, and still get home. That can be long
+  before the lift closes.
+- There's no time by which everyone must be home. So a junction from which the skier can get home on
+  runs alone is labeled "any time".
 - A lift's queue is the same all day, and a run takes the same time at every level.
 - A lift goes one way, up, down or level. One that can be ridden both ways is drawn twice.
 - "Downhill" goes by the junctions' altitudes, from -500 to 9000 m, and not by where they are on the
   map. A run between equal altitudes is refused, and so is a change of altitude that would make one.
-- No two junctions share a name or a spot. The map has 1,999 spots each way.
+- No two junctions share a name or a spot. Only exactly the same name is refused, so a file can have
+  both "Vale" and "Vale ". The map has 1,999 spots each way.
 - Lifts and runs may share a name, but two gates that read alike never give different times. A sign
   has its lift's ends, ride and queue, and so does the table of gates where a name is shared.
 - A file lists the lifts before the runs, so they come first among the ways out once it's reopened.

@@ -25,6 +25,8 @@ unsaved-areas/1.json, or the next free number. Open that like any other area.
 `l` for a lift or `r` for a run, go to the other end, and press Enter. `e` edits, `m` moves, `d`
 deletes and `u` undoes. The file is JSON that can be edited by hand, as in src/example.json.
 
+No lift can run past midnight: a closing time of 00:30 is taken as that morning's.
+
 ## What's proved
 These hold for every area, village and level. src/journey.stet says what "gets home" means. The
 proofs are about the answers that the code gives, and don't rule out a panic in place of an answer.

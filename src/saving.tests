@@ -2,7 +2,7 @@
 import tasks
 import extra/tui
 import server/scenarios {
-  HostProcess, becomes_true, count_files_containing, main_host, read_file, remove_file,
+  HostProcess, becomes_true, count_files_containing, main_host, read_file, remove_file, run_command,
   start_command, write_file,
 }
 import ./area { Area, Junction }
@@ -17,12 +17,14 @@ const close_far_side = "\t\t  c"
 
 fn start() -> HostProcess { start_command("area.json", has_terminal: true) }
 
+fn screen(program: HostProcess) -> Text {
+  var pane = tui.Pane.new(80, 24, 0)
+  _ = pane.push(program.terminal_output().bytes)
+  pane.frame(0).text()
+}
+
 fn shows(program: HostProcess, text: Str) -> Bool {
-  becomes_true(2s, () => {
-    var pane = tui.Pane.new(80, 24, 0)
-    _ = pane.push(program.terminal_output().bytes)
-    pane.frame(0).text().contains(text)
-  })
+  becomes_true(2s, () => screen(program).contains(text))
 }
 
 fn saved_area() -> Area {
@@ -347,5 +349,87 @@ test "the warning goes once a new area is saved, even if printing the signs save
     _ = tasks.sleep(1s)
     expect read_file("new.json") == area_file.encode(area_file.example())
     expect shows(program, "The signs are in") and not shows(program, "Not saved")
+  })
+}
+
+const change_warning = "The file has changed. Quit and reopen it to see the changes."
+const refusal = "Not printed: something else has changed the area's file."
+
+const wolf: Size = 8
+
+fn example_file(is_wolf_open: Bool) -> Text {
+  area_file.encode(area_file.example().with_run(wolf, is_open: is_wolf_open))
+}
+
+// Runs the scene once the program is showing the example area.
+fn with_example_open(scene: fn(HostProcess)) {
+  with_area_file(() => {
+    write_file("area.json", example_file(is_wolf_open: true))
+    program = start()
+    expect shows(program, "HOME")
+    scene(program)
+  })
+}
+
+test "signs aren't printed once a run has been closed from outside, until the file is reopened"
+    with scenarios {
+  with_example_open(program => {
+    program.type_text("p")
+    expect shows(program, "The signs are in")
+    earlier = read_file("gate-signs.txt")
+
+    write_file("area.json", example_file(is_wolf_open: false))
+    program.type_text("p")
+    expect shows(program, refusal) and read_file("gate-signs.txt") == earlier
+
+    program.type_text("q")
+    expect program.wait_for_exit(5s) == 0
+    expect read_file("area.json") == example_file(is_wolf_open: false)
+
+    expect run_command("area.json", input: "pq", has_terminal: true).exit_code == 0
+    (_, some(sign)) = (read_file("gate-signs.txt") else "").cut_text("Loup chair")
+      else panic("Loup chair has a sign")
+    expect sign.lines().first_where(line => line.starts_with("Sapins"))
+      == "Sapins        don't ride  don't ride  don't ride  don't ride"
+  })
+}
+
+test "the map and the gates warn of a change from outside, until the file is put back"
+    with scenarios {
+  with_example_open(program => {
+    program.type_text(each("", "g"))
+    _ = tasks.sleep(1s)
+    before = screen(program)
+
+    write_file("area.json", example_file(is_wolf_open: false))
+    _ = tasks.sleep(2s)
+    expect screen(program).contains(change_warning) and not screen(program).contains("is closed")
+
+    write_file("area.json", example_file(is_wolf_open: true))
+    _ = tasks.sleep(2s)
+    expect screen(program) == before
+
+    program.type_text("p")
+    expect shows(program, "The signs are in")
+    expect read_file("gate-signs.txt") == signs.text(area_file.example())
+  })
+}
+
+test "the planner's own change is printed, and never warned of" with scenarios {
+  with_example_open(program => {
+    program.type_text("\t\t\t\t\t cp")
+    _ = tasks.sleep(3s)
+    expect (read_file("gate-signs.txt") else "").ends_with("Closed runs: Wolf.\n")
+    expect read_file("area.json") == example_file(is_wolf_open: false)
+    expect not program.terminal_output().contains("changed")
+  })
+}
+
+test "the signs aren't printed while the area's file can't be read" with scenarios {
+  with_example_open(program => {
+    main_host().edit_disk(disk => disk.denied = ["area.json"])
+    program.type_text("p")
+    expect shows(program, `Not printed: can't read the area: "area.json": permission denied`)
+    expect read_file("gate-signs.txt") is none
   })
 }

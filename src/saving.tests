@@ -433,3 +433,84 @@ test "the signs aren't printed while the area's file can't be read" with scenari
     expect read_file("gate-signs.txt") is none
   })
 }
+
+// `revert` writes what the file held when it was opened, and `put_back` what the program last read
+// or saved. They differ once there's been a save.
+type Move = rename | print | pause | overwrite | revert | put_back | remove
+
+// What the program last read or saved, and what something else last left in the file.
+type FileHistory { own: Text, outside: Text? = none }
+
+// Anything in the file that the test didn't put there is the program's own save.
+fn FileHistory.is_changed(edit self) -> Bool {
+  contents = read_file("area.json") else return false
+  if @outside != contents { @own = contents }
+  contents != @own
+}
+
+fn FileHistory.write(edit self, take contents: Text?) {
+  if contents is some(text) { write_file("area.json", text) } else { remove_file("area.json") }
+  @outside = contents
+}
+
+fn expect_signs_unless(is_changed: Bool, program: HostProcess, drawn: Area) {
+  write_file("gate-signs.txt", "earlier signs")
+  program.type_text("p")
+  _ = tasks.sleep(30ms)
+  expect read_file("gate-signs.txt") == if is_changed { "earlier signs" } else { signs.text(drawn) }
+  expect screen(program).contains(if is_changed { refusal } else { "The signs are in" })
+}
+
+test "whatever is done to the file, there's a warning and no signs exactly while it's changed"
+    with scenarios {
+  set_time_limit(120s)
+  with_area_file(() => {
+    program = start()
+    expect shows(program, "HOME")
+    var drawn = two_valleys(), history = FileHistory { own: area_file.encode(two_valleys()) }
+    for number in 0..3 {
+      is_changed = history.is_changed()
+      match each(Move.all) {
+        :rename => {
+          program.type_text("eWest {number}\r\r\r")
+          drawn.change_junction(west, Junction { ..drawn.junctions[west], name: "West {number}" })
+        }
+        :print => expect_signs_unless(is_changed, program, drawn)
+        :pause => _ = tasks.sleep(1s)
+        :overwrite => history.write("edit {number}")
+        :revert => history.write(area_file.encode(two_valleys()))
+        :put_back => history.write(history.own)
+        :remove => history.write(none)
+      }
+
+      _ = tasks.sleep(30ms)
+    }
+
+    _ = tasks.sleep(1970ms)
+    is_changed = history.is_changed()
+    is_unsaved = history.own != area_file.encode(drawn)
+    shown = screen(program)
+    expect shown.contains("Not saved") == is_unsaved
+    expect shown.contains(change_warning) == (is_changed and not is_unsaved)
+    expect_signs_unless(is_changed, program, drawn)
+  })
+}
+
+test "a change from outside is noticed even if it matches an earlier save that failed"
+    with scenarios {
+  with_area_file(() => {
+    main_host().edit_disk(disk => disk.free_bytes = 0)
+    program = start()
+    program.type_text(close_homeward)
+    expect shows(program, "Not saved")
+    program.type_text("c c")
+    _ = tasks.sleep(1s)
+
+    by_colleague = area_file.encode(two_valleys().with_run(homeward, is_open: false))
+    main_host().edit_disk(disk => disk.free_bytes = 1 << 20)
+    write_file("area.json", by_colleague)
+    program.type_text("p")
+    expect shows(program, refusal) and read_file("gate-signs.txt") is none
+    expect read_file("area.json") == by_colleague
+  })
+}

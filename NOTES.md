@@ -5,9 +5,6 @@
   black skier can be sent down a 90-minute black run beside a 5-minute green one.
 - **Should a sign say which run is closed?** Runs to one junction are given the same suggested name,
   and "Closed runs: Vale run" doesn't say which.
-- **Should the program follow changes that others make to its file?** It doesn't. If a colleague
-  closes a run in the file, the map and the signs go on using the area that was opened, with no
-  warning until the next edit.
 
 ## Rules that must always hold
 1. If I leave at the time shown, or earlier, and follow the route shown, I get home. I'm through
@@ -19,6 +16,8 @@
 5. If I join a lift's queue by the time on its sign, I can ride it and still get home.
 6. The area that I drew isn't lost or damaged: it reads back as I left it, and a file that the
    program can't read is left alone.
+7. Signs are never printed from an area whose file something else has changed, and the program's own
+   saves are never taken for such a change.
 
 ## Other rules
 - Times are whole minutes of one day, 00:00 to 23:59. A way home that would mean leaving before
@@ -45,9 +44,14 @@
 - Home only moves if another village is chosen, or if an edit or an undo adds or removes a village.
 - A gate's sign covers every village and level, and names the closed runs that it allows for. It says
   "don't ride" if that lift leads to no way home, even where another way leaves from its foot.
-- If something else changes the file while it's open, the program doesn't write over that. From the
-  next edit it shows "Not saved", as it does for any save that fails, and keeps trying. A file that's
-  been removed is made again by the next save.
+- The file counts as changed when it exists, and holds other bytes than this session last read or
+  saved. The program doesn't load the changes. Within two seconds the map and the table of gates warn
+  of them, until the file is put back or removed. "Not saved" takes the warning's place.
+- `p` looks at the file each time. If it's changed, or is there but can't be read, `p` writes nothing
+  and says why. A pipe can't be read again. While the file can't be read, the warning stays as it was.
+- The program doesn't write over a changed file. From the next edit it shows "Not saved", as it does
+  for any save that fails, and keeps trying. A file that's been removed is made again by the next
+  save, or by printing the signs.
 - A session that changed the area checks the file again at the end. If the area isn't there and can't
   be saved, it's kept in unsaved-areas/ and printed on standard output. The exit code is then 1,
   unless a signal ended the program. Unsaved work is still lost if the program is killed outright, or

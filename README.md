@@ -10,6 +10,9 @@ see what that changes, and print a sign with the warning times for each lift gat
 The file is made if it's new, and each change is saved as you go. The terminal should have at least
 80 columns and 24 rows. Press `?` for all of the keys and symbols.
 
+If something else changes the file while it's open, the screen says so, and no signs are printed. Quit
+and reopen it to see the changes.
+
 If the area can't be saved when the program ends, it's kept in the current folder as
 unsaved-areas/1.json, or the next free number. Open that like any other area.
 
@@ -62,6 +65,9 @@ proofs are about the answers that the code gives, and don't rule out a panic in 
 - Every change to the area is kept for undo, and an undo brings back the area from before the latest.
 - The JSON that's written for any area reads back with the same junctions, lifts and runs, the lifts
   first. Getting it onto the disk and back is only tested.
+- Each time, the signs are only written after a fresh look at the area's file has found it missing, or
+  holding bytes that the session remembers as its own. Remembering the right bytes is only tested, and
+  a change in the instant between the look and the writing isn't seen.
 - The signs are only written once the area's file has been found or saved, and a check has found that
   theirs is another. No code uses files except to read the area, save it or a copy of it, and print
   the signs.
@@ -75,4 +81,6 @@ proofs are about the answers that the code gives, and don't rule out a panic in 
 - **Saving,** with a full disk, crashes, signals, a closed terminal, a file that's edited by hand or
   removed, and two planners at once. So is keeping a copy of an area that can't be saved, and refusing
   a bad file and leaving it alone.
+- **Changes from outside.** The warning, and whether `p` prints, are checked after every sequence of
+  three edits, printings, pauses and changes to the file, and after saves that fail.
 - **Size.** The built program is run on an area of 2,000 junctions and 6,000 lifts and runs.

@@ -22,6 +22,8 @@ pub type App {
   pub notice: Text = "",
   // Why the area isn't saved. This stays until it is.
   pub save_problem: Text? = none,
+  // Something else has changed the area's file, so what's shown may be out of date.
+  pub has_file_changed: Bool = false,
   // This asks main to write the signs, since it has the files.
   pub wants_signs: Bool = false,
   pub level: Level = :blue,

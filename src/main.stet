@@ -5,6 +5,7 @@
 import cli
 import io
 import screen_io { ScreenIo }
+import tasks
 import terminal
 import extra/term_ui as ui
 import ./app { App }
@@ -13,10 +14,12 @@ import ./area_file
 import ./signs
 import ./store { Failure, Store, keep_copy }
 import ./view
+import ./watch { Lookout, Watch }
 
 // The area's file is only written by the store, which looks at what's there first.
 claim never uses files except [
   Store.open,
+  store.read,
   Store.is_safe_to_leave,
   Store.save,
   keep_copy,
@@ -35,7 +38,7 @@ Options is cli.Cli { file as "FILE", signs as "--signs OUT" }
 const time_to_stop = 5s
 
 // Every command is a single key, so Esc and a quick letter are two keys.
-const screen_options = ui.Options { uses_mouse: false, uses_alt: false }
+const screen_options = ui.Options { uses_mouse: false, uses_alt: false, redraw_on: watch.news }
 
 // How soon a change is saved, and how often a save that fails is tried again.
 const save_interval = 250ms
@@ -57,19 +60,30 @@ fn autosave(path: Path, edit state: State) {
 
 // Returns what to tell the planner.
 fn print_signs(paths: Paths, edit state: State) -> Text {
+  // Each printing has its own look at the area's file, which has to find no change from outside.
+  claim before io.save(_, _) {
+    last Store.look(path: paths.area) returned found and found is not :changed
+  }
+
   // The signs never take the place of the area. A missing file isn't the same as any other, so the
   // area's has to be there first.
   claim before io.save(path, _) { last io.is_same_file(paths.area, path) returned false }
   claim before io.is_same_file(path, _) {
-    io.exists(path) returned true or Store.save(path: path) returned _
+    Store.look(path: path) returned :unchanged or Store.save(path: path) returned _
   }
 
-  claim never uses files except [Store.save, io.exists, io.is_same_file, io.save]
+  claim never uses files except [Store.look, Store.save, io.is_same_file, io.save]
 
-  text =
-    signs.text(state.app.area) else return "There are no signs until there's a lift and a village."
+  // This can be slow, so it comes before the look at the file.
+  prepared = signs.text(state.app.area)
   {
-    if not io.exists(paths.area) { state.store.save(paths.area, state.app.area) }
+    found = state.store.look(paths.area)
+    if found is :changed {
+      return "Not printed: something else has changed the area's file."
+    }
+
+    text = prepared else return "There are no signs until there's a lift and a village."
+    if found is :missing { state.store.save(paths.area, state.app.area) }
     if io.is_same_file(paths.area, paths.signs) {
       return "Not printed: the signs would replace the area's own file."
     }
@@ -85,18 +99,33 @@ fn print_signs(paths: Paths, edit state: State) -> Text {
   "The signs are in {paths.signs.display()}."
 }
 
+// This is the view, with all that it does to files.
+fn show(paths: Paths, edit state: State) {
+  watch.catch_up(paths.area, edit state.store)
+  state.app.has_file_changed = state.store.file_state() is :changed
+  view.show(edit state.app)
+  if replace(edit state.app.wants_signs, false) {
+    state.app.notice = print_signs(paths, edit state)
+  }
+
+  autosave(paths.area, edit state)
+}
+
 // Takes over the terminal, runs the view until it ends, and then puts the terminal back.
 fn run_on_screen(paths: Paths, edit state: State) -> ui.Ending {
-  (ending, received) = terminal.full_screen(time_to_stop, screen => with ScreenIo = screen.io() {
-    ui.run(edit state, screen_options, (edit draft, edit provider) => with ui.View = edit provider {
-      view.show(edit draft.app)
-      if replace(edit draft.app.wants_signs, false) {
-        draft.app.notice = print_signs(paths, edit draft)
-      }
-
-      autosave(paths.area, edit draft)
-    })
-  }) catch e {
+  (ending, received) = terminal.full_screen(
+    time_to_stop,
+    screen => with ScreenIo = screen.io(), Watch = Lookout.new() {
+      tasks.cancel_when(
+        () => ui.run(
+          edit state,
+          screen_options,
+          (edit draft, edit provider) => with ui.View = edit provider { show(paths, edit draft) },
+        ),
+        () => watch.run(paths.area),
+      )
+    },
+  ) catch e {
     fail Failure { message: "can't use the terminal: {e}" }
   }
 

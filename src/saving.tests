@@ -429,7 +429,7 @@ test "the signs aren't printed while the area's file can't be read" with scenari
   with_example_open(program => {
     main_host().edit_disk(disk => disk.denied = ["area.json"])
     program.type_text("p")
-    expect shows(program, `Not printed: can't read the area: "area.json": permission denied`)
+    expect shows(program, `Not printed: can't read the area: "area.json": access is denied`)
     expect read_file("gate-signs.txt") is none
   })
 }
@@ -512,5 +512,18 @@ test "a change from outside is noticed even if it matches an earlier save that f
     program.type_text("p")
     expect shows(program, refusal) and read_file("gate-signs.txt") is none
     expect read_file("area.json") == by_colleague
+  })
+}
+
+test "a save that fails at any step isn't taken for a change from outside" with scenarios {
+  with_example_open(program => {
+    step = each(0..10)
+    main_host().edit_disk(disk => disk.failing_changes = [step])
+    program.type_text("\t\t\t\t\t c")
+    _ = tasks.sleep(300ms)
+    program.type_text("p")
+    _ = tasks.sleep(2s)
+    expect read_file("area.json") == example_file(is_wolf_open: false)
+    expect not program.terminal_output().contains("changed")
   })
 }

@@ -1,4 +1,4 @@
-// Keeps an area in its file, and never writes over what someone else has put there.
+// Keeps an area in its file. It can tell what someone else has put there, and never writes over it.
 import io
 import system
 import ./area { Area }
@@ -10,6 +10,8 @@ pub type Store {
   // What the file may hold if nobody else has touched it. A save that fails may still have taken
   // effect, so there can be more than one.
   own_contents: List<List<u8>>,
+  // What the file held at the last look or save, or none if it was missing.
+  pub readonly last_seen: List<u8>?,
   has_failed: Bool = false,
   // Until a change has been saved, the file holds none of this session's work.
   has_saved_work: Bool = false,
@@ -23,7 +25,10 @@ const longest_wait = 1s
 // A missing file is an empty area. The file isn't made until there's something to save.
 pub fn Store.open(path: Path) -> Store {
   bytes = io.read(path) catch e {
-    if e.reason is :missing { return Store { area: Area.new(), own_contents: [] } }
+    if e.reason is :missing {
+      return Store { area: Area.new(), own_contents: [], last_seen: none }
+    }
+
     fail Failure { message: "can't read the area: {e}" }
   }
 
@@ -33,11 +38,52 @@ pub fn Store.open(path: Path) -> Store {
     }
   }
 
-  Store { area, own_contents: [bytes] }
+  Store { area, own_contents: [bytes], last_seen: bytes }
 }
 
 // Returns whether the file held this area when it was last read or saved.
 pub fn Store.holds(self, area: Area) -> Bool { @area == area and not @has_failed }
+
+// A file is `changed` if it holds something other than what this session last read or saved.
+pub type FileState = missing | unchanged | changed
+
+// Returns how the file stood at the last look or save.
+pub fn Store.file_state(self) -> FileState {
+  contents = @last_seen else return :missing
+  if @own_contents.has(contents) { :unchanged } else { :changed }
+}
+
+// Returns how the file stands now.
+pub fn Store.look(edit self, path: Path) -> FileState {
+  claim if succeeds {
+    (result is :missing
+        and (io.stat(path) returned none
+          or io.read(path, _) failed io.Error { reason: :missing, .. }))
+      or any io.read(from, _) returned contents {
+        from == path
+          and result == if @own_contents.has(contents) { FileState.unchanged } else { :changed }
+      }
+  }
+
+  claim @own_contents == old @own_contents
+
+  @last_seen = read(path)
+  @file_state()
+}
+
+// Returns what a file that was opened earlier holds now, or none if it's missing.
+pub fn read(path: Path) -> List<u8>? {
+  claim never uses files except [io.stat, io.read]
+
+  {
+    // A second read of a pipe could wait forever.
+    if (try io.stat(path)).kind is not :file { fail io.error(path, :not_file) }
+    io.read(path)
+  } catch e {
+    if e.reason is :missing { return none }
+    fail Failure { message: "can't read the area: {e}" }
+  }
+}
 
 // Returns whether the program can end now without losing any work. It looks at the file, which
 // something else may have replaced or removed.
@@ -56,8 +102,13 @@ pub fn Store.save(edit self, path: Path, area: Area) {
   bytes = area_file.encode(area).into_bytes()
   @has_failed = true
   io.update(path, wait: longest_wait, found => {
-    if found is some(contents) and not @own_contents.any(own => own == contents) {
-      fail Failure { message: "something else has changed the file" }
+    if found is some(contents) {
+      if not @own_contents.any(own => own == contents) {
+        fail Failure { message: "something else has changed the file" }
+      }
+
+      // This settles whether any earlier save that failed took effect.
+      @own_contents = [copy contents]
     }
 
     @own_contents.push_unique(bytes)
@@ -66,7 +117,12 @@ pub fn Store.save(edit self, path: Path, area: Area) {
     fail Failure { message: "{e}" }
   }
 
-  self = Store { area, own_contents: [bytes], has_saved_work: @has_saved_work or area != @area }
+  self = Store {
+    area,
+    own_contents: [bytes],
+    last_seen: bytes,
+    has_saved_work: @has_saved_work or area != @area,
+  }
 }
 
 // Saves an area that its own file can't take, under the first number that's free. Returns where.

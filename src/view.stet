@@ -141,8 +141,11 @@ fn header(app: App) {
 }
 
 fn status_line(app: App) {
+  warning = Style { color: :red, bold: true }
   if app.save_problem is some(problem) {
-    ui.label("Not saved: {problem}", style: Style { color: :red, bold: true })
+    ui.label("Not saved: {problem}", style: warning)
+  } else if app.has_file_changed {
+    ui.label("The file has changed. Quit and reopen it to see the changes.", style: warning)
   }
 
   if not app.notice.is_empty() {

@@ -71,6 +71,13 @@ try:
     press(terminal, "\r c", "Step 0 is closed: 1 junction cut off")
     press(terminal, "g", "Lift 1000")
     press(terminal, "p", "The signs are in gate-signs.txt")
+    press(terminal, "g", "Step 0 to J1")
+
+    with open("area.json", "a") as file:
+        file.write(" ")
+    press(terminal, "", "The file has changed.")
+    press(terminal, "p", "Not printed: something else")
+    os.truncate("area.json", os.path.getsize("area.json") - 1)
     os.write(terminal, b"q")
     deadline = time.monotonic() + 30
     while program.poll() is None and time.monotonic() < deadline:

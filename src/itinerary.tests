@@ -1,7 +1,8 @@
 import ./area { Level }
 import ./model
 import ./samples {
-  clock, east, four_levels, junction, ledge, lift, peak, random_resort, spur, two_valleys, west,
+  clock, east, four_levels, junction, ledge, lift, long_and_short, low, peak, random_resort, spur,
+  top, two_valleys, vale, west,
 }
 
 test "each step has its time, and each lift its queue" {
@@ -46,6 +47,63 @@ test "a journey can end after midnight" {
   var area = two_valleys()
   area.add_link(lift("Night bus", east, west, closes: clock(23, 59), queue: 0, ride: 30))
   expect lines(area, Skier { home: west, level: :green }, east).last() == "00:28+1d  Home at West."
+}
+
+const blue_to_vale = Skier { home: vale, level: :blue }
+
+const by_chair = """
+  Leave Low by 15:54.
+  15:54  ╥ Chair to Top, 10 min
+           queue 5 min, board at 15:59, closes 16:00
+  """
+
+const by_chair_and_short = """
+  {by_chair}
+  16:09  ■ Short to Vale, 9 min
+  16:18  Home at Vale.
+  """
+
+const down_short = """
+  Leave Top at any time. No lift is needed.
+    ■ Short to Vale, 9 min
+  Home at Vale after 9 min.
+  """
+
+test "the route is the quickest within the skier's level" {
+  expect lines(long_and_short(), blue_to_vale, low).join("\n") == by_chair_and_short
+  expect lines(long_and_short(), blue_to_vale, top).join("\n") == down_short
+  expect lines(long_and_short(), Skier { home: vale, level: :green }, low).join("\n") == """
+    {by_chair}
+    16:09  ● Long to Vale, 55 min
+    17:04  Home at Vale.
+    """
+}
+
+fn with_gondola(closes: ClockTime) -> Area {
+  var area = long_and_short()
+  area.add_link(lift("Gondola", top, vale, closes, queue: 0, ride: 5))
+  area
+}
+
+test "a quicker lift on the way is taken only if it's still open" {
+  expect lines(with_gondola(clock(16, 10)), blue_to_vale, low).join("\n") == """
+    {by_chair}
+    16:09  ╥ Gondola to Vale, 5 min
+             queue 0 min, board at 16:09, closes 16:10
+    16:14  Home at Vale.
+    """
+  expect lines(with_gondola(clock(16, 9)), blue_to_vale, low).join("\n") == by_chair_and_short
+}
+
+test "a route for any time takes no lift, even a quicker one" {
+  area = with_gondola(each(clock(16, 10), clock(23, 59)))
+  expect lines(area, blue_to_vale, top).join("\n") == down_short
+}
+
+test "a quicker lift that has closed by the time shown is left out" {
+  var area = long_and_short()
+  area.add_link(lift("Shuttle", low, vale, closes: clock(15, 0), queue: 0, ride: 2))
+  expect lines(area, blue_to_vale, low).join("\n") == by_chair_and_short
 }
 
 // Skis the route with the model, and writes down each step.

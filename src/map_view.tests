@@ -1,4 +1,4 @@
-import ./samples { two_valleys, steep }
+import ./samples { long_and_short, steep, two_valleys }
 
 // Returns the marks of the links that are drawn in this way, in the order of the help's legend.
 fn marks(app: App, is_wanted: fn(Style) -> Bool) -> Text {
@@ -25,6 +25,12 @@ test "the way home is marked in yellow, and no other link is" {
 test "the yellow way home goes round a closed run" {
   app = at_ledge(two_valleys().with_run(steep, is_open: false), :red)
   expect marks(app, style => style.background == route_color) == "╥●■"
+}
+
+test "the yellow way home takes the quicker of two runs" {
+  var app = App.new(long_and_short())
+  app.move_cursor(-3, 7)
+  expect marks(app, style => style.background == route_color) == "╥■"
 }
 
 test "a run is faint if it's closed or too hard, and otherwise has its own color" {

@@ -149,3 +149,22 @@ pub fn lookalike_resort(seed: u64) -> Area {
 
   area
 }
+
+// The junctions of `long_and_short`, and its runs.
+pub const top: Size = 0
+pub const vale: Size = 1
+pub const low: Size = 2
+pub const long: Size = 1
+pub const short: Size = 2
+
+// Returns an area with a lift from Low to Top, and two runs from there to Vale, the slower first.
+pub fn long_and_short() -> Area {
+  var area = Area.new()
+  area.add_junction(junction("Top", 3, 0, 2000))
+  area.add_junction(Junction { ..junction("Vale", 6, 6, 1000), is_village: true })
+  area.add_junction(junction("Low", 0, 7, 800))
+  area.add_link(lift("Chair", low, top, closes: clock(16, 0), queue: 5, ride: 10))
+  area.add_link(run("Long", top, vale, :green, 55))
+  area.add_link(run("Short", top, vale, :blue, 9))
+  area
+}

@@ -106,7 +106,7 @@ test "a quicker lift that has closed by the time shown is left out" {
   expect lines(area, blue_to_vale, low).join("\n") == by_chair_and_short
 }
 
-// Skis the route with the model, and writes down each step.
+// Skis the route with the model, checks that no other is quicker, and writes down each step.
 fn model_lines(area: Area, skier: Skier, start: Size) -> List<Text> {
   (here, home) = (area.junctions[start].name, area.junctions[skier.home].name)
   route = solve(area, skier).route(area, skier, start).map(id => area.links[id])
@@ -119,13 +119,16 @@ fn model_lines(area: Area, skier: Skier, start: Size) -> List<Text> {
 
   if label == "any time" {
     expect route.all(link => link.kind is :run(_))
+    minutes = model.soonest_home(area, skier, start, 0, may_ride: false) else panic("it has a way")
+    expect route.sum(link => Int(link.minutes)) == minutes
     return ["Leave {here} at any time. No lift is needed."]
       + titles.map(title => "  {title}")
-      + ["Home at {home} after {route.sum(link => Int(link.minutes))} min."]
+      + ["Home at {home} after {minutes} min."]
   }
 
   var lines: List<Text> = ["Leave {here} by {label}."]
   var now: Int = clock_text.parse(label) else panic("{label} isn't a time")
+  soonest = model.soonest_home(area, skier, start, now, may_ride: true)
   for at, link in route {
     lines.push("{model.time_text(now)}  {titles[at]}")
     now = model.arrival(area, link, skier.level, now) else panic("{link.name} can't be taken")
@@ -135,6 +138,7 @@ fn model_lines(area: Area, skier: Skier, start: Size) -> List<Text> {
     }
   }
 
+  expect soonest == now
   lines + ["{model.time_text(now)}  Home at {home}."]
 }
 

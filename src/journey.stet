@@ -56,3 +56,13 @@ pub spec fn arrival(area: Area, now: Int, id: Size) -> Int {
     :lift(lift) => now + lift.queue + link.minutes
   }
 }
+
+// How many minutes these links take, with their queues.
+pub spec fn duration(area: Area, route: [Size]) -> Int {
+  if route.size == 0 or route[0] >= area.links.size { return 0 }
+  arrival(area, 0, route[0]) + duration(area, route[1..])
+}
+
+pub spec fn is_runs_alone(area: Area, route: [Size]) -> Bool {
+  every id in route { id < area.links.size and area.links[id].kind is :run(_) }
+}

@@ -31,6 +31,31 @@ fn gets_home_within(area: Area, skier: Skier, at: Size, now: Int, links_left: In
       ))
 }
 
+// Returns the soonest that any route gets the skier home, or none if none does.
+pub fn soonest_home(area: Area, skier: Skier, at: Size, now: Int, may_ride: Bool) -> Int? {
+  soonest_within(area, skier, at, now, may_ride, area.junctions.size - 1)
+}
+
+fn soonest_within(
+  area: Area,
+  skier: Skier,
+  at: Size,
+  now: Int,
+  may_ride: Bool,
+  links_left: Int,
+) -> Int? {
+  if at == skier.home { return now }
+  if links_left == 0 { return none }
+
+  ways_out = area.links.filter(link => link.from == at and (may_ride or link.kind is :run(_)))
+  times = ways_out.filter_map(link => {
+    then = try arrival(area, link, skier.level, now)
+    soonest_within(area, skier, link.to, then, may_ride, links_left - 1)
+  })
+
+  times.min()
+}
+
 // Returns the label for leaving this junction.
 pub fn leave_by(area: Area, skier: Skier, at: Size) -> Text {
   last_minute(now => gets_home(area, skier, at, now))

@@ -2,7 +2,7 @@
 part proofs/timetable
 
 import ./area { Area, ClockTime, Level, Link, Run, minutes_in_day }
-import ./journey { arrival, can_take, gets_home }
+import ./journey { arrival, can_take, duration, gets_home, is_runs_alone }
 
 // Who is skiing: the junction that they have to get back to, and the hardest run that they can
 // take.
@@ -143,6 +143,33 @@ pub proof fn leaving_in_time_gets_home(area: Area, skier: Skier, start: Size, no
   )
 
   way_home_works(area, skier, solve(area, skier), start, now)
+}
+
+// For a skier who leaves at the time shown, no other route gets home sooner than the one shown.
+pub proof fn no_route_is_sooner(
+  area: Area,
+  skier: Skier,
+  start: Size,
+  time: ClockTime,
+  other: [Size],
+) {
+  require skier.home < area.junctions.size and start < area.junctions.size
+  require solve(area, skier).latest[start] == :by(time)
+  require gets_home(area, skier.home, skier.level, start, time, other)
+
+  claim duration(area, solve(area, skier).route(area, skier, start)) <= duration(area, other)
+}
+
+// From an "any time" junction, the route shown is the quickest of those that take no lift.
+pub proof fn no_runs_are_quicker(area: Area, skier: Skier, start: Size, now: Int, other: [Size]) {
+  require skier.home < area.junctions.size and start < area.junctions.size
+  require solve(area, skier).latest[start] is :any_time
+
+  claim is_runs_alone(area, solve(area, skier).route(area, skier, start))
+  claim if is_runs_alone(area, other)
+      and gets_home(area, skier.home, skier.level, start, now, other) {
+    duration(area, solve(area, skier).route(area, skier, start)) <= duration(area, other)
+  }
 }
 
 // After the time shown, no route gets the skier home. Where there's no way, none ever does.

@@ -79,6 +79,27 @@ test "the time shown works by the route shown, and a minute later nothing does" 
   }
 }
 
+test "no route gets home sooner than the one shown, however the lifts interfere" (
+  seed: u64,
+  level: Level,
+) {
+  area = random_area(seed)
+  for home in 0..6 {
+    skier = Skier { home, level }
+    timetable = solve(area, skier)
+    for start, departure in timetable.latest {
+      var now: Int = if departure is :by(time) { time } else { 0 }
+      soonest = model.soonest_home(area, skier, start, now, may_ride: departure is not :any_time)
+      route = timetable.route(area, skier, start)
+      for id in route {
+        now = model.arrival(area, area.links[id], level, now) else panic("link {id} can't be taken")
+      }
+
+      expect if departure is :no_way { route.is_empty() } else { soonest == now }
+    }
+  }
+}
+
 test "closing any run makes no time later" (seed: u64, level: Level) {
   area = random_area(seed)
   skier = Skier { home: 0, level }

@@ -1,8 +1,6 @@
 # Notes
 
 ## Open questions about the spec
-- **Should the route shown be the quickest or easiest of those that tie?** We show any of them. A
-  black skier can be sent down a 90-minute black run beside a 5-minute green one.
 - **Should a sign say which run is closed?** Runs to one junction are given the same suggested name,
   and "Closed runs: Vale run" doesn't say which.
 
@@ -18,6 +16,8 @@
    program can't read is left alone.
 7. Signs are never printed from an area whose file something else has changed, and the program's own
    saves are never taken for such a change.
+8. If I leave at the time shown, no route gets me home sooner than the one shown. At an "any time"
+   junction, no route on runs alone does.
 
 ## Other rules
 - Times are whole minutes of one day, 00:00 to 23:59. A way home that would mean leaving before
@@ -29,6 +29,8 @@
   before the lift closes.
 - There's no time by which everyone must be home. So a junction from which the skier can get home on
   runs alone is labeled "any time".
+- From an "any time" junction the route takes no lift, even a quicker one. Of routes that get home in
+  the same minute, any may be shown. The yellow route on the map is the same as the steps.
 - A lift's queue is the same all day, and a run takes the same time at every level.
 - A lift goes one way, up, down or level. One that can be ridden both ways is drawn twice.
 - "Downhill" goes by the junctions' altitudes, from -500 to 9000 m, and not by where they are on the

@@ -18,7 +18,8 @@ unsaved-areas/1.json, or the next free number. Open that like any other area.
 
 **To look around,** press `x` on the empty map for an example area.
 - `v` chooses the home village, and `1` to `4` the level, from green to black.
-- The arrows and Tab move the cursor, and Enter shows the way home from a junction.
+- The arrows and Tab move the cursor, and Enter shows the quickest way home from a junction, for
+  a skier who leaves at its time.
 - Space selects a lift or a run that leaves the junction, and `c` closes that run or opens it. Times
   that a closure has changed are marked ▼.
 - `g` lists the gates' warning times, and `p` prints the signs to gate-signs.txt, replacing what was
@@ -40,7 +41,9 @@ proofs are about the answers that the code gives, and don't rule out a panic in 
 - After that time no route gets them home, and where there's "no way" none does at any time.
 - The same two things hold of the warning time for joining each lift's queue.
 - Closing a run makes no junction's time and no warning time later.
-- The search for the times ends, and no route goes round in a circle.
+- For a skier who leaves at a junction's time, no route gets home sooner than its own, queues
+  included. From an "any time" junction, the route is on runs alone, and no other such is quicker.
+- The searches for the times and for a route both end.
 
 **What's made from them**
 - Every lift has a gate, which lists each level's own warning time.
@@ -75,8 +78,8 @@ proofs are about the answers that the code gives, and don't rule out a panic in 
 ## What's only tested
 - **What's shown and printed.** On random areas of six junctions, the map's labels, marks and shade,
   the rows below it, the table of gates, a route's steps and the signs are compared with a plain
-  search of every route (src/model.tests). The yellow route, the runs' colors, the keys and the forms
-  are tried on examples. Gates that read alike are checked to give the same times.
+  search of every route (src/model.tests). The yellow route is compared with the steps. The runs'
+  colors, the keys and the forms are tried on examples. Gates that read alike are checked to give the same times.
 - **Which village is home.** It's proved to be a village, and tested to be the one that was chosen.
 - **Saving,** with a full disk, crashes, signals, a closed terminal, a file that's edited by hand or
   removed, and two planners at once. So is keeping a copy of an area that can't be saved, and refusing

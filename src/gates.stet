@@ -65,14 +65,9 @@ pub proof fn heeding_the_sign_gets_home(area: Area, skier: Skier, id: Size, now:
   require skier.home < area.junctions.size and id < area.links.size
   require allows(last_starts(area, skier)[id], now)
 
-  claim gets_home(
-    area,
-    skier.home,
-    skier.level,
-    area.links[id].from,
-    now,
-    [id] + solve(area, skier).route(area, skier, area.links[id].to),
-  )
+  claim if solve(area, skier).route(area, skier, area.links[id].to) returns route {
+    gets_home(area, skier.home, skier.level, area.links[id].from, now, [id] + route)
+  }
 
   timetable.leaving_in_time_gets_home(area, skier, area.links[id].to, arrival(area, now, id))
 }
@@ -111,8 +106,9 @@ pub proof fn a_gate_gives_the_last_safe_time(
   require is_right(area, skier.home, gate) and now >= 0
 
   claim if allows(gate.times[Int(skier.level)], now) {
-    route = solve(area, skier).route(area, skier, gate.link.to)
-    gets_home(area, skier.home, skier.level, gate.link.from, now, [gate.id] + route)
+    if solve(area, skier).route(area, skier, gate.link.to) returns route {
+      gets_home(area, skier.home, skier.level, gate.link.from, now, [gate.id] + route)
+    }
   } else {
     not gets_home(area, skier.home, skier.level, gate.link.from, now, [gate.id] + onward)
   }

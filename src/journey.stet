@@ -64,5 +64,8 @@ pub spec fn duration(area: Area, route: [Size]) -> Int {
 }
 
 pub spec fn is_runs_alone(area: Area, route: [Size]) -> Bool {
-  every id in route { id < area.links.size and area.links[id].kind is :run(_) }
+  if route.size == 0 { return true }
+  route[0] < area.links.size
+    and area.links[route[0]].kind is :run(_)
+    and is_runs_alone(area, route[1..])
 }

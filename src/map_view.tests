@@ -1,4 +1,5 @@
-import ./samples { long_and_short, steep, two_valleys }
+import ./itinerary
+import ./samples { long_and_short, random_resort, steep, two_valleys }
 
 // Returns the marks of the links that are drawn in this way, in the order of the help's legend.
 fn marks(app: App, is_wanted: fn(Style) -> Bool) -> Text {
@@ -31,6 +32,24 @@ test "the yellow way home takes the quicker of two runs" {
   var app = App.new(long_and_short())
   app.move_cursor(-3, 7)
   expect marks(app, style => style.background == route_color) == "╥■"
+}
+
+test "the yellow way home has the same links as the steps" (seed: u64, level: Level) {
+  var app = App.new(random_resort(seed))
+  app.level = level
+  for _ in 0..6 {
+    app.jump(is_forward: true)
+    (some(skier), some(start)) = (app.skier(), app.junction()) else panic("a route has two ends")
+    steps = itinerary.lines(app.area, skier, start)
+      .filter(line => line.contains(" to ") and line.ends_with(" min"))
+    (yellow, color) = highlight(app)
+    expect color == route_color and yellow.size == steps.size
+    for id in yellow {
+      link = app.area.links[id]
+      step = "{link.name} to {app.area.junctions[link.to].name}, {link.minutes} min"
+      expect steps.any(line => line.ends_with(step))
+    }
+  }
 }
 
 test "a run is faint if it's closed or too hard, and otherwise has its own color" {

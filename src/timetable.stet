@@ -1,8 +1,9 @@
-// The last safe departure from every junction, and the route that goes with it.
+// The last safe departure from every junction, and the quickest route home at that time.
 part proofs/timetable
 
 import ./area { Area, ClockTime, Level, Link, Run, minutes_in_day }
 import ./journey { arrival, can_take, duration, gets_home, is_runs_alone }
+import ./quickest
 
 // Who is skiing: the junction that they have to get back to, and the hardest run that they can
 // take.
@@ -30,12 +31,8 @@ pub spec fn allows(departure: Departure, now: Int) -> Bool {
   }
 }
 
-// Both lists have an item for each junction.
-pub type Timetable {
-  pub readonly latest: List<Departure>,
-  // It's none at home, and where there's no way home.
-  first_link: List<Size?>,
-}
+// `latest` has an item for each junction.
+pub type Timetable { pub readonly latest: List<Departure> }
 
 // Works back from home, and moves departures later until no link improves on one.
 pub fn solve(area: Area, skier: Skier) -> Timetable {
@@ -44,11 +41,7 @@ pub fn solve(area: Area, skier: Skier) -> Timetable {
   claim is_solved(area, skier, result)
   claim terminates
 
-  var timetable = Timetable {
-    latest: List.filled(area.junctions.size, Departure.no_way),
-    first_link: List<Size?>.filled(area.junctions.size, none),
-  }
-
+  var timetable = Timetable { latest: List.filled(area.junctions.size, Departure.no_way) }
   timetable.latest[skier.home] = :any_time
   loop {
     // Each time is already safe, and the rounds only make it later.
@@ -76,7 +69,6 @@ fn Timetable.improve(edit self, area: Area, skier: Skier) -> Bool {
     departure = latest_start(link, skier.level, @latest[link.to])
     if departure.lateness() > @latest[link.from].lateness() {
       @latest[link.from] = departure
-      @first_link[link.from] = id
       has_improved = true
     }
   }
@@ -107,20 +99,37 @@ fn by_or_no_way(time: Int) -> Departure {
   if time < 0 { :no_way } else { :by(time) }
 }
 
-// Returns the links to follow from this junction. It's empty at home, or if there's no way there.
+// Returns the links that get the skier home soonest, if they leave this junction at its time. It's
+// empty at home, or if there's no way there.
 pub fn Timetable.route(self, area: Area, skier: Skier, start: Size) -> List<Size> {
   proved require is_backed(area, skier, self) and start < area.junctions.size
 
-  claim result == way_home(area, skier, self, start)
+  spec time = @latest[start].lateness()
+  claim if time < 0 {
+    result.is_empty()
+  } else {
+    gets_home(area, skier.home, skier.level, start, time, result)
+  }
+
+  claim every other: [Size] {
+    if time >= 0 and gets_home(area, skier.home, skier.level, start, time, other) {
+      duration(area, result) <= duration(area, other)
+    }
+  }
+
+  claim if @latest[start] is :any_time { is_runs_alone(area, result) }
   claim every id in result { id < area.links.size }
   claim terminates
 
-  var route = List<Size>(), at = start
-  while @first_link[at] is some(id) {
-    decreases distance(area, self, at)
+  if @latest[start] is :no_way { return [] }
 
-    route.push(id)
-    at = area.links[id].to
+  proof way_home_works(area, skier, self, start, time)
+
+  // For `any_time` this is after every lift has closed, so the route is on runs alone.
+  now = @latest[start].lateness()
+  route = quickest.route(area, skier.home, skier.level, start, now)
+  if now >= minutes_in_day {
+    proof only_runs_stay_open(area, skier, start, now, route)
   }
 
   route
@@ -133,16 +142,13 @@ pub proof fn leaving_in_time_gets_home(area: Area, skier: Skier, start: Size, no
   require skier.home < area.junctions.size and start < area.junctions.size
   require allows(solve(area, skier).latest[start], now)
 
-  claim gets_home(
-    area,
-    skier.home,
-    skier.level,
-    start,
-    now,
-    solve(area, skier).route(area, skier, start),
-  )
+  claim if solve(area, skier).route(area, skier, start) returns route {
+    gets_home(area, skier.home, skier.level, start, now, route)
+  }
 
-  way_home_works(area, skier, solve(area, skier), start, now)
+  if solve(area, skier).route(area, skier, start) returns route {
+    works_whenever_allowed(area, skier, start, solve(area, skier).latest[start], now, route)
+  }
 }
 
 // For a skier who leaves at the time shown, no other route gets home sooner than the one shown.
@@ -160,16 +166,15 @@ pub proof fn no_route_is_sooner(
   claim duration(area, solve(area, skier).route(area, skier, start)) <= duration(area, other)
 }
 
-// From an "any time" junction, the route shown is the quickest of those that take no lift.
+// From an "any time" junction, no route on runs alone is quicker than the one shown.
 pub proof fn no_runs_are_quicker(area: Area, skier: Skier, start: Size, now: Int, other: [Size]) {
   require skier.home < area.junctions.size and start < area.junctions.size
   require solve(area, skier).latest[start] is :any_time
+  require is_runs_alone(area, other) and gets_home(area, skier.home, skier.level, start, now, other)
 
-  claim is_runs_alone(area, solve(area, skier).route(area, skier, start))
-  claim if is_runs_alone(area, other)
-      and gets_home(area, skier.home, skier.level, start, now, other) {
-    duration(area, solve(area, skier).route(area, skier, start)) <= duration(area, other)
-  }
+  claim duration(area, solve(area, skier).route(area, skier, start)) <= duration(area, other)
+
+  runs_work_at_any_time(area, skier, start, now, minutes_in_day, other)
 }
 
 // After the time shown, no route gets the skier home. Where there's no way, none ever does.

@@ -7,25 +7,28 @@ pub spec fn is_solved(area: Area, skier: Skier, timetable: Timetable) -> Bool {
     and every link in area.links { is_no_better(link, skier.level, timetable.latest) }
 }
 
-// Away from home, each junction that has a time also has a first link that allows that time.
+// Away from home, each junction that has a time also has a link that allows that time.
 pub spec fn is_backed(area: Area, skier: Skier, timetable: Timetable) -> Bool {
   timetable.latest.size == area.junctions.size
-    and timetable.first_link.size == area.junctions.size
     and skier.home < area.junctions.size
     and timetable.latest[skier.home] is :any_time
     and every at in 0..area.junctions.size {
-      departure = timetable.latest[at]
-      if timetable.first_link[at] is some(id) {
-        id < area.links.size
-          and area.links[id].from == at
-          and 0 <= departure.lateness()
-          and departure.lateness()
-            <= latest_start(area.links[id], skier.level, timetable.latest[area.links[id].to])
-              .lateness()
-      } else {
-        at == skier.home or departure is :no_way
-      }
+      at == skier.home
+        or timetable.latest[at] is :no_way
+        or any link in area.links { backs(link, skier.level, timetable.latest, at) }
     }
+}
+
+spec fn backs(link: Link, level: Level, latest: [Departure], at: Int) -> Bool {
+  link.from == at
+    and link.from < latest.size
+    and link.to < latest.size
+    and 0 <= latest[at].lateness() <= latest_start(link, level, latest[link.to]).lateness()
+}
+
+spec fn first_link(area: Area, skier: Skier, timetable: Timetable, at: Size) -> Size? {
+  if at == skier.home { return none }
+  area.links.find_where(link => backs(link, skier.level, timetable.latest, at))
 }
 
 spec fn is_no_better(link: Link, level: Level, latest: [Departure]) -> Bool {
@@ -53,22 +56,25 @@ spec fn distance(area: Area, timetable: Timetable, at: Size) -> Int {
   }
 }
 
-pub spec fn way_home(area: Area, skier: Skier, timetable: Timetable, at: Size) -> [Size] {
+// This is some route that works at a junction's time, which shows that there's a quickest one.
+spec fn way_home(area: Area, skier: Skier, timetable: Timetable, at: Size) -> [Size] {
   require is_backed(area, skier, timetable) and at < area.junctions.size
   decreases distance(area, timetable, at)
 
-  id = timetable.first_link[at] else return []
+  claim result.size <= distance(area, timetable, at) + 1
+
+  id = first_link(area, skier, timetable, at) else return []
   [id] + way_home(area, skier, timetable, area.links[id].to)
 }
 
-pub proof fn way_home_works(area: Area, skier: Skier, timetable: Timetable, at: Size, now: Int) {
+proof fn way_home_works(area: Area, skier: Skier, timetable: Timetable, at: Size, now: Int) {
   require is_backed(area, skier, timetable) and at < area.junctions.size
   require allows(timetable.latest[at], now)
   decreases distance(area, timetable, at)
 
   claim gets_home(area, skier.home, skier.level, at, now, way_home(area, skier, timetable, at))
 
-  if timetable.first_link[at] is some(id) {
+  if first_link(area, skier, timetable, at) is some(id) {
     way_home_works(area, skier, timetable, area.links[id].to, arrival(area, now, id))
   }
 }
@@ -95,6 +101,67 @@ pub proof fn no_route_is_missed(
       timetable,
       area.links[id].to,
       arrival(area, now, id),
+      route[1..],
+    )
+  }
+}
+
+// A route that works at a departure's last minute works at every minute that it allows.
+proof fn works_whenever_allowed(
+  area: Area,
+  skier: Skier,
+  at: Size,
+  departure: Departure,
+  now: Int,
+  route: [Size],
+) {
+  require allows(departure, now)
+
+  claim if gets_home(area, skier.home, skier.level, at, departure.lateness(), route) {
+    gets_home(area, skier.home, skier.level, at, now, route)
+  }
+
+  last = departure.lateness()
+  if now <= last {
+    quickest.earlier_works_too(area, skier.home, skier.level, at, last, now, route)
+  } else {
+    only_runs_stay_open(area, skier, at, last, route)
+    runs_work_at_any_time(area, skier, at, last, now, route)
+  }
+}
+
+// Every lift has closed by the end of the day.
+proof fn only_runs_stay_open(area: Area, skier: Skier, at: Int, now: Int, route: [Size]) {
+  require now >= minutes_in_day
+
+  claim if gets_home(area, skier.home, skier.level, at, now, route) { is_runs_alone(area, route) }
+
+  if route.size > 0 and can_take(area, skier.level, at, now, route[0]) {
+    id = route[0]
+    only_runs_stay_open(area, skier, area.links[id].to, arrival(area, now, id), route[1..])
+  }
+}
+
+proof fn runs_work_at_any_time(
+  area: Area,
+  skier: Skier,
+  at: Int,
+  now: Int,
+  then: Int,
+  route: [Size],
+) {
+  claim if is_runs_alone(area, route) and gets_home(area, skier.home, skier.level, at, now, route) {
+    gets_home(area, skier.home, skier.level, at, then, route)
+  }
+
+  if route.size > 0 and can_take(area, skier.level, at, now, route[0]) {
+    id = route[0]
+    runs_work_at_any_time(
+      area,
+      skier,
+      area.links[id].to,
+      arrival(area, now, id),
+      arrival(area, then, id),
       route[1..],
     )
   }

@@ -96,7 +96,6 @@ pub proof fn every_step_can_be_taken(
   }
 
   route = solve(area, skier).route(area, skier, start)
-  timetable.leaving_in_time_gets_home(area, skier, start, departure)
   if at < route.size {
     the_rest_gets_home(area, skier, start, departure, route, steps(area, route, departure), at)
   }

@@ -46,11 +46,7 @@ pub fn route(area: Area, home: Size, level: Level, start: Size, now: Size) -> Li
 
     decreases visits[at]?.time else 0
 
-    spec rest = route
-    spec end_of_link = arrival(area, visits[area.links[id].from]?.time else 0, id)
-    proof earlier_works_too(area, home, level, at, visit.time, end_of_link, rest)
     route.insert(0, id)
-    prove route[1..] == rest
     at = area.links[id].from
   }
 
@@ -71,6 +67,7 @@ fn search(area: Area, level: Level, start: Size, now: Size) -> List<Visit?> {
   visits[start] = Visit { time: now, last_link: none }
   waiting.push((now, start), is_sooner)
   loop {
+    // Each visit can really be made, and only links from a waiting junction can improve on one.
     invariant is_backed(area, level, start, now, visits)
     invariant every id in 0..area.links.size {
       is_no_sooner(area, level, visits, id)

@@ -81,33 +81,3 @@ proof fn no_route_is_sooner(
     )
   }
 }
-
-// Lifts have no opening time, so a route that works at one time works at any earlier one.
-pub proof fn earlier_works_too(
-  area: Area,
-  home: Size,
-  level: Level,
-  at: Int,
-  now: Int,
-  earlier: Int,
-  route: [Size],
-) {
-  require earlier <= now
-
-  claim if gets_home(area, home, level, at, now, route) {
-    gets_home(area, home, level, at, earlier, route)
-  }
-
-  if route.size > 0 and can_take(area, level, at, now, route[0]) {
-    id = route[0]
-    earlier_works_too(
-      area,
-      home,
-      level,
-      area.links[id].to,
-      arrival(area, now, id),
-      arrival(area, earlier, id),
-      route[1..],
-    )
-  }
-}

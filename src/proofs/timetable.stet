@@ -123,10 +123,38 @@ proof fn works_whenever_allowed(
 
   last = departure.lateness()
   if now <= last {
-    quickest.earlier_works_too(area, skier.home, skier.level, at, last, now, route)
+    earlier_works_too(area, skier, at, last, now, route)
   } else {
     only_runs_stay_open(area, skier, at, last, route)
     runs_work_at_any_time(area, skier, at, last, now, route)
+  }
+}
+
+// Lifts have no opening time, so a route that works at one time works at any earlier one.
+proof fn earlier_works_too(
+  area: Area,
+  skier: Skier,
+  at: Int,
+  now: Int,
+  earlier: Int,
+  route: [Size],
+) {
+  require earlier <= now
+
+  claim if gets_home(area, skier.home, skier.level, at, now, route) {
+    gets_home(area, skier.home, skier.level, at, earlier, route)
+  }
+
+  if route.size > 0 and can_take(area, skier.level, at, now, route[0]) {
+    id = route[0]
+    earlier_works_too(
+      area,
+      skier,
+      area.links[id].to,
+      arrival(area, now, id),
+      arrival(area, earlier, id),
+      route[1..],
+    )
   }
 }
 

@@ -1,7 +1,8 @@
+import ./area { Link }
 import ./model
 import ./samples {
-  clock, four_levels, homeward, lift, lookalike_resort, peak, random_resort, steep, two_valleys,
-  west,
+  clock, four_levels, homeward, lift, long, long_and_short, lookalike_resort, peak, random_resort,
+  short, steep, two_valleys, west,
 }
 
 test "a sign has a row for each village and a column for each level" {
@@ -38,6 +39,28 @@ test "each sign allows for the closed runs, and names them" {
     text(two_valleys().with_run(homeward, is_open: false).with_run(steep, is_open: false)) else ""
   expect signs.count("Closed runs: Homeward, Steep.") == 2
   expect signs.count("West          don't ride  don't ride  don't ride  don't ride") == 2
+}
+
+fn last_line(area: Area) -> Text { (text(area) else "").lines().last() else "" }
+
+test "a closed run that shares its name is given with its ends, difficulty and minutes" {
+  var area = long_and_short()
+  for id in [long, short] {
+    area.change_link(id, Link { ..area.links[id], name: "Vale run" })
+  }
+
+  area = area.with_run(short, is_open: false)
+  expect last_line(area) == "Closed runs: Vale run (Top to Vale, blue, 9 min)."
+
+  area = area.with_run(long, is_open: false)
+  expect last_line(area)
+    == "Closed runs: Vale run (Top to Vale, green, 55 min), Vale run (Top to Vale, blue, 9 min)."
+}
+
+test "a closed run that only shares its name with a lift is given by that name" {
+  var area = long_and_short().with_run(short, is_open: false)
+  area.change_link(short, Link { ..area.links[short], name: "Chair" })
+  expect last_line(area) == "Closed runs: Chair."
 }
 
 test "two lifts that run side by side under one name have different headings" {

@@ -150,6 +150,25 @@ pub fn lookalike_resort(seed: u64) -> Area {
   area
 }
 
+// Returns a `random_resort` whose runs have few names between them, and may have a lift's. Some have
+// a twin beside them, which differs only in its difficulty or its minutes.
+pub fn namesake_resort(seed: u64) -> Area {
+  var rng = random.new(seed), area = random_resort(seed)
+  for id, link in copy area.links {
+    :run(it) = link.kind else continue
+    first = Link { ..link, name: "{["Run", "Lift"][rng.below(2)]} {rng.below(3)}" }
+    area.change_link(id, first)
+    other_level = Level.all[(Int(it.difficulty) + 1) % 4]
+    match rng.below(6) {
+      0 => area.add_link(run(first.name, link.from, link.to, other_level, link.minutes))
+      1 => area.add_link(run(first.name, link.from, link.to, it.difficulty, link.minutes + 30))
+      else => {}
+    }
+  }
+
+  area
+}
+
 // The junctions of `long_and_short`, and its runs.
 pub const top: Size = 0
 pub const vale: Size = 1

@@ -1,8 +1,8 @@
 import ./area { Link }
 import ./model
 import ./samples {
-  clock, four_levels, homeward, lift, long, long_and_short, lookalike_resort, peak, random_resort,
-  short, steep, two_valleys, west,
+  clock, four_levels, homeward, lift, long, long_and_short, lookalike_resort, namesake_resort, peak,
+  random_resort, short, steep, two_valleys, west,
 }
 
 test "a sign has a row for each village and a column for each level" {
@@ -77,6 +77,16 @@ test "signs that could be taken for each other give the same times" (seed: u64) 
   }
 }
 
+test "signs that list the same closures are for the same closed runs" (seed: u64) {
+  open = model.reopened(namesake_resort(seed))
+  var closed_by_line = Map<Text, Link>()
+  for id, link in open.links {
+    if link.kind is :lift(_) { continue }
+    signs = text(open.with_run(id, is_open: false)) else return
+    expect closed_by_line.get_or_insert(signs.lines().last() else "", link) == link
+  }
+}
+
 test "there are no signs without both a lift and a village" {
   expect text(Area.new()) is none
 
@@ -99,9 +109,28 @@ test "each level's time is in its own column" {
     """)
 }
 
+// Returns what a sign should call each closed run.
+fn model_closures(area: Area) -> List<Text> {
+  var closed = List<Text>()
+  for id, link in area.links {
+    :run(run) = link.kind else continue
+    if run.is_open { continue }
+
+    others = area.links[..id] + area.links[id + 1..]
+    (from, to) = (area.junctions[link.from].name, area.junctions[link.to].name)
+    if others.any(other => other.kind is :run(_) and other.name == link.name) {
+      closed.push("{link.name} ({from} to {to}, {run.difficulty.name}, {link.minutes} min)")
+    } else {
+      closed.push(link.name)
+    }
+  }
+
+  closed
+}
+
 test "every line of every sign agrees with a plain search" (seed: u64) {
-  area = random_resort(seed)
-  closed = area.links.filter(link => link.kind is :run(run) and not run.is_open)
+  area = each(random_resort(seed), namesake_resort(seed))
+  closed = model_closures(area)
   var expected = List<Text>()
   for link in area.links.sorted_by(link => link.name[..]) {
     :lift(lift) = link.kind else continue
@@ -121,7 +150,7 @@ test "every line of every sign agrees with a plain search" (seed: u64) {
       if closed.is_empty() {
         "These times are for a day with every run open."
       } else {
-        "Closed runs: {closed.map(run => run.name).join(", ")}."
+        "Closed runs: {closed.join(", ")}."
       }
     )
   }

@@ -1,8 +1,7 @@
 # Notes
 
 ## Open questions about the spec
-- **Should a sign say which run is closed?** Runs to one junction are given the same suggested name,
-  and "Closed runs: Vale run" doesn't say which.
+None.
 
 ## Rules that must always hold
 1. If I leave at the time shown, or earlier, and follow the route shown, I get home. I'm through
@@ -46,6 +45,8 @@
 - Home only moves if another village is chosen, or if an edit or an undo adds or removes a village.
 - A gate's sign covers every village and level, and names the closed runs that it allows for. It says
   "don't ride" if that lift leads to no way home, even where another way leaves from its foot.
+- If any other run, open or closed, has a closed run's name, a sign adds its ends, difficulty and
+  minutes: "Vale run (Top to Vale, red, 9 min)". The line below the map gives just the name.
 - The file counts as changed when it exists, and holds other bytes than this session last read or
   saved. The program doesn't load the changes. Within two seconds the map and the table of gates warn
   of them, until the file is put back or removed. "Not saved" takes the warning's place.

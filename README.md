@@ -79,7 +79,8 @@ proofs are about the answers that the code gives, and don't rule out a panic in 
 - **What's shown and printed.** On random areas of six junctions, the map's labels, marks and shade,
   the rows below it, the table of gates, a route's steps and the signs are compared with a plain
   search of every route (src/model.tests). The yellow route is compared with the steps. The runs'
-  colors, the keys and the forms are tried on examples. Gates that read alike are checked to give the same times.
+  colors, the keys and the forms are tried on examples. Gates that read alike are checked to
+  give the same times, and different closed runs to read differently on a sign.
 - **Which village is home.** It's proved to be a village, and tested to be the one that was chosen.
 - **Saving,** with a full disk, crashes, signals, a closed terminal, a file that's edited by hand or
   removed, and two planners at once. So is keeping a copy of an area that can't be saved, and refusing

@@ -150,8 +150,8 @@ pub fn lookalike_resort(seed: u64) -> Area {
   area
 }
 
-// Returns a `random_resort` whose runs have few names between them, and may have a lift's. Some have
-// a twin beside them, which differs only in its difficulty or its minutes.
+// Returns a `random_resort` whose runs have few names between them, and may have a lift's. Some
+// have a twin beside them, which differs only in its difficulty or its minutes.
 pub fn namesake_resort(seed: u64) -> Area {
   var rng = random.new(seed), area = random_resort(seed)
   for id, link in copy area.links {

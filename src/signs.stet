@@ -6,7 +6,7 @@ import ./clock_text
 import ./closures
 import ./gates { Gate }
 import ./timetable { Skier }
-import ./wording { level_title, lift_details, warning_text }
+import ./wording { level_title, lift_details, run_details, warning_text }
 
 const rule = "=".repeat(72)
 
@@ -59,7 +59,7 @@ pub fn text(area: Area) -> Text? {
   if signs.is_empty() { return none }
 
   // Each sign says which closures it allows for, so that one that's out of date can be spotted.
-  closed = closures.closed_runs(area).map(run => run.name)
+  closed = closed_run_titles(area)
   footer = if closed.is_empty() {
     "These times are for a day with every run open."
   } else {
@@ -69,6 +69,24 @@ pub fn text(area: Area) -> Text? {
   signs
     .map(sign => "{heading(area, sign.gate)}\n{unicode.format_table(sign.rows, [])}\n{footer}\n")
     .join("\n")
+}
+
+// A run that shares its name with another, open or closed, is given with enough to tell which it
+// is.
+fn closed_run_titles(area: Area) -> List<Text> {
+  var runs_named = Map<Text, Int>()
+  for link in area.links {
+    if link.kind is :run(_) { runs_named.increment(link.name) }
+  }
+
+  closures.closed_runs(area).map(link => {
+    :run(run) = link.kind else panic("only runs are closed")
+    if runs_named.get(link.name) == 1 {
+      "{link.name}"
+    } else {
+      "{link.name} ({run_details(area, link, run)})"
+    }
+  })
 }
 
 fn heading(area: Area, gate: Gate) -> Text {

@@ -1,5 +1,5 @@
 // The words and symbols that the screen and the printed signs share.
-import ./area { Area, Level, Lift, Link }
+import ./area { Area, Level, Lift, Link, Run }
 import ./clock_text
 import ./timetable { Departure }
 
@@ -27,6 +27,12 @@ pub fn link_title(link: Link) -> Text { "{link_mark(link)} {link.name}" }
 pub fn lift_details(area: Area, link: Link, lift: Lift) -> Text {
   (from, to) = (area.junctions[link.from].name, area.junctions[link.to].name)
   "{from} to {to}, {link.minutes} min, queue {lift.queue} min"
+}
+
+// Two runs that agree in all of this are alike to a skier, so it doesn't matter which is closed.
+pub fn run_details(area: Area, link: Link, run: Run) -> Text {
+  (from, to) = (area.junctions[link.from].name, area.junctions[link.to].name)
+  "{from} to {to}, {run.difficulty.name}, {link.minutes} min"
 }
 
 pub fn departure_text(departure: Departure) -> Text {

@@ -31,7 +31,10 @@ pub data Junction { name: Name, spot: Spot, altitude: Altitude, is_village: Bool
 pub fn is_downhill(from: Junction, to: Junction) -> Bool { to.altitude < from.altitude }
 
 pub data Lift { closes: ClockTime, queue: QueueMinutes }
-pub data Run { difficulty: Level, is_open: Bool = true }
+
+// `closes` is when patrol ropes off its top. A run that isn't open is closed all day.
+pub data Run { difficulty: Level, is_open: Bool = true, closes: ClockTime? = none }
+
 pub type Kind = lift(Lift) | run(Run)
 
 // Returns whether a skier of this level may take the run today.
@@ -197,8 +200,10 @@ pub fn Area.with_every_run_open(self) -> Area {
   claim every id, link in @links {
     match link.kind {
       :lift(_) => result.links[id] == link
-      :run(run) => result.links[id]
-        == Link { ..link, kind: :run(Run { difficulty: run.difficulty, is_open: true }) }
+      :run(run) => result.links[id] == Link {
+        ..link,
+        kind: :run(Run { difficulty: run.difficulty, is_open: true, closes: run.closes }),
+      }
     }
   }
 

@@ -3,8 +3,8 @@ part proofs/area_file
 
 import json { Json }
 import ./area {
-  Altitude, Area, Coordinate, Junction, Level, Lift, Link, Name, QueueMinutes, Refusal, Run, Spot,
-  TravelMinutes, is_well_laid,
+  Altitude, Area, ClockTime, Coordinate, Junction, Level, Lift, Link, Name, QueueMinutes, Refusal,
+  Run, Spot, TravelMinutes, is_well_laid,
 }
 import ./clock_text
 
@@ -35,6 +35,7 @@ data SavedRun {
   difficulty: Level,
   minutes: TravelMinutes,
   closed: Bool = false,
+  closes: Text? = none,
 }
 
 pub data Unreadable { reason: Text }
@@ -90,7 +91,16 @@ fn saved_run(area: Area, link: Link) -> SavedRun {
     difficulty: run.difficulty,
     minutes: link.minutes,
     closed: not run.is_open,
+    closes: saved_time(run.closes),
   }
+}
+
+fn saved_time(time: ClockTime?) -> Text? {
+  claim is_same_time(result, time)
+
+  minutes = try time
+  proof clock_text.every_time_reads_back(minutes)
+  clock_text.format(minutes)
 }
 
 // The file's contents go through the same edits as the planner's do, so the same rules apply. The
@@ -129,8 +139,7 @@ fn build(saved: SavedArea) -> Area {
       }
     }
 
-    closes = clock_text.parse(lift.closes)
-      else fail Unreadable { reason: "{lift.name} needs a closing time such as 16:30." }
+    closes = closing_time(lift.name, lift.closes)
     area.add_link(Link {
       name: lift.name,
       from: find_junction(area, lift.from),
@@ -148,16 +157,22 @@ fn build(saved: SavedArea) -> Area {
       }
     }
 
+    closes = run.closes.map(text => closing_time(run.name, text))
     area.add_link(Link {
       name: run.name,
       from: find_junction(area, run.from),
       to: find_junction(area, run.to),
       minutes: run.minutes,
-      kind: :run(Run { difficulty: run.difficulty, is_open: not run.closed }),
+      kind: :run(Run { difficulty: run.difficulty, is_open: not run.closed, closes }),
     })
   }
 
   area
+}
+
+fn closing_time(link_name: Str, text: Str) -> ClockTime {
+  clock_text.parse(text)
+    else fail Unreadable { reason: "{link_name} needs a closing time such as 16:30." }
 }
 
 fn find_junction(area: Area, name: Str) -> Size {

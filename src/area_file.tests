@@ -1,4 +1,4 @@
-import ./samples { random_area, two_valleys }
+import ./samples { clock, random_area, steep, two_valleys, with_closing }
 
 test "an area reads back as it was saved, with its lifts first" (seed: u64, junction: Junction) {
   var area = random_area(seed)
@@ -26,6 +26,15 @@ test "a file that breaks a rule is refused, with the reason" {
   expect refusal_after("16:30", "25:00") == "West chair needs a closing time such as 16:30."
   expect refusal_after(`"minutes": 20`, `"minutes": 0`).contains("runs[0].minutes")
   expect refusal_after("Steep", `\u001b[2J`).contains("must be one line")
+}
+
+test "a run may have a closing time, which has to be a time of day" {
+  file = encode(with_closing(two_valleys(), steep, clock(16, 20)))
+  expect file.count(`"closes": "16:20"`) == 1 and file.count(`"closes"`) == 3
+  expect refusal_after(
+    `"minutes": 20`,
+    `"minutes": 20, "closes": ` + each(`"25:00"`, `"none"`, `""`),
+  ) == "Homeward needs a closing time such as 16:30."
 }
 
 test "a misspelled field is refused, since it might have closed a run" {

@@ -118,8 +118,9 @@ fn model_lines(area: Area, skier: Skier, start: Size) -> List<Text> {
   }
 
   if label == "any time" {
-    expect route.all(link => link.kind is :run(_))
-    minutes = model.soonest_home(area, skier, start, 0, may_ride: false) else panic("it has a way")
+    expect route.all(link => model.never_closes(link))
+    minutes =
+      model.soonest_home(area, skier, start, 0, is_any_time: true) else panic("it has a way")
     expect route.sum(link => Int(link.minutes)) == minutes
     return ["Leave {here} at any time. No lift is needed."]
       + titles.map(title => "  {title}")
@@ -128,7 +129,7 @@ fn model_lines(area: Area, skier: Skier, start: Size) -> List<Text> {
 
   var lines: List<Text> = ["Leave {here} by {label}."]
   var now: Int = clock_text.parse(label) else panic("{label} isn't a time")
-  soonest = model.soonest_home(area, skier, start, now, may_ride: true)
+  soonest = model.soonest_home(area, skier, start, now, is_any_time: false)
   for at, link in route {
     lines.push("{model.time_text(now)}  {titles[at]}")
     now = model.arrival(area, link, skier.level, now) else panic("{link.name} can't be taken")

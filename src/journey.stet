@@ -24,8 +24,8 @@ pub spec fn gets_home(
     )
 }
 
-// A run has to be open, downhill and within the skier's level. A lift has to be boarded, after its
-// queue, before it closes.
+// A run has to be open, downhill and within the skier's level, and started before it closes. A lift
+// has to be boarded, after its queue, before it closes.
 pub spec fn can_take(area: Area, level: Level, at: Int, now: Int, id: Size) -> Bool {
   if id >= area.links.size { return false }
   link = area.links[id]
@@ -33,6 +33,7 @@ pub spec fn can_take(area: Area, level: Level, at: Int, now: Int, id: Size) -> B
     :run(run) => run.is_open
       and area.junctions[link.to].altitude < area.junctions[link.from].altitude
       and is_within(run.difficulty, level)
+      and (if run.closes is some(closes) { now < closes })
     :lift(lift) => now + lift.queue < lift.closes
   }
 }
@@ -63,9 +64,11 @@ pub spec fn duration(area: Area, route: [Size]) -> Int {
   arrival(area, 0, route[0]) + duration(area, route[1..])
 }
 
-pub spec fn is_runs_alone(area: Area, route: [Size]) -> Bool {
+// Says whether the route has no lift, and no run with a closing time.
+pub spec fn never_closes(area: Area, route: [Size]) -> Bool {
   if route.size == 0 { return true }
   route[0] < area.links.size
-    and area.links[route[0]].kind is :run(_)
-    and is_runs_alone(area, route[1..])
+    and area.links[route[0]].kind is :run(run)
+    and run.closes is none
+    and never_closes(area, route[1..])
 }

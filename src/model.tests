@@ -11,7 +11,12 @@ pub fn arrival(area: Area, link: Link, level: Level, now: Int) -> Int? {
     :run(it) => {
       is_downhill = area.junctions[link.from].altitude > area.junctions[link.to].altitude
       is_suitable = Level.all[..Int(level) + 1].has(it.difficulty)
-      if it.is_open and is_downhill and is_suitable { now + link.minutes } else { none }
+      is_roped_off = it.closes is some(closes) and closes <= now
+      if it.is_open and is_downhill and is_suitable and not is_roped_off {
+        now + link.minutes
+      } else {
+        none
+      }
     }
   }
 }
@@ -31,9 +36,12 @@ fn gets_home_within(area: Area, skier: Skier, at: Size, now: Int, links_left: In
       ))
 }
 
+// Returns whether an "any time" route may take this link.
+pub fn never_closes(link: Link) -> Bool { link.kind is :run(run) and run.closes is none }
+
 // Returns the soonest that any route gets the skier home, or none if none does.
-pub fn soonest_home(area: Area, skier: Skier, at: Size, now: Int, may_ride: Bool) -> Int? {
-  soonest_within(area, skier, at, now, may_ride, area.junctions.size - 1)
+pub fn soonest_home(area: Area, skier: Skier, at: Size, now: Int, is_any_time: Bool) -> Int? {
+  soonest_within(area, skier, at, now, is_any_time, area.junctions.size - 1)
 }
 
 fn soonest_within(
@@ -41,16 +49,16 @@ fn soonest_within(
   skier: Skier,
   at: Size,
   now: Int,
-  may_ride: Bool,
+  is_any_time: Bool,
   links_left: Int,
 ) -> Int? {
   if at == skier.home { return now }
   if links_left == 0 { return none }
 
-  ways_out = area.links.filter(link => link.from == at and (may_ride or link.kind is :run(_)))
+  ways_out = area.links.filter(link => link.from == at and (not is_any_time or never_closes(link)))
   times = ways_out.filter_map(link => {
     then = try arrival(area, link, skier.level, now)
-    soonest_within(area, skier, link.to, then, may_ride, links_left - 1)
+    soonest_within(area, skier, link.to, then, is_any_time, links_left - 1)
   })
 
   times.min()

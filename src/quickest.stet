@@ -1,5 +1,5 @@
 // The quickest route home for a skier who sets off at a given minute. It searches forward in time,
-// since which lifts are still open depends on when the skier gets to them.
+// since which lifts and runs are still open depends on when the skier gets to them.
 part proofs/quickest
 
 import ./area { Area, Level, Link }
@@ -105,7 +105,10 @@ fn is_sooner(a: (Size, Size), b: (Size, Size)) -> Bool { a.0 < b.0 }
 // it.
 fn end_time(link: Link, level: Level, now: Size) -> Size? {
   match link.kind {
-    :run(run) if run.suits(level) => now + link.minutes
+    :run(run) if run.suits(level) => {
+      if run.closes is some(closes) and now >= closes { return none }
+      now + link.minutes
+    }
     :lift(lift) if now + lift.queue < lift.closes => now + lift.queue + link.minutes
     else => none
   }

@@ -32,6 +32,26 @@ pub fn run(
   Link { name, from, to, minutes, kind: :run(Run { difficulty }) }
 }
 
+// Returns this area with a closing time for one of its runs.
+pub fn with_closing(take area: Area, id: Size, closes: ClockTime) -> Area {
+  :run(it) = area.links[id].kind else panic("link {id} isn't a run")
+  area.change_link(id, Link { ..area.links[id], kind: :run(Run { ..it, closes }) })
+  area
+}
+
+// In half of all areas, gives some of the runs a closing time in the hour from `first_closing`.
+fn with_random_settings(take area: Area, edit rng: random.Rng, first_closing: ClockTime) -> Area {
+  if rng.below(2) == 0 {
+    for id in 0..area.links.size {
+      if area.links[id].kind is :run(_) and rng.below(2) == 0 {
+        area = with_closing(area, id, first_closing + rng.below(60))
+      }
+    }
+  }
+
+  area
+}
+
 // The junctions of `two_valleys`.
 pub const west: Size = 0
 pub const peak: Size = 1
@@ -64,7 +84,8 @@ pub fn two_valleys() -> Area {
   area
 }
 
-// Returns an area of six junctions, whose lifts close so near together that they often interfere.
+// Returns an area of six junctions, whose lifts and runs close so near together that they often
+// interfere.
 pub fn random_area(seed: u64) -> Area {
   var rng = random.new(seed), area = Area.new()
   for id in 0..6 { area.add_junction(junction("{id}", id, 0, rng.below(5))) }
@@ -83,7 +104,7 @@ pub fn random_area(seed: u64) -> Area {
     }
   }
 
-  area
+  with_random_settings(area, edit rng, first_closing)
 }
 
 // Returns `two_valleys` with a drag from Peak to Spur, where each level has its own run to East.
@@ -128,7 +149,7 @@ pub fn random_resort(seed: u64) -> Area {
     }
   }
 
-  area
+  with_random_settings(area, edit rng, clock(16, 0))
 }
 
 // Returns a `random_resort` whose lifts are hard to tell apart. They have one of two long names,

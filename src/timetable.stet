@@ -2,14 +2,14 @@
 part proofs/timetable
 
 import ./area { Area, ClockTime, Level, Link, Run, minutes_in_day }
-import ./journey { arrival, can_take, duration, gets_home, is_runs_alone }
+import ./journey { arrival, can_take, duration, gets_home, never_closes }
 import ./quickest
 
 // Who is skiing: the junction that they have to get back to, and the hardest run that they can
 // take.
 pub data Skier { home: Size, level: Level }
 
-// How late a skier may set off. It's `any_time` if they don't need a lift.
+// How late a skier may set off. It's `any_time` if they don't need anything that closes.
 pub type Departure = no_way | by(ClockTime) | any_time
 
 // Returns the last minute of the day that's safe, which orders departures from earliest to latest.
@@ -82,17 +82,22 @@ pub fn latest_start(link: Link, level: Level, onward: Departure) -> Departure {
   match link.kind {
     :run(run) => {
       if not run.suits(level) { return :no_way }
-      if onward is :by(time) { by_or_no_way(time - link.minutes) } else { onward }
+      start = onward.earlier_by(link.minutes)
+      if run.closes is some(closes) { start.no_later_than(closes - 1) } else { start }
     }
     :lift(lift) => {
-      last_boarding = lift.closes - 1
-      match onward {
-        :no_way => :no_way
-        :by(time) => by_or_no_way(min(last_boarding, time - link.minutes) - lift.queue)
-        :any_time => by_or_no_way(last_boarding - lift.queue)
-      }
+      boarding = onward.earlier_by(link.minutes).no_later_than(lift.closes - 1)
+      boarding.earlier_by(lift.queue)
     }
   }
+}
+
+fn Departure.earlier_by(self, minutes: Size) -> Departure {
+  if self is :by(time) { by_or_no_way(time - minutes) } else { self }
+}
+
+fn Departure.no_later_than(self, last_minute: Int) -> Departure {
+  by_or_no_way(min(@lateness(), last_minute))
 }
 
 fn by_or_no_way(time: Int) -> Departure {
@@ -117,7 +122,7 @@ pub fn Timetable.route(self, area: Area, skier: Skier, start: Size) -> List<Size
     }
   }
 
-  claim if @latest[start] is :any_time { is_runs_alone(area, result) }
+  claim if @latest[start] is :any_time { never_closes(area, result) }
   claim every id in result { id < area.links.size }
   claim terminates
 
@@ -125,7 +130,7 @@ pub fn Timetable.route(self, area: Area, skier: Skier, start: Size) -> List<Size
 
   proof way_home_works(area, skier, self, start, time)
 
-  // For `any_time` this is after every lift has closed, so the route is on runs alone.
+  // For `any_time` this is after every closing time, so the route is on runs that have none.
   now = @latest[start].lateness()
   route = quickest.route(area, skier.home, skier.level, start, now)
   if now >= minutes_in_day {
@@ -166,11 +171,11 @@ pub proof fn no_route_is_sooner(
   claim duration(area, solve(area, skier).route(area, skier, start)) <= duration(area, other)
 }
 
-// From an "any time" junction, no route on runs alone is quicker than the one shown.
+// From an "any time" junction, no route on runs that never close is quicker than the one shown.
 pub proof fn no_runs_are_quicker(area: Area, skier: Skier, start: Size, now: Int, other: [Size]) {
   require skier.home < area.junctions.size and start < area.junctions.size
   require solve(area, skier).latest[start] is :any_time
-  require is_runs_alone(area, other) and gets_home(area, skier.home, skier.level, start, now, other)
+  require never_closes(area, other) and gets_home(area, skier.home, skier.level, start, now, other)
 
   claim duration(area, solve(area, skier).route(area, skier, start)) <= duration(area, other)
 

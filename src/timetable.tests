@@ -1,8 +1,9 @@
 import ./model
 import ./samples {
   clock, east, east_chair, far_side, gentle, homeward, junction, ledge, lift, peak, random_area,
-  run, steep, two_valleys, west,
+  long, long_and_short, low, run, short, steep, top, two_valleys, vale, west, with_closing,
 }
+import ./wording { departure_text }
 
 test "each level has its own times" {
   area = two_valleys()
@@ -53,6 +54,25 @@ test "times don't run over either end of the day" {
   expect two_lifts(clock(0, 0), clock(23, 59)) == :no_way
 }
 
+// Returns the times of Top and Low, in an area like `long_and_short`.
+fn top_and_low(area: Area, level: Level) -> List<Text> {
+  latest = solve(area, Skier { home: vale, level }).latest
+  [departure_text(latest[top]), departure_text(latest[low])]
+}
+
+test "a run has to be started before it closes, and may be finished after" {
+  area = with_closing(with_closing(long_and_short(), long, clock(15, 30)), short, clock(16, 5))
+  expect top_and_low(area, :blue) == ["16:04", "15:49"]
+  expect top_and_low(area, :green) == ["15:29", "15:14"]
+}
+
+test "a run can close at either end of the day" {
+  expect top_and_low(with_closing(long_and_short(), long, 0), :green) == ["no way", "no way"]
+  expect top_and_low(with_closing(long_and_short(), long, 1), :green) == ["00:00", "no way"]
+  expect top_and_low(with_closing(long_and_short(), long, clock(23, 59)), :green)
+    == ["23:58", "15:54"]
+}
+
 test "the time shown works by the route shown, and a minute later nothing does" (
   seed: u64,
   level: Level,
@@ -89,7 +109,7 @@ test "no route gets home sooner than the one shown, however the lifts interfere"
     timetable = solve(area, skier)
     for start, departure in timetable.latest {
       var now: Int = if departure is :by(time) { time } else { 0 }
-      soonest = model.soonest_home(area, skier, start, now, may_ride: departure is not :any_time)
+      soonest = model.soonest_home(area, skier, start, now, is_any_time: departure is :any_time)
       route = timetable.route(area, skier, start)
       for id in route {
         now = model.arrival(area, area.links[id], level, now) else panic("link {id} can't be taken")

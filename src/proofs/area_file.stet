@@ -47,6 +47,15 @@ spec fn is_same_run(area: Area, saved: SavedRun, link: Link) -> Bool {
     and saved.minutes == link.minutes
     and saved.difficulty == run.difficulty
     and saved.closed != run.is_open
+    and is_same_time(saved.closes, run.closes)
+}
+
+spec fn is_same_time(saved: Text?, time: ClockTime?) -> Bool {
+  if saved is some(text) {
+    time is not none and clock_text.parse(text) == time
+  } else {
+    time is none
+  }
 }
 
 spec fn joins(area: Area, link: Link, from: Name, to: Name) -> Bool {

@@ -130,7 +130,7 @@ proof fn works_whenever_allowed(
   }
 }
 
-// Lifts have no opening time, so a route that works at one time works at any earlier one.
+// Nothing has an opening time, so a route that works at one time works at any earlier one.
 proof fn earlier_works_too(
   area: Area,
   skier: Skier,
@@ -158,11 +158,11 @@ proof fn earlier_works_too(
   }
 }
 
-// Every lift has closed by the end of the day.
+// Whatever has a closing time has closed by midnight.
 proof fn only_runs_stay_open(area: Area, skier: Skier, at: Int, now: Int, route: [Size]) {
   require now >= minutes_in_day
 
-  claim if gets_home(area, skier.home, skier.level, at, now, route) { is_runs_alone(area, route) }
+  claim if gets_home(area, skier.home, skier.level, at, now, route) { never_closes(area, route) }
 
   if route.size > 0 and can_take(area, skier.level, at, now, route[0]) {
     id = route[0]
@@ -178,7 +178,7 @@ proof fn runs_work_at_any_time(
   then: Int,
   route: [Size],
 ) {
-  claim if is_runs_alone(area, route) and gets_home(area, skier.home, skier.level, at, now, route) {
+  claim if never_closes(area, route) and gets_home(area, skier.home, skier.level, at, now, route) {
     gets_home(area, skier.home, skier.level, at, then, route)
   }
 

@@ -7,7 +7,7 @@ import ./clock_text
 import ./closures
 import ./gates
 import ./timetable { Departure, Skier, solve }
-import ./wording { departure_text, level_title, link_title }
+import ./wording { closing_note, departure_text, level_title, link_title }
 
 pub fn show(app: App) {
   ui.column(height: :fixed(3), () => {
@@ -35,7 +35,8 @@ fn link_rows(app: App, id: Size) {
   link = app.area.links[id]
   facts = match link.kind {
     :lift(lift) => "queue {lift.queue} min, closes {clock_text.format(lift.closes)}"
-    :run(run) => "{run.difficulty.name}{if run.is_open { "" } else { ", closed" }}"
+    :run(run) =>
+      "{run.difficulty.name}{if run.is_open { "" } else { ", closed" }}{closing_note(run)}"
   }
 
   end = app.area.junctions[link.to].name

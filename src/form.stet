@@ -1,7 +1,8 @@
 // The questions that describe a junction, a lift or a run, and what their answers mean.
 import unicode
 import ./area {
-  Altitude, Area, Junction, Kind, Level, Lift, Link, Name, QueueMinutes, Run, Spot, TravelMinutes,
+  Altitude, Area, ClockTime, Junction, Kind, Level, Lift, Link, Name, QueueMinutes, Run, Spot,
+  TravelMinutes,
 }
 import ./clock_text
 
@@ -13,6 +14,7 @@ pub table Question | label: Str      | rule: Str {
   queue            | "Queue (min)"   | "Give a whole number of minutes, from 0 to 1439."
   minutes          | "Takes (min)"   | "Give a whole number of minutes, from 1 to 1439."
   difficulty       | "Difficulty"    | "Give green, blue, red or black, or 1 to 4."
+  run_closes       | "Closes at"     | "Give a time from 00:00 to 23:59, or none."
 }
 
 // If nothing is typed, the suggestion stands.
@@ -89,7 +91,12 @@ fn link_form(title: Str, id: Size?, link: Link) -> Form {
   }
 
   fields.push(Field { question: :minutes, suggestion: "{link.minutes}" })
+  if link.kind is :run(run) { fields.push(time_field(:run_closes, run.closes)) }
   Form { title, subject: :link(id, link), fields }
+}
+
+fn time_field(question: Question, time: ClockTime?) -> Field {
+  Field { question, suggestion: time.map(it => clock_text.format(it)) else "none" }
 }
 
 // Makes the change that the form describes. If that fails, the area is as it was.
@@ -124,6 +131,13 @@ fn Form.number(self, question: Question) -> Int {
   @answer(question).to_int() else fail BadAnswer { question }
 }
 
+fn Form.time_or_none(self, question: Question) -> ClockTime? {
+  answer = @answer(question)
+  if answer.lower_ascii() == "none" { return none }
+  time = clock_text.parse(answer) else fail BadAnswer { question }
+  time
+}
+
 fn Form.is_village(self) -> Bool {
   match @answer(:village).lower_ascii() {
     "y" | "yes" => true
@@ -143,7 +157,7 @@ fn Form.kind(self, before: Kind) -> Kind {
       difficulty = Level.all.first_where(
         level => answer == level.name or answer == "{Int(level) + 1}"
       ) else fail BadAnswer { question: :difficulty }
-      :run(Run { ..run, difficulty })
+      :run(Run { ..run, difficulty, closes: @time_or_none(:run_closes) })
     }
   }
 }

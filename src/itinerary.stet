@@ -3,7 +3,7 @@ import ./area { Area, ClockTime, Link }
 import ./clock_text
 import ./journey { arrival, can_take, gets_home }
 import ./timetable { Skier, solve }
-import ./wording { link_title }
+import ./wording { closing_note, link_title }
 
 // When the skier comes to link `id`, is through its queue if it has one, and gets to its far end.
 data Step { id: Size, starts: Size, boards: Size, ends: Size }
@@ -74,7 +74,8 @@ fn step_lines(area: Area, step: Step) -> List<Text> {
 }
 
 fn describe(area: Area, link: Link) -> Text {
-  "{link_title(link)} to {area.junctions[link.to].name}, {link.minutes} min"
+  closing = if link.kind is :run(run) { closing_note(run) } else { "" }
+  "{link_title(link)} to {area.junctions[link.to].name}, {link.minutes} min{closing}"
 }
 
 // A skier who keeps to the steps' times can take each one, and boards each lift before it closes.

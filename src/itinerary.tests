@@ -2,7 +2,7 @@ import ./area { Level }
 import ./model
 import ./samples {
   clock, east, four_levels, junction, ledge, lift, long_and_short, low, peak, random_resort, spur,
-  top, two_valleys, vale, west,
+  short, top, two_valleys, vale, west, with_closing,
 }
 
 test "each step has its time, and each lift its queue" {
@@ -106,12 +106,33 @@ test "a quicker lift that has closed by the time shown is left out" {
   expect lines(area, blue_to_vale, low).join("\n") == by_chair_and_short
 }
 
+test "a run with a closing time is taken only before then, and never at any time" {
+  area = with_closing(long_and_short(), short, clock(16, 10))
+  expect lines(area, blue_to_vale, low).join("\n") == """
+    {by_chair}
+    16:09  ■ Short to Vale, 9 min, closes 16:10
+    16:18  Home at Vale.
+    """
+  expect lines(area, blue_to_vale, top).join("\n") == """
+    Leave Top at any time. No lift is needed.
+      ● Long to Vale, 55 min
+    Home at Vale after 55 min.
+    """
+  expect lines(with_closing(area, short, clock(16, 9)), blue_to_vale, low).join("\n") == """
+    {by_chair}
+    16:09  ● Long to Vale, 55 min
+    17:04  Home at Vale.
+    """
+}
+
 // Skis the route with the model, checks that no other is quicker, and writes down each step.
 fn model_lines(area: Area, skier: Skier, start: Size) -> List<Text> {
   (here, home) = (area.junctions[start].name, area.junctions[skier.home].name)
   route = solve(area, skier).route(area, skier, start).map(id => area.links[id])
-  titles =
-    route.map(link => "{link_title(link)} to {area.junctions[link.to].name}, {link.minutes} min")
+  titles = route.map(
+    link => "{link_title(link)} to {area.junctions[link.to].name}, {link.minutes} min"
+      + model.run_closing_text(link)
+  )
   label = model.leave_by(area, skier, start)
   if label == "no way" {
     return ["No {skier.level.name} skier can get from {here} to {home}, at any time of day."]

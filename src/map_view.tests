@@ -1,4 +1,5 @@
 import ./itinerary
+import ./model
 import ./samples { long_and_short, random_resort, steep, two_valleys }
 
 // Returns the marks of the links that are drawn in this way, in the order of the help's legend.
@@ -41,13 +42,13 @@ test "the yellow way home has the same links as the steps" (seed: u64, level: Le
     app.jump(is_forward: true)
     (some(skier), some(start)) = (app.skier(), app.junction()) else panic("a route has two ends")
     steps = itinerary.lines(app.area, skier, start)
-      .filter(line => line.contains(" to ") and line.ends_with(" min"))
+      .filter(line => line.contains(" to ") and line.contains(" min"))
     (yellow, color) = highlight(app)
     expect color == route_color and yellow.size == steps.size
     for id in yellow {
       link = app.area.links[id]
       step = "{link.name} to {app.area.junctions[link.to].name}, {link.minutes} min"
-      expect steps.any(line => line.ends_with(step))
+      expect steps.any(line => line.ends_with(step + model.run_closing_text(link)))
     }
   }
 }

@@ -110,3 +110,12 @@ pub fn reopened(area: Area) -> Area {
 
   open
 }
+
+// Returns the words for a run's closing time, if it's a run that has one.
+pub fn run_closing_text(link: Link) -> Text {
+  if link.kind is :run(run) and run.closes is some(time) {
+    ", closes {time_text(time)}"
+  } else {
+    ""
+  }
+}

@@ -172,7 +172,7 @@ pub fn lookalike_resort(seed: u64) -> Area {
 }
 
 // Returns a `random_resort` whose runs have few names between them, and may have a lift's. Some
-// have a twin beside them, which differs only in its difficulty or its minutes.
+// have a twin beside them, which differs only in its difficulty, its minutes or its closing time.
 pub fn namesake_resort(seed: u64) -> Area {
   var rng = random.new(seed), area = random_resort(seed)
   for id, link in copy area.links {
@@ -183,6 +183,7 @@ pub fn namesake_resort(seed: u64) -> Area {
     match rng.below(6) {
       0 => area.add_link(run(first.name, link.from, link.to, other_level, link.minutes))
       1 => area.add_link(run(first.name, link.from, link.to, it.difficulty, link.minutes + 30))
+      2 => area.add_link(Link { ..first, kind: :run(Run { ..it, closes: clock(15, 0) }) })
       else => {}
     }
   }

@@ -175,6 +175,7 @@ test "the header and the rows below the map agree with a plain search" (
     expect shown[19].starts_with(
       "{link.name} to {area.junctions[link.to].name}: {link.minutes} min"
     )
+    expect shown[19].ends_with(model.run_closing_text(link))
     expect shown[20]
       == "Take it by {by_level(it => model.take_by(area, Skier { ..skier, level: it }, link))}"
   }

@@ -2,7 +2,7 @@ import ./area { Link }
 import ./model
 import ./samples {
   clock, four_levels, homeward, lift, long, long_and_short, lookalike_resort, namesake_resort, peak,
-  random_resort, short, steep, two_valleys, west,
+  random_resort, short, steep, two_valleys, west, with_closing,
 }
 
 test "a sign has a row for each village and a column for each level" {
@@ -55,6 +55,19 @@ test "a closed run that shares its name is given with its ends, difficulty and m
   area = area.with_run(long, is_open: false)
   expect last_line(area)
     == "Closed runs: Vale run (Top to Vale, green, 55 min), Vale run (Top to Vale, blue, 9 min)."
+}
+
+test "those details include its closing time" {
+  var area = with_closing(long_and_short(), short, clock(16, 5)).with_run(short, is_open: false)
+  expect last_line(area) == "Closed runs: Short."
+
+  for id in [long, short] {
+    area.change_link(id, Link { ..area.links[id], name: "Vale run" })
+  }
+
+  expect (text(area) else "").ends_with(
+    "15:54\n\nClosed runs: Vale run (Top to Vale, blue, 9 min, closes 16:05).\n"
+  )
 }
 
 test "a closed run that only shares its name with a lift is given by that name" {
@@ -119,7 +132,10 @@ fn model_closures(area: Area) -> List<Text> {
     others = area.links[..id] + area.links[id + 1..]
     (from, to) = (area.junctions[link.from].name, area.junctions[link.to].name)
     if others.any(other => other.kind is :run(_) and other.name == link.name) {
-      closed.push("{link.name} ({from} to {to}, {run.difficulty.name}, {link.minutes} min)")
+      closing = model.run_closing_text(link)
+      closed.push(
+        "{link.name} ({from} to {to}, {run.difficulty.name}, {link.minutes} min{closing})"
+      )
     } else {
       closed.push(link.name)
     }

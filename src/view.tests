@@ -2,7 +2,7 @@
 import random
 import ./area { Area, Junction, Spot }
 import ./area_file
-import ./samples { clock, junction, lift, run, two_valleys }
+import ./samples { clock, homeward, junction, lift, long_and_short, run, two_valleys, with_closing }
 
 const up = "\x1b[A"
 const down = "\x1b[B"
@@ -180,7 +180,7 @@ test "an area is drawn from nothing, and gets its times" {
   var app = App.new(Area.new())
   _ = press(edit app, "jTop\r\r\r{down}{down}{left}jVale\r\ry\r{right}{right}jHut\r\r\r")
   _ = press(edit app, "l\t\rChair\r15:45\r7\r6\r")
-  screen = press(edit app, "r\t\rLong\rRed\r14\r3")
+  screen = press(edit app, "r\t\rLong\rRed\r14\r\r3")
   expect app.area.links == [lift("Chair", 2, 0, clock(15, 45), 7, 6), run("Long", 0, 1, :red, 14)]
   expect ["Vale", "Top", "Hut"].map(name => label(screen, name)).join(", ")
     == "HOME, any time, 15:37"
@@ -199,14 +199,44 @@ test "editing a lift changes the times" {
 }
 
 test "a closed run stays closed when it's edited" {
-  expect screen_after("\t\t ce\r1\r\r").contains("Homeward to West: 20 min, green, closed")
+  expect screen_after("\t\t ce\r1\r\r\r").contains("Homeward to West: 20 min, green, closed")
 }
 
 test "each of a link's numbers is checked" {
   expect screen_after(" e\r24:00\r\r\r").contains("such as 16:30")
   expect screen_after(" e\r\r{each("-1", "1440", "2.5")}\r\r").contains("from 0 to 1439")
   expect screen_after(" e\r\r\r0\r").contains("from 1 to 1439")
-  expect screen_after("\t\t e\r5\r\r").contains("green, blue, red or black")
+  expect screen_after("\t\t e\r5\r\r\r").contains("green, blue, red or black")
+}
+
+test "a run's form asks for its closing time last, which stays until it's cleared" {
+  var app = App.new(two_valleys())
+  expect press(edit app, "\t\t e").contains("Closes at       none")
+  expect press(edit app, "\r\r\r16:20\r").contains("Homeward to West: 20 min, blue, closes 16:20")
+  _ = press(edit app, "e\r\r\r\r")
+  expect app.area == with_closing(two_valleys(), homeward, clock(16, 20))
+  _ = press(edit app, "e\r\r\r{each("none", " None ")}\r")
+  expect app.area == two_valleys()
+}
+
+test "a run's closing time is checked, and a lift has to have one" {
+  var app = App.new(two_valleys())
+  screen = press(edit app, "\t\t e\r\r\r{each("24:00", "1620", "no")}\r")
+  expect screen.contains("from 00:00 to 23:59, or none") and app.area == two_valleys()
+  expect screen_after(" e\rnone\r\r\r").contains("such as 16:30")
+}
+
+fn top_and_low(screen: Str) -> List<Text> { [label(screen, "Top"), label(screen, "Low")] }
+
+test "a closing time isn't marked as a closure, and outlasts one" {
+  var app = App.new(long_and_short())
+  expect top_and_low(press(edit app, " e\r\r\r15:30\r e\r\r\r16:05\r")) == ["16:04", "15:49"]
+  expect top_and_low(press(edit app, "1")) == ["15:29", "15:14"]
+
+  screen = press(edit app, "2c")
+  expect top_and_low(screen) == ["▼15:29", "▼15:14"]
+  expect screen.contains("Short to Vale: 9 min, blue, closed, closes 16:05")
+  expect top_and_low(press(edit app, "c")) == ["16:04", "15:49"]
 }
 
 test "deleting a link leaves its junctions" {
@@ -226,6 +256,7 @@ test "u takes back each kind of edit" {
     "{up}j\r\r\r",
     "l\t\r\r\r\r\r",
     "\t\t c",
+    "\t\t e\r\r\r16:00\r",
   )
   _ = press(edit app, keys)
   expect app.area != two_valleys()
@@ -235,7 +266,7 @@ test "u takes back each kind of edit" {
 
 test "u takes back one edit at a time" {
   var app = App.new(two_valleys()), earlier = List<Area>()
-  for keys in ["\t\t c", "e\r1\r\r", "d", "eTop\r\r\r", "m{right}\r", "d"] {
+  for keys in ["\t\t c", "e\r1\r\r\r", "d", "eTop\r\r\r", "m{right}\r", "d"] {
     earlier.push(app.area)
     _ = press(edit app, keys)
     expect app.area != earlier[earlier.size - 1]
@@ -302,7 +333,8 @@ const moves: [Str] = [
   "\r\r\r",
   "j\r\ry\r",
   "l\t\r\r\r\r\r",
-  "r\t\r\r\r\r",
+  "r\t\r\r\r\r\r",
+  " e\r\r\r16:00\r",
   " c",
   " d",
 ]

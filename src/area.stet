@@ -43,11 +43,20 @@ pub fn Run.suits(self, level: Level) -> Bool { @is_open and Int(@difficulty) <= 
 // A lift or a run, which goes one way. `from` and `to` are positions in the area's junctions.
 pub data Link { name: Name, from: Size, to: Size, minutes: TravelMinutes, kind: Kind }
 
-pub type Area { pub readonly junctions: List<Junction> = [], pub readonly links: List<Link> = [] }
+// What every time in the area allows for. Each run has to be finished by `dusk`.
+pub data EndOfDay { dusk: ClockTime? = none }
+
+pub type Area {
+  pub readonly junctions: List<Junction> = [],
+  pub readonly links: List<Link> = [],
+  pub readonly end_of_day: EndOfDay = EndOfDay {},
+}
   // Every link joins two different junctions of this area, and every run goes downhill.
   claim every link in @links { is_well_laid(@junctions, link) }
   // A file names the ends of its links, and wouldn't be read back if this were broken.
   claim are_distinct(@junctions)
+  // No other edit disturbs the end of the day.
+  claim every pub method except [set_end_of_day] { @end_of_day == old @end_of_day }
 
 pub spec fn are_distinct(junctions: [Junction]) -> Bool {
   every id, junction in junctions {
@@ -181,22 +190,30 @@ pub fn Area.remove_link(edit self, id: Size) {
   @links.remove(id)
 }
 
+pub fn Area.set_end_of_day(edit self, end_of_day: EndOfDay) {
+  claim @end_of_day == end_of_day and @junctions == old @junctions and @links == old @links
+
+  @end_of_day = end_of_day
+}
+
 // Returns this area with one of its runs opened or closed.
 pub fn Area.with_run(self, id: Size, is_open: Bool) -> Area {
   require id < @links.size and @links[id].kind is :run(_)
 
   claim result.junctions == @junctions and result.links.size == @links.size
+  claim result.end_of_day == @end_of_day
   claim every other in 0..@links.size { other == id or result.links[other] == @links[other] }
   claim @links[id].kind is :run(run)
     and result.links[id] == Link { ..@links[id], kind: :run(Run { ..run, is_open }) }
 
   var links = copy @links
   if edit links[id].kind is :run(run) { run.is_open = is_open }
-  Area { junctions: copy @junctions, links }
+  Area { ..copy self, links }
 }
 
 pub fn Area.with_every_run_open(self) -> Area {
   claim result.junctions == @junctions and result.links.size == @links.size
+  claim result.end_of_day == @end_of_day
   claim every id, link in @links {
     match link.kind {
       :lift(_) => result.links[id] == link
@@ -212,7 +229,7 @@ pub fn Area.with_every_run_open(self) -> Area {
     :lift(_) => link
   })
 
-  Area { junctions: @junctions, links }
+  Area { ..self, links }
 }
 
 fn Area.check_is_distinct(self, junction: Junction, ignored: Size?) {

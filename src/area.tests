@@ -1,4 +1,6 @@
-import ./samples { east, homeward, junction, ledge, lift, peak, run, two_valleys, west }
+import ./samples {
+  east, homeward, junction, ledge, lift, peak, run, two_valleys, west, with_end_of_day,
+}
 
 test "a run has to go downhill, and a lift may go either way" {
   var area = two_valleys()
@@ -50,6 +52,11 @@ test "a run can be closed and opened again" {
   closed = two_valleys().with_run(homeward, is_open: false)
   expect closed.links[homeward].kind == :run(Run { difficulty: :blue, is_open: false })
   expect closed.with_run(homeward, is_open: true) == two_valleys()
+}
+
+test "closing and opening runs leaves the end of the day alone" {
+  area = with_end_of_day(two_valleys(), dusk: 1000)
+  expect area.with_run(homeward, is_open: false).with_every_run_open() == area
 }
 
 test "a name is one line that isn't blank" {

@@ -3,12 +3,18 @@ part proofs/area_file
 
 import json { Json }
 import ./area {
-  Altitude, Area, ClockTime, Coordinate, Junction, Level, Lift, Link, Name, QueueMinutes, Refusal,
-  Run, Spot, TravelMinutes, is_well_laid,
+  Altitude, Area, ClockTime, Coordinate, EndOfDay, Junction, Level, Lift, Link, Name, QueueMinutes,
+  Refusal, Run, Spot, TravelMinutes, is_well_laid,
 }
 import ./clock_text
 
-data SavedArea { junctions: List<SavedJunction>, lifts: List<SavedLift>, runs: List<SavedRun> }
+data SavedArea {
+  dusk: Text? = none,
+  junctions: List<SavedJunction>,
+  lifts: List<SavedLift>,
+  runs: List<SavedRun>,
+}
+
 SavedArea is Json { is_saved = true }
 
 data SavedJunction {
@@ -50,6 +56,7 @@ fn to_saved(area: Area) -> SavedArea {
   claim describes(result, area)
 
   SavedArea {
+    dusk: saved_time(area.end_of_day.dusk),
     junctions: area.junctions.map(junction => saved_junction(junction)),
     lifts: area.links.filter(link => link.kind is :lift(_)).map(link => saved_lift(area, link)),
     runs: area.links.filter(link => link.kind is :run(_)).map(link => saved_run(area, link)),
@@ -167,6 +174,9 @@ fn build(saved: SavedArea) -> Area {
     })
   }
 
+  dusk = saved.dusk.map(text => clock_text.parse(text)
+    else fail Unreadable { reason: "Dusk has to be a time such as 17:00." })
+  area.set_end_of_day(EndOfDay { dusk })
   area
 }
 
@@ -183,7 +193,8 @@ fn find_junction(area: Area, name: Str) -> Size {
   area.junction_named(name) else fail Unreadable { reason: "There's no junction called {name}." }
 }
 
-// Whatever area is saved, its file is accepted, and gives the same junctions, lifts and runs.
+// Whatever area is saved, its file is accepted, and gives the same junctions, lifts, runs and end
+// of the day.
 pub proof fn every_area_reads_back(area: Area) { claim is_same_area(decode(encode(area)), area) }
 
 // An invented area of two valleys, for a newcomer to try.

@@ -1,10 +1,10 @@
-import ./samples { clock, random_area, steep, two_valleys, with_closing }
+import ./samples { clock, random_area, steep, two_valleys, with_closing, with_end_of_day }
 
 test "an area reads back as it was saved, with its lifts first" (seed: u64, junction: Junction) {
   var area = random_area(seed)
   area.add_junction(junction) catch Refusal(_) {}
   read = decode(encode(area))
-  expect read.junctions == area.junctions
+  expect read.junctions == area.junctions and read.end_of_day == area.end_of_day
   expect read.links == area.links.sorted_by(link => link.kind is :run(_))
 }
 
@@ -35,6 +35,13 @@ test "a run may have a closing time, which has to be a time of day" {
     `"minutes": 20`,
     `"minutes": 20, "closes": ` + each(`"25:00"`, `"none"`, `""`),
   ) == "Homeward needs a closing time such as 16:30."
+}
+
+test "an area may have a dusk, which has to be a time of day" {
+  expect encode(with_end_of_day(two_valleys(), dusk: clock(17, 0))).contains(`"dusk": "17:00"`)
+  expect refusal_after(`"runs"`, `"dusk": ` + each(`"late"`, `"24:00"`) + `, "runs"`)
+    == "Dusk has to be a time such as 17:00."
+  expect refusal_after(`"runs"`, `"dusk": 17, "runs"`).contains("dusk")
 }
 
 test "a misspelled field is refused, since it might have closed a run" {

@@ -12,7 +12,7 @@ pub fn last_starts(area: Area, skier: Skier) -> List<Departure> {
   claim result.size == area.links.size
 
   latest = solve(area, skier).latest
-  area.links.map(link => latest_start(link, skier.level, latest[link.to]))
+  area.links.map(link => latest_start(link, skier.level, area.end_of_day, latest[link.to]))
 }
 
 // `id` is the lift's position in the area's links. `times` has an item for each level, the easiest

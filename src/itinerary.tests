@@ -2,7 +2,7 @@ import ./area { Level }
 import ./model
 import ./samples {
   clock, east, four_levels, junction, ledge, lift, long_and_short, low, peak, random_resort, spur,
-  short, top, two_valleys, vale, west, with_closing,
+  short, top, two_valleys, vale, west, with_closing, with_end_of_day, with_gondola,
 }
 
 test "each step has its time, and each lift its queue" {
@@ -79,12 +79,6 @@ test "the route is the quickest within the skier's level" {
     """
 }
 
-fn with_gondola(closes: ClockTime) -> Area {
-  var area = long_and_short()
-  area.add_link(lift("Gondola", top, vale, closes, queue: 0, ride: 5))
-  area
-}
-
 test "a quicker lift on the way is taken only if it's still open" {
   expect lines(with_gondola(clock(16, 10)), blue_to_vale, low).join("\n") == """
     {by_chair}
@@ -123,6 +117,29 @@ test "a run with a closing time is taken only before then, and never at any time
     16:09  ● Long to Vale, 55 min
     17:04  Home at Vale.
     """
+}
+
+test "a run may end in the minute of dusk" {
+  area = with_end_of_day(long_and_short(), dusk: clock(16, 30))
+  steps = lines(area, Skier { home: vale, level: :green }, each(top, low))
+  expect steps.last_items(2).join("\n") == "15:35  ● Long to Vale, 55 min\n16:30  Home at Vale."
+  expect lines(area, blue_to_vale, vale).join("\n") == "Vale is home."
+}
+
+test "a lift is still ridden after dusk" {
+  area = with_end_of_day(with_gondola(clock(17, 0)), dusk: clock(16, 30))
+  expect lines(area, Skier { home: vale, level: each(:green, :blue) }, top).join("\n") == """
+    Leave Top by 16:59.
+    16:59  ╥ Gondola to Vale, 5 min
+             queue 0 min, board at 16:59, closes 17:00
+    17:04  Home at Vale.
+    """
+}
+
+test "a quicker run that would end after dusk is left out" {
+  var area = with_end_of_day(long_and_short(), dusk: clock(16, 17))
+  area.add_link(lift("Slow chair", top, vale, closes: clock(17, 0), queue: 0, ride: 30))
+  expect lines(area, blue_to_vale, low).last() == "16:39  Home at Vale."
 }
 
 // Skis the route with the model, checks that no other is quicker, and writes down each step.

@@ -24,8 +24,8 @@ pub spec fn gets_home(
     )
 }
 
-// A run has to be open, downhill and within the skier's level, and started before it closes. A lift
-// has to be boarded, after its queue, before it closes.
+// A run has to be open, downhill and within the skier's level, started before it closes, and
+// finished by dusk. A lift has to be boarded, after its queue, before it closes.
 pub spec fn can_take(area: Area, level: Level, at: Int, now: Int, id: Size) -> Bool {
   if id >= area.links.size { return false }
   link = area.links[id]
@@ -34,6 +34,7 @@ pub spec fn can_take(area: Area, level: Level, at: Int, now: Int, id: Size) -> B
       and area.junctions[link.to].altitude < area.junctions[link.from].altitude
       and is_within(run.difficulty, level)
       and (if run.closes is some(closes) { now < closes })
+      and (if area.end_of_day.dusk is some(dusk) { now + link.minutes <= dusk })
     :lift(lift) => now + lift.queue < lift.closes
   }
 }

@@ -12,7 +12,8 @@ pub fn arrival(area: Area, link: Link, level: Level, now: Int) -> Int? {
       is_downhill = area.junctions[link.from].altitude > area.junctions[link.to].altitude
       is_suitable = Level.all[..Int(level) + 1].has(it.difficulty)
       is_roped_off = it.closes is some(closes) and closes <= now
-      if it.is_open and is_downhill and is_suitable and not is_roped_off {
+      is_too_dark = area.end_of_day.dusk is some(dusk) and dusk < now + link.minutes
+      if it.is_open and is_downhill and is_suitable and not is_roped_off and not is_too_dark {
         now + link.minutes
       } else {
         none

@@ -2,7 +2,7 @@
 // since which lifts and runs are still open depends on when the skier gets to them.
 part proofs/quickest
 
-import ./area { Area, Level, Link }
+import ./area { Area, ClockTime, Level, Link }
 import ./journey { arrival, can_take, duration, gets_home }
 
 // The soonest that the skier has got to a junction so far, and by which link. That's none at the
@@ -90,7 +90,7 @@ fn search(area: Area, level: Level, start: Size, now: Size) -> List<Visit?> {
       }
 
       link = area.links[id]
-      then = end_time(link, level, time) else continue
+      then = end_time(link, level, area.end_of_day.dusk, time) else continue
       if visits[link.to] is some(earlier) and earlier.time <= then { continue }
 
       visits[link.to] = Visit { time: then, last_link: id }
@@ -103,10 +103,11 @@ fn is_sooner(a: (Size, Size), b: (Size, Size)) -> Bool { a.0 < b.0 }
 
 // Returns when a skier who comes to this link at `now` gets to its end, or none if they can't take
 // it.
-fn end_time(link: Link, level: Level, now: Size) -> Size? {
+fn end_time(link: Link, level: Level, dusk: ClockTime?, now: Size) -> Size? {
   match link.kind {
     :run(run) if run.suits(level) => {
       if run.closes is some(closes) and now >= closes { return none }
+      if dusk is some(time) and now + link.minutes > time { return none }
       now + link.minutes
     }
     :lift(lift) if now + lift.queue < lift.closes => now + lift.queue + link.minutes

@@ -1,8 +1,8 @@
 // Small areas for the tests of several modules.
 import random
 import ./area {
-  Altitude, Area, ClockTime, Coordinate, Junction, Level, Lift, Link, Name, QueueMinutes, Run, Spot,
-  TravelMinutes,
+  Altitude, Area, ClockTime, Coordinate, EndOfDay, Junction, Level, Lift, Link, Name, QueueMinutes,
+  Run, Spot, TravelMinutes,
 }
 
 pub fn clock(hour: Int, minute: Int) -> ClockTime { hour * 60 + minute }
@@ -39,7 +39,12 @@ pub fn with_closing(take area: Area, id: Size, closes: ClockTime) -> Area {
   area
 }
 
-// In half of all areas, gives some of the runs a closing time in the hour from `first_closing`.
+pub fn with_end_of_day(take area: Area, dusk: ClockTime? = none) -> Area {
+  area.set_end_of_day(EndOfDay { dusk })
+  area
+}
+
+// Some areas get closing times for some of their runs, and some a dusk, soon after `first_closing`.
 fn with_random_settings(take area: Area, edit rng: random.Rng, first_closing: ClockTime) -> Area {
   if rng.below(2) == 0 {
     for id in 0..area.links.size {
@@ -49,7 +54,8 @@ fn with_random_settings(take area: Area, edit rng: random.Rng, first_closing: Cl
     }
   }
 
-  area
+  dusk: ClockTime? = if rng.below(3) == 0 { first_closing + rng.below(90) } else { none }
+  with_end_of_day(area, dusk)
 }
 
 // The junctions of `two_valleys`.
@@ -207,5 +213,12 @@ pub fn long_and_short() -> Area {
   area.add_link(lift("Chair", low, top, closes: clock(16, 0), queue: 5, ride: 10))
   area.add_link(run("Long", top, vale, :green, 55))
   area.add_link(run("Short", top, vale, :blue, 9))
+  area
+}
+
+// Returns `long_and_short` with a lift from Top to Vale, which is quicker than either run.
+pub fn with_gondola(closes: ClockTime) -> Area {
+  var area = long_and_short()
+  area.add_link(lift("Gondola", top, vale, closes, queue: 0, ride: 5))
   area
 }

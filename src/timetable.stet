@@ -1,7 +1,7 @@
 // The last safe departure from every junction, and the quickest route home at that time.
 part proofs/timetable
 
-import ./area { Area, ClockTime, Level, Link, Run, minutes_in_day }
+import ./area { Area, ClockTime, EndOfDay, Level, Link, Run, minutes_in_day }
 import ./journey { arrival, can_take, duration, gets_home, never_closes }
 import ./quickest
 
@@ -9,7 +9,7 @@ import ./quickest
 // take.
 pub data Skier { home: Size, level: Level }
 
-// How late a skier may set off. It's `any_time` if they don't need anything that closes.
+// How late a skier may set off. It's `any_time` if neither a closing time nor dusk can stop them.
 pub type Departure = no_way | by(ClockTime) | any_time
 
 // Returns the last minute of the day that's safe, which orders departures from earliest to latest.
@@ -58,15 +58,16 @@ fn Timetable.improve(edit self, area: Area, skier: Skier) -> Bool {
 
   claim is_backed(area, skier, self)
   claim if result { room_to_improve(@latest) < room_to_improve(old @latest) }
-  claim result or every link in area.links { is_no_better(link, skier.level, @latest) }
+  claim result or every link in area.links { is_no_better(area, link, skier.level, @latest) }
 
   var has_improved = false
   for id, link in area.links {
     invariant room_to_improve(@latest) + (if has_improved { 1 } else { 0 })
       <= room_to_improve(old @latest)
-    invariant has_improved or every i in 0..id { is_no_better(area.links[i], skier.level, @latest) }
+    invariant has_improved
+      or every i in 0..id { is_no_better(area, area.links[i], skier.level, @latest) }
 
-    departure = latest_start(link, skier.level, @latest[link.to])
+    departure = latest_start(link, skier.level, area.end_of_day, @latest[link.to])
     if departure.lateness() > @latest[link.from].lateness() {
       @latest[link.from] = departure
       has_improved = true
@@ -78,11 +79,17 @@ fn Timetable.improve(edit self, area: Area, skier: Skier) -> Bool {
 
 // Returns how late a skier can start along this link, and still be at its far end in time to leave
 // by `onward`. For a lift, that's the time to join its queue.
-pub fn latest_start(link: Link, level: Level, onward: Departure) -> Departure {
+pub fn latest_start(
+  link: Link,
+  level: Level,
+  end_of_day: EndOfDay,
+  onward: Departure,
+) -> Departure {
   match link.kind {
     :run(run) => {
       if not run.suits(level) { return :no_way }
-      start = onward.earlier_by(link.minutes)
+      finish = if end_of_day.dusk is some(dusk) { onward.no_later_than(dusk) } else { onward }
+      start = finish.earlier_by(link.minutes)
       if run.closes is some(closes) { start.no_later_than(closes - 1) } else { start }
     }
     :lift(lift) => {

@@ -2,6 +2,7 @@ import ./model
 import ./samples {
   clock, east, east_chair, far_side, gentle, homeward, junction, ledge, lift, peak, random_area,
   long, long_and_short, low, run, short, steep, top, two_valleys, vale, west, with_closing,
+  with_end_of_day, with_gondola,
 }
 import ./wording { departure_text }
 
@@ -71,6 +72,20 @@ test "a run can close at either end of the day" {
   expect top_and_low(with_closing(long_and_short(), long, 1), :green) == ["00:00", "no way"]
   expect top_and_low(with_closing(long_and_short(), long, clock(23, 59)), :green)
     == ["23:58", "15:54"]
+}
+
+test "every run has to be finished by dusk, but not every lift" {
+  area = with_end_of_day(long_and_short(), dusk: clock(16, 30))
+  expect top_and_low(area, :blue) == ["16:21", "15:54"]
+  expect top_and_low(area, :green) == ["15:35", "15:20"]
+
+  with_lift = with_end_of_day(with_gondola(clock(17, 0)), dusk: clock(16, 30))
+  expect top_and_low(with_lift, each(:green, :blue)) == ["16:59", "15:54"]
+}
+
+test "dusk can be at either end of the day" {
+  (dusk, time) = each((0, "no way"), (8, "no way"), (9, "00:00"), (clock(23, 59), "23:50"))
+  expect top_and_low(with_end_of_day(long_and_short(), dusk), :blue)[0] == time
 }
 
 test "the time shown works by the route shown, and a minute later nothing does" (

@@ -7,7 +7,9 @@ spec fn runs_of(area: Area) -> [Link] { area.links.filter(link => link.kind is :
 
 // The only difference is that the lifts now come before the runs.
 pub spec fn is_same_area(read: Area, original: Area) -> Bool {
-  read.junctions == original.junctions and read.links == lifts_of(original) + runs_of(original)
+  read.junctions == original.junctions
+    and read.end_of_day == original.end_of_day
+    and read.links == lifts_of(original) + runs_of(original)
 }
 
 spec fn holds(file: [u8], saved: SavedArea) -> Bool {
@@ -15,7 +17,8 @@ spec fn holds(file: [u8], saved: SavedArea) -> Bool {
 }
 
 spec fn describes(saved: SavedArea, area: Area) -> Bool {
-  saved.junctions.size == area.junctions.size
+  is_same_time(saved.dusk, area.end_of_day.dusk)
+    and saved.junctions.size == area.junctions.size
     and saved.lifts.size == lifts_of(area).size
     and saved.runs.size == runs_of(area).size
     and (every at, junction in saved.junctions { is_same_junction(junction, area.junctions[at]) })

@@ -4,7 +4,7 @@ part of timetable
 
 pub spec fn is_solved(area: Area, skier: Skier, timetable: Timetable) -> Bool {
   is_backed(area, skier, timetable)
-    and every link in area.links { is_no_better(link, skier.level, timetable.latest) }
+    and every link in area.links { is_no_better(area, link, skier.level, timetable.latest) }
 }
 
 // Away from home, each junction that has a time also has a link that allows that time.
@@ -15,26 +15,29 @@ pub spec fn is_backed(area: Area, skier: Skier, timetable: Timetable) -> Bool {
     and every at in 0..area.junctions.size {
       at == skier.home
         or timetable.latest[at] is :no_way
-        or any link in area.links { backs(link, skier.level, timetable.latest, at) }
+        or any link in area.links { backs(area, link, skier.level, timetable.latest, at) }
     }
 }
 
-spec fn backs(link: Link, level: Level, latest: [Departure], at: Int) -> Bool {
+spec fn backs(area: Area, link: Link, level: Level, latest: [Departure], at: Int) -> Bool {
   link.from == at
     and link.from < latest.size
     and link.to < latest.size
-    and 0 <= latest[at].lateness() <= latest_start(link, level, latest[link.to]).lateness()
+    and 0
+      <= latest[at].lateness()
+      <= latest_start(link, level, area.end_of_day, latest[link.to]).lateness()
 }
 
 spec fn first_link(area: Area, skier: Skier, timetable: Timetable, at: Size) -> Size? {
   if at == skier.home { return none }
-  area.links.find_where(link => backs(link, skier.level, timetable.latest, at))
+  area.links.find_where(link => backs(area, link, skier.level, timetable.latest, at))
 }
 
-spec fn is_no_better(link: Link, level: Level, latest: [Departure]) -> Bool {
+spec fn is_no_better(area: Area, link: Link, level: Level, latest: [Departure]) -> Bool {
   link.from < latest.size
     and link.to < latest.size
-    and latest_start(link, level, latest[link.to]).lateness() <= latest[link.from].lateness()
+    and latest_start(link, level, area.end_of_day, latest[link.to]).lateness()
+      <= latest[link.from].lateness()
 }
 
 // This falls with each round of the search, so the search ends.
@@ -44,8 +47,8 @@ spec fn room_to_improve(latest: [Departure]) -> Int {
   latest.sum(departure => minutes_in_day - departure.lateness())
 }
 
-// This falls with each link of a route, so a route can't go in a circle. While there are lifts
-// ahead, the departures get later. After the last lift, the junctions get lower.
+// This falls with each link of a route, so a route can't go in a circle. While there's a
+// deadline ahead, the departures get later. After the last one, the junctions get lower.
 spec fn distance(area: Area, timetable: Timetable, at: Size) -> Int {
   require at < area.junctions.size and at < timetable.latest.size
 
@@ -198,6 +201,7 @@ proof fn runs_work_at_any_time(
 // Says whether two areas are the same, except that some runs may be open in the second alone.
 pub spec fn only_opens_runs(before: Area, after: Area) -> Bool {
   after.junctions == before.junctions
+    and after.end_of_day == before.end_of_day
     and after.links.size == before.links.size
     and every id, link in before.links {
       after.links[id] == link

@@ -7,6 +7,7 @@ pub const minutes_in_day = 1440
 
 pub type TravelMinutes = Int where 1 <= it < minutes_in_day
 pub type QueueMinutes = Int where 0 <= it < minutes_in_day
+pub type MarginMinutes = Int where 0 <= it <= 120
 
 // Meters above sea level. The range holds all of the Earth's land.
 pub type Altitude = Int where -500 <= it <= 9000
@@ -43,8 +44,9 @@ pub fn Run.suits(self, level: Level) -> Bool { @is_open and Int(@difficulty) <= 
 // A lift or a run, which goes one way. `from` and `to` are positions in the area's junctions.
 pub data Link { name: Name, from: Size, to: Size, minutes: TravelMinutes, kind: Kind }
 
-// What every time in the area allows for. Each run has to be finished by `dusk`.
-pub data EndOfDay { dusk: ClockTime? = none }
+// What every time in the area allows for. Each run has to be finished by `dusk`, and a skier may
+// lose `margin` minutes in total on the way home.
+pub data EndOfDay { dusk: ClockTime? = none, margin: MarginMinutes = 0 }
 
 pub type Area {
   pub readonly junctions: List<Junction> = [],

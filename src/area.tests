@@ -55,7 +55,7 @@ test "a run can be closed and opened again" {
 }
 
 test "closing and opening runs leaves the end of the day alone" {
-  area = with_end_of_day(two_valleys(), dusk: 1000)
+  area = with_end_of_day(two_valleys(), dusk: 1000, margin: 10)
   expect area.with_run(homeward, is_open: false).with_every_run_open() == area
 }
 

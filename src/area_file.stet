@@ -3,19 +3,24 @@ part proofs/area_file
 
 import json { Json }
 import ./area {
-  Altitude, Area, ClockTime, Coordinate, EndOfDay, Junction, Level, Lift, Link, Name, QueueMinutes,
-  Refusal, Run, Spot, TravelMinutes, is_well_laid,
+  Altitude, Area, ClockTime, Coordinate, EndOfDay, Junction, Level, Lift, Link, MarginMinutes, Name,
+  QueueMinutes, Refusal, Run, Spot, TravelMinutes, is_well_laid,
 }
 import ./clock_text
 
 data SavedArea {
   dusk: Text? = none,
+  margin_minutes: MarginMinutes = 0,
   junctions: List<SavedJunction>,
   lifts: List<SavedLift>,
   runs: List<SavedRun>,
 }
 
-SavedArea is Json { is_saved = true }
+// An area that has no dusk or margin is written as it was before there were any.
+SavedArea is Json {
+  is_saved = true
+  omits_defaults = true
+}
 
 data SavedJunction {
   name: Name,
@@ -57,6 +62,7 @@ fn to_saved(area: Area) -> SavedArea {
 
   SavedArea {
     dusk: saved_time(area.end_of_day.dusk),
+    margin_minutes: area.end_of_day.margin,
     junctions: area.junctions.map(junction => saved_junction(junction)),
     lifts: area.links.filter(link => link.kind is :lift(_)).map(link => saved_lift(area, link)),
     runs: area.links.filter(link => link.kind is :run(_)).map(link => saved_run(area, link)),
@@ -176,7 +182,7 @@ fn build(saved: SavedArea) -> Area {
 
   dusk = saved.dusk.map(text => clock_text.parse(text)
     else fail Unreadable { reason: "Dusk has to be a time such as 17:00." })
-  area.set_end_of_day(EndOfDay { dusk })
+  area.set_end_of_day(EndOfDay { dusk, margin: saved.margin_minutes })
   area
 }
 

@@ -44,6 +44,21 @@ test "an area may have a dusk, which has to be a time of day" {
   expect refusal_after(`"runs"`, `"dusk": 17, "runs"`).contains("dusk")
 }
 
+test "an area may have a margin, of 0 to 120 minutes" {
+  expect encode(with_end_of_day(two_valleys(), margin: 120)).contains(`"margin_minutes": 120`)
+  expect refusal_after(`"runs"`, `"margin_minutes": ` + each("121", "-1") + `, "runs"`)
+    == `"margin_minutes": must be 0 to 120`
+  expect refusal_after(`"runs"`, `"margin_minutes": ` + each("2.5", `"10"`, "null") + `, "runs"`)
+    .contains("margin_minutes")
+}
+
+test "a file without the end of the day's settings is read, and written again, without them" {
+  expect example().end_of_day == EndOfDay { dusk: none, margin: 0 }
+  file = encode(example())
+  expect not file.contains(each("dusk", "margin")) and file.count("closes") == 6
+  expect file.count(`"closed": false`) == 12
+}
+
 test "a misspelled field is refused, since it might have closed a run" {
   expect refusal_after(`"minutes": 20`, `"minutes": 20, "closd": true`)
     .contains(`"runs[0].*": isn't known`)

@@ -1,6 +1,6 @@
 // The warning times for each lift's gate.
 import ./area { Area, Level, Lift, Link }
-import ./journey { arrival, gets_home }
+import ./journey { arrival, keeps_margin }
 import ./timetable { Departure, Skier, allows, latest_start, solve }
 
 // Returns, for each link, how late the skier can take it and still get home. For a lift, that's the
@@ -66,18 +66,18 @@ pub proof fn heeding_the_sign_gets_home(area: Area, skier: Skier, id: Size, now:
   require allows(last_starts(area, skier)[id], now)
 
   claim if solve(area, skier).route(area, skier, area.links[id].to) returns route {
-    gets_home(area, skier.home, skier.level, area.links[id].from, now, [id] + route)
+    keeps_margin(area, skier.home, skier.level, area.links[id].from, now, [id] + route)
   }
 
   timetable.leaving_in_time_gets_home(area, skier, area.links[id].to, arrival(area, now, id))
 }
 
-// After the warning time, no route that begins with this lift gets them home.
+// After the warning time, no route that begins with this lift keeps the margin.
 pub proof fn riding_later_never_does(area: Area, skier: Skier, id: Size, now: Int, onward: [Size]) {
   require skier.home < area.junctions.size and id < area.links.size
   require now >= 0 and not allows(last_starts(area, skier)[id], now)
 
-  claim not gets_home(area, skier.home, skier.level, area.links[id].from, now, [id] + onward)
+  claim not keeps_margin(area, skier.home, skier.level, area.links[id].from, now, [id] + onward)
 
   (end, then) = (area.links[id].to, arrival(area, now, id))
   if not allows(solve(area, skier).latest[end], then) {
@@ -107,10 +107,10 @@ pub proof fn a_gate_gives_the_last_safe_time(
 
   claim if allows(gate.times[Int(skier.level)], now) {
     if solve(area, skier).route(area, skier, gate.link.to) returns route {
-      gets_home(area, skier.home, skier.level, gate.link.from, now, [gate.id] + route)
+      keeps_margin(area, skier.home, skier.level, gate.link.from, now, [gate.id] + route)
     }
   } else {
-    not gets_home(area, skier.home, skier.level, gate.link.from, now, [gate.id] + onward)
+    not keeps_margin(area, skier.home, skier.level, gate.link.from, now, [gate.id] + onward)
   }
 
   if allows(gate.times[Int(skier.level)], now) {

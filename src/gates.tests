@@ -1,6 +1,7 @@
 import ./model
 import ./samples {
-  clock, east, four_levels, junction, lift, peak, random_resort, run, two_valleys, west,
+  clock, east, four_levels, junction, lift, peak, random_resort, run, two_valleys, vale, west,
+  with_end_of_day, with_gondola,
 }
 import ./wording { warning_text }
 
@@ -31,6 +32,13 @@ test "a lift that leads into the wrong valley is warned of long before it closes
 test "no level is given another's time" {
   expect times(four_levels(), west)[1]
     == ("Spur drag", [clock(15, 2), clock(15, 12), clock(15, 22), clock(15, 32)])
+}
+
+test "a gate keeps the margin, unless that would mean joining its queue before midnight" {
+  (closes, time) =
+    each((clock(16, 10), "15:59"), (clock(0, 11), "00:00"), (clock(0, 10), "don't ride"))
+  gondola = for_village(with_end_of_day(with_gondola(closes), margin: 10), vale)[1]
+  expect gondola.link.name == "Gondola" and gondola.times.all(it => warning_text(it) == time)
 }
 
 test "every lift has a gate, whose times a plain search agrees with" (seed: u64) {

@@ -58,7 +58,9 @@ pub fn lines(area: Area, skier: Skier, start: Size) -> List<Text> {
     :by(departure) => {
       timed = steps(area, route, departure)
       last = timed.last() else panic("a route from anywhere but home has a step")
-      ["Leave {here} by {clock_text.format(departure)}."]
+      margin = area.end_of_day.margin
+      in_hand = if margin > 0 { ", with {margin} min in hand" } else { "" }
+      ["Leave {here} by {clock_text.format(departure)}{in_hand}."]
         + timed.flat_map(step => step_lines(area, step))
         + ["{clock_text.format(last.ends)}  Home at {home}."]
     }

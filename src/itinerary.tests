@@ -142,6 +142,29 @@ test "a quicker run that would end after dusk is left out" {
   expect lines(area, blue_to_vale, low).last() == "16:39  Home at Vale."
 }
 
+test "the route keeps the whole margin, and its steps are timed with no delay" {
+  by_chair_early = """
+    Leave Low by 15:44, with 10 min in hand.
+    15:44  ╥ Chair to Top, 10 min
+             queue 5 min, board at 15:49, closes 16:00
+    """
+  area = with_end_of_day(with_gondola(clock(16, 10)), margin: 10)
+  expect lines(area, blue_to_vale, top).join("\n") == down_short
+  expect lines(area, blue_to_vale, low).join("\n") == """
+    {by_chair_early}
+    15:59  ╥ Gondola to Vale, 5 min
+             queue 0 min, board at 15:59, closes 16:10
+    16:04  Home at Vale.
+    """
+
+  tighter = with_end_of_day(with_gondola(clock(16, 9)), margin: 10)
+  expect lines(tighter, blue_to_vale, low).join("\n") == """
+    {by_chair_early}
+    15:59  ■ Short to Vale, 9 min
+    16:08  Home at Vale.
+    """
+}
+
 // Skis the route with the model, checks that no other is quicker, and writes down each step.
 fn model_lines(area: Area, skier: Skier, start: Size) -> List<Text> {
   (here, home) = (area.junctions[start].name, area.junctions[skier.home].name)
@@ -165,9 +188,16 @@ fn model_lines(area: Area, skier: Skier, start: Size) -> List<Text> {
       + ["Home at {home} after {minutes} min."]
   }
 
-  var lines: List<Text> = ["Leave {here} by {label}."]
+  margin = area.end_of_day.margin
+  var lines: List<Text> = [
+    if margin == 0 {
+      "Leave {here} by {label}."
+    } else {
+      "Leave {here} by {label}, with {margin} min in hand."
+    },
+  ]
   var now: Int = clock_text.parse(label) else panic("{label} isn't a time")
-  soonest = model.soonest_home(area, skier, start, now, is_any_time: false)
+  soonest = model.soonest_home(area, skier, start, model.delayed(area, now), is_any_time: false)
   for at, link in route {
     lines.push("{model.time_text(now)}  {titles[at]}")
     now = model.arrival(area, link, skier.level, now) else panic("{link.name} can't be taken")
@@ -177,7 +207,7 @@ fn model_lines(area: Area, skier: Skier, start: Size) -> List<Text> {
     }
   }
 
-  expect soonest == now
+  expect soonest == model.delayed(area, now)
   lines + ["{model.time_text(now)}  Home at {home}."]
 }
 

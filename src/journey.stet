@@ -24,6 +24,18 @@ pub spec fn gets_home(
     )
 }
 
+// Says whether they still do if they lose the whole margin before they set off.
+pub spec fn keeps_margin(
+  area: Area,
+  home: Int,
+  level: Level,
+  at: Int,
+  now: Int,
+  route: [Size],
+) -> Bool {
+  gets_home(area, home, level, at, now + area.end_of_day.margin, route)
+}
+
 // A run has to be open, downhill and within the skier's level, started before it closes, and
 // finished by dusk. A lift has to be boarded, after its queue, before it closes.
 pub spec fn can_take(area: Area, level: Level, at: Int, now: Int, id: Size) -> Bool {

@@ -65,15 +65,19 @@ fn soonest_within(
   times.min()
 }
 
+// The worst place to lose the margin is at the very start, which makes the skier late for
+// everything.
+pub fn delayed(area: Area, now: Int) -> Int { now + area.end_of_day.margin }
+
 // Returns the label for leaving this junction.
 pub fn leave_by(area: Area, skier: Skier, at: Size) -> Text {
-  last_minute(now => gets_home(area, skier, at, now))
+  last_minute(now => gets_home(area, skier, at, delayed(area, now)))
 }
 
 // Returns the label for leaving by this link.
 pub fn take_by(area: Area, skier: Skier, link: Link) -> Text {
   last_minute(
-    now => arrival(area, link, skier.level, now) is some(then)
+    now => arrival(area, link, skier.level, delayed(area, now)) is some(then)
       and gets_home(area, skier, link.to, then)
   )
 }

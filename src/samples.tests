@@ -1,8 +1,8 @@
 // Small areas for the tests of several modules.
 import random
 import ./area {
-  Altitude, Area, ClockTime, Coordinate, EndOfDay, Junction, Level, Lift, Link, Name, QueueMinutes,
-  Run, Spot, TravelMinutes,
+  Altitude, Area, ClockTime, Coordinate, EndOfDay, Junction, Level, Lift, Link, MarginMinutes, Name,
+  QueueMinutes, Run, Spot, TravelMinutes,
 }
 
 pub fn clock(hour: Int, minute: Int) -> ClockTime { hour * 60 + minute }
@@ -39,12 +39,17 @@ pub fn with_closing(take area: Area, id: Size, closes: ClockTime) -> Area {
   area
 }
 
-pub fn with_end_of_day(take area: Area, dusk: ClockTime? = none) -> Area {
-  area.set_end_of_day(EndOfDay { dusk })
+pub fn with_end_of_day(
+  take area: Area,
+  dusk: ClockTime? = none,
+  margin: MarginMinutes = 0,
+) -> Area {
+  area.set_end_of_day(EndOfDay { dusk, margin })
   area
 }
 
 // Some areas get closing times for some of their runs, and some a dusk, soon after `first_closing`.
+// Some get a margin.
 fn with_random_settings(take area: Area, edit rng: random.Rng, first_closing: ClockTime) -> Area {
   if rng.below(2) == 0 {
     for id in 0..area.links.size {
@@ -55,7 +60,7 @@ fn with_random_settings(take area: Area, edit rng: random.Rng, first_closing: Cl
   }
 
   dusk: ClockTime? = if rng.below(3) == 0 { first_closing + rng.below(90) } else { none }
-  with_end_of_day(area, dusk)
+  with_end_of_day(area, dusk, margin: rng.below([1, 1, 16, 121][rng.below(4)]))
 }
 
 // The junctions of `two_valleys`.

@@ -2,7 +2,7 @@
 part proofs/timetable
 
 import ./area { Area, ClockTime, EndOfDay, Level, Link, Run, minutes_in_day }
-import ./journey { arrival, can_take, duration, gets_home, never_closes }
+import ./journey { arrival, can_take, duration, gets_home, keeps_margin, never_closes }
 import ./quickest
 
 // Who is skiing: the junction that they have to get back to, and the hardest run that they can
@@ -79,21 +79,25 @@ fn Timetable.improve(edit self, area: Area, skier: Skier) -> Bool {
 
 // Returns how late a skier can start along this link, and still be at its far end in time to leave
 // by `onward`. For a lift, that's the time to join its queue.
+//
+// The margin comes off each closing time and off dusk. It's already in `onward`, and so it only
+// counts once.
 pub fn latest_start(
   link: Link,
   level: Level,
   end_of_day: EndOfDay,
   onward: Departure,
 ) -> Departure {
+  EndOfDay { dusk, margin } = end_of_day
   match link.kind {
     :run(run) => {
       if not run.suits(level) { return :no_way }
-      finish = if end_of_day.dusk is some(dusk) { onward.no_later_than(dusk) } else { onward }
+      finish = if dusk is some(time) { onward.no_later_than(time - margin) } else { onward }
       start = finish.earlier_by(link.minutes)
-      if run.closes is some(closes) { start.no_later_than(closes - 1) } else { start }
+      if run.closes is some(closes) { start.no_later_than(closes - 1 - margin) } else { start }
     }
     :lift(lift) => {
-      boarding = onward.earlier_by(link.minutes).no_later_than(lift.closes - 1)
+      boarding = onward.earlier_by(link.minutes).no_later_than(lift.closes - 1 - margin)
       boarding.earlier_by(lift.queue)
     }
   }
@@ -111,8 +115,8 @@ fn by_or_no_way(time: Int) -> Departure {
   if time < 0 { :no_way } else { :by(time) }
 }
 
-// Returns the links that get the skier home soonest, if they leave this junction at its time. It's
-// empty at home, or if there's no way there.
+// Returns the links that get the skier home soonest with the whole margin kept, if they leave this
+// junction at its time. It's empty at home, or if there's no way there.
 pub fn Timetable.route(self, area: Area, skier: Skier, start: Size) -> List<Size> {
   proved require is_backed(area, skier, self) and start < area.junctions.size
 
@@ -120,11 +124,11 @@ pub fn Timetable.route(self, area: Area, skier: Skier, start: Size) -> List<Size
   claim if time < 0 {
     result.is_empty()
   } else {
-    gets_home(area, skier.home, skier.level, start, time, result)
+    keeps_margin(area, skier.home, skier.level, start, time, result)
   }
 
   claim every other: [Size] {
-    if time >= 0 and gets_home(area, skier.home, skier.level, start, time, other) {
+    if time >= 0 and keeps_margin(area, skier.home, skier.level, start, time, other) {
       duration(area, result) <= duration(area, other)
     }
   }
@@ -137,8 +141,9 @@ pub fn Timetable.route(self, area: Area, skier: Skier, start: Size) -> List<Size
 
   proof way_home_works(area, skier, self, start, time)
 
+  // The routes that keep the margin are those that still work for a skier who sets off that late.
   // For `any_time` this is after every closing time, so the route is on runs that have none.
-  now = @latest[start].lateness()
+  now = @latest[start].lateness() + area.end_of_day.margin
   route = quickest.route(area, skier.home, skier.level, start, now)
   if now >= minutes_in_day {
     proof only_runs_stay_open(area, skier, start, now, route)
@@ -149,13 +154,14 @@ pub fn Timetable.route(self, area: Area, skier: Skier, start: Size) -> List<Size
 
 // The rules, for every area, skier and junction.
 
-// Leaving at the time shown, or earlier, gets the skier home by the route shown.
+// Leaving at the time shown, or earlier, gets the skier home by the route shown, with the whole
+// margin kept.
 pub proof fn leaving_in_time_gets_home(area: Area, skier: Skier, start: Size, now: Int) {
   require skier.home < area.junctions.size and start < area.junctions.size
   require allows(solve(area, skier).latest[start], now)
 
   claim if solve(area, skier).route(area, skier, start) returns route {
-    gets_home(area, skier.home, skier.level, start, now, route)
+    keeps_margin(area, skier.home, skier.level, start, now, route)
   }
 
   if solve(area, skier).route(area, skier, start) returns route {
@@ -163,7 +169,8 @@ pub proof fn leaving_in_time_gets_home(area: Area, skier: Skier, start: Size, no
   }
 }
 
-// For a skier who leaves at the time shown, no other route gets home sooner than the one shown.
+// For a skier who leaves at the time shown, no other route that keeps the margin gets home sooner
+// than the one shown.
 pub proof fn no_route_is_sooner(
   area: Area,
   skier: Skier,
@@ -173,7 +180,7 @@ pub proof fn no_route_is_sooner(
 ) {
   require skier.home < area.junctions.size and start < area.junctions.size
   require solve(area, skier).latest[start] == :by(time)
-  require gets_home(area, skier.home, skier.level, start, time, other)
+  require keeps_margin(area, skier.home, skier.level, start, time, other)
 
   claim duration(area, solve(area, skier).route(area, skier, start)) <= duration(area, other)
 }
@@ -189,7 +196,7 @@ pub proof fn no_runs_are_quicker(area: Area, skier: Skier, start: Size, now: Int
   runs_work_at_any_time(area, skier, start, now, minutes_in_day, other)
 }
 
-// After the time shown, no route gets the skier home. Where there's no way, none ever does.
+// After the time shown, no route keeps the margin. Where there's no way, none ever does.
 pub proof fn leaving_later_never_does(
   area: Area,
   skier: Skier,
@@ -200,7 +207,7 @@ pub proof fn leaving_later_never_does(
   require skier.home < area.junctions.size and start < area.junctions.size
   require now >= 0 and not allows(solve(area, skier).latest[start], now)
 
-  claim not gets_home(area, skier.home, skier.level, start, now, route)
+  claim not keeps_margin(area, skier.home, skier.level, start, now, route)
 
   // No link improves on a time, so no route does either.
   no_route_is_missed(area, skier, solve(area, skier), start, now, route)

@@ -1,3 +1,5 @@
+import random
+import ./area { Lift }
 import ./model
 import ./samples {
   clock, east, east_chair, far_side, gentle, homeward, junction, ledge, lift, peak, random_area,
@@ -35,17 +37,23 @@ test "closing a run brings times forward, or cuts places off" {
 }
 
 // Three junctions, with a lift from each to the next. The last is home.
-fn two_lifts(first_closes: ClockTime, second_closes: ClockTime) -> Departure {
+fn two_lifts(first_closes: ClockTime, second_closes: ClockTime, margin: u8 = 0) -> Departure {
   var area = Area.new()
   for id in 0..3 { area.add_junction(junction("{id}", id, 0, 1000)) }
   area.add_link(lift("First", 0, 1, first_closes, queue: 3, ride: 10))
   area.add_link(lift("Second", 1, 2, second_closes, queue: 5, ride: 10))
-  solve(area, Skier { home: 2, level: :green }).latest[0]
+  solve(with_end_of_day(area, margin: margin), Skier { home: 2, level: :green }).latest[0]
 }
 
 test "whichever lift is tighter sets the time, and both queues count" {
   expect two_lifts(clock(15, 0), clock(17, 0)) == :by(clock(14, 56))
   expect two_lifts(clock(17, 0), clock(15, 0)) == :by(clock(14, 41))
+}
+
+test "the margin counts once, however many lifts there are" {
+  expect two_lifts(clock(15, 0), clock(17, 0), margin: 10) == :by(clock(14, 46))
+  expect two_lifts(clock(17, 0), clock(15, 0), margin: 10) == :by(clock(14, 31))
+  expect two_lifts(clock(15, 0), clock(15, 15), margin: 120) == :by(clock(12, 56))
 }
 
 test "times don't run over either end of the day" {
@@ -98,11 +106,16 @@ test "the time shown works by the route shown, and a minute later nothing does" 
     timetable = solve(area, skier)
     for start, departure in timetable.latest {
       if departure is not :any_time {
-        expect not model.gets_home(area, skier, start, departure.lateness() + 1)
+        expect not model.gets_home(
+          area,
+          skier,
+          start,
+          model.delayed(area, departure.lateness() + 1),
+        )
       }
 
       if departure is :no_way { continue }
-      var at: Size = start, now = departure.lateness()
+      var at: Size = start, now = model.delayed(area, departure.lateness())
       for id in timetable.route(area, skier, start) {
         expect area.links[id].from == at
         now = model.arrival(area, area.links[id], level, now) else panic("stuck at {at}")
@@ -110,6 +123,37 @@ test "the time shown works by the route shown, and a minute later nothing does" 
       }
 
       expect at == home
+    }
+  }
+}
+
+test "a skier who loses the margin bit by bit, anywhere on the way, gets home" (
+  seed: u64,
+  level: Level,
+) {
+  (area, skier) = (random_area(seed), Skier { home: 0, level })
+  timetable = solve(area, skier)
+  var rng = random.new(seed)
+  for start, departure in timetable.latest {
+    if departure is :no_way { continue }
+    var now = departure.lateness(), left: Int = area.end_of_day.margin
+    for id in timetable.route(area, skier, start) {
+      // Some time is lost before the link or in its queue, and some on the link itself.
+      before = rng.below(left + 1)
+      during = rng.below(left - before + 1)
+      left -= before + during
+      link = area.links[id]
+      now += before
+      match link.kind {
+        :lift(Lift { closes, queue }) => {
+          now += queue
+          expect now < closes
+        }
+        :run(it) => expect it.closes is none or (it.closes is some(closes) and now < closes)
+      }
+
+      now += link.minutes + during
+      if link.kind is :run(_) and area.end_of_day.dusk is some(dusk) { expect now <= dusk }
     }
   }
 }
@@ -123,7 +167,7 @@ test "no route gets home sooner than the one shown, however the lifts interfere"
     skier = Skier { home, level }
     timetable = solve(area, skier)
     for start, departure in timetable.latest {
-      var now: Int = if departure is :by(time) { time } else { 0 }
+      var now = model.delayed(area, if departure is :by(time) { time } else { 0 })
       soonest = model.soonest_home(area, skier, start, now, is_any_time: departure is :any_time)
       route = timetable.route(area, skier, start)
       for id in route {

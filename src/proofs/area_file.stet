@@ -18,6 +18,7 @@ spec fn holds(file: [u8], saved: SavedArea) -> Bool {
 
 spec fn describes(saved: SavedArea, area: Area) -> Bool {
   is_same_time(saved.dusk, area.end_of_day.dusk)
+    and saved.margin_minutes == area.end_of_day.margin
     and saved.junctions.size == area.junctions.size
     and saved.lifts.size == lifts_of(area).size
     and saved.runs.size == runs_of(area).size

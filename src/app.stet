@@ -56,9 +56,12 @@ pub fn App.new(take area: Area) -> App {
   App { area, cursor }
 }
 
+// An empty map may already have a dusk or a margin, which the example doesn't take away.
 pub fn App.use_example(edit self) {
   @remember(@snapshot())
-  @area = area_file.example()
+  var example = area_file.example()
+  example.set_end_of_day(@area.end_of_day)
+  @area = example
   @cursor = @area.junctions[0].spot
 }
 
@@ -156,6 +159,8 @@ pub fn App.open_form(edit self) {
     (none, none) => form.new_junction(@area, @cursor)
   })
 }
+
+pub fn App.open_end_of_day(edit self) { @mode = :form(form.for_end_of_day(@area)) }
 
 // If the form is refused, it stays open and says why. Returns the question to go back to, if any.
 pub fn App.submit_form(edit self) -> form.Question? {

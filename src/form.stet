@@ -1,8 +1,9 @@
-// The questions that describe a junction, a lift or a run, and what their answers mean.
+// The questions that describe a junction, a lift, a run or the end of the day, and what their
+// answers mean.
 import unicode
 import ./area {
-  Altitude, Area, ClockTime, Junction, Kind, Level, Lift, Link, Name, QueueMinutes, Run, Spot,
-  TravelMinutes,
+  Altitude, Area, ClockTime, EndOfDay, Junction, Kind, Level, Lift, Link, MarginMinutes, Name,
+  QueueMinutes, Run, Spot, TravelMinutes,
 }
 import ./clock_text
 
@@ -15,13 +16,15 @@ pub table Question | label: Str      | rule: Str {
   minutes          | "Takes (min)"   | "Give a whole number of minutes, from 1 to 1439."
   difficulty       | "Difficulty"    | "Give green, blue, red or black, or 1 to 4."
   run_closes       | "Closes at"     | "Give a time from 00:00 to 23:59, or none."
+  dusk             | "Dusk"          | "Give a time from 00:00 to 23:59, or none."
+  margin           | "Margin (min)"  | "Give a whole number of minutes, from 0 to 120."
 }
 
 // If nothing is typed, the suggestion stands.
 pub data Field { question: Question, suggestion: Text, typed: Text = "" }
 
 // `id` is none for something new.
-pub type Subject = junction(id: Size?, spot: Spot) | link(id: Size?, Link)
+pub type Subject = junction(id: Size?, spot: Spot) | link(id: Size?, Link) | end_of_day
 
 pub data Form { title: Text, subject: Subject, fields: List<Field>, problem: Text = "" }
 
@@ -95,15 +98,26 @@ fn link_form(title: Str, id: Size?, link: Link) -> Form {
   Form { title, subject: :link(id, link), fields }
 }
 
+pub fn for_end_of_day(area: Area) -> Form {
+  Form {
+    title: "End of the day",
+    subject: :end_of_day,
+    fields: [
+      time_field(:dusk, area.end_of_day.dusk),
+      Field { question: :margin, suggestion: "{area.end_of_day.margin}" },
+    ],
+  }
+}
+
 fn time_field(question: Question, time: ClockTime?) -> Field {
   Field { question, suggestion: time.map(it => clock_text.format(it)) else "none" }
 }
 
 // Makes the change that the form describes. If that fails, the area is as it was.
 pub fn Form.apply(self, edit area: Area) {
-  name = Name.of(@answer(:title)) else fail BadAnswer { question: :title }
   match @subject {
     :junction(existing, spot) => {
+      name = @name()
       altitude = Altitude.of(@number(:altitude)) else fail BadAnswer { question: :altitude }
       junction = Junction { name, spot, altitude, is_village: @is_village() }
       if existing is some(id) {
@@ -113,10 +127,16 @@ pub fn Form.apply(self, edit area: Area) {
       }
     }
     :link(existing, before) => {
+      name = @name()
       kind = @kind(before.kind)
       minutes = TravelMinutes.of(@number(:minutes)) else fail BadAnswer { question: :minutes }
       link = Link { ..before, name, minutes, kind }
       if existing is some(id) { area.change_link(id, link) } else { area.add_link(link) }
+    }
+    :end_of_day => {
+      dusk = @time_or_none(:dusk)
+      margin = MarginMinutes.of(@number(:margin)) else fail BadAnswer { question: :margin }
+      area.set_end_of_day(EndOfDay { dusk, margin })
     }
   }
 }
@@ -125,6 +145,10 @@ fn Form.answer(self, question: Question) -> Text {
   field = @fields.first_where(it => it.question == question) else panic("the form asks that")
   typed = unicode.trim(field.typed)
   if typed.is_empty() { field.suggestion } else { typed }
+}
+
+fn Form.name(self) -> Name {
+  Name.of(@answer(:title)) else fail BadAnswer { question: :title }
 }
 
 fn Form.number(self, question: Question) -> Int {

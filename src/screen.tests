@@ -96,7 +96,15 @@ test "they still agree when the map has scrolled" (seed: u64, level: Level) {
   }
 }
 
-type Edit = next_junction | next_link | close_or_open | delete | undo | next_village
+type Edit =
+  | next_junction
+  | next_link
+  | close_or_open
+  | delete
+  | undo
+  | next_village
+  | set_dusk
+  | clear_dusk
 
 table key(made: Edit) -> Str {
   :next_junction => "\t"
@@ -105,6 +113,8 @@ table key(made: Edit) -> Str {
   :delete        => "d"
   :undo          => "u"
   :next_village  => "v"
+  :set_dusk      => "t16:40\r7\r"
+  :clear_dusk    => "tnone\r0\r"
 }
 
 type Edits = List<Edit> where it.size <= 12

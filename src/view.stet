@@ -74,6 +74,7 @@ fn editing_keys(edit app: App) {
   if app.junction() is not none and ui.is_pressed(:char('e'), help: "edit") { app.open_form() }
   if ui.is_pressed(:char('m')) { app.start_placing(:move) }
   if ui.is_pressed(:char('d')) { app.delete() }
+  if ui.is_pressed(:char('t')) { app.open_end_of_day() }
   if ui.is_pressed(:char('u')) { app.undo() }
 }
 

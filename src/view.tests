@@ -1,6 +1,6 @@
 // A Session runs the view with no terminal.
 import random
-import ./area { Area, Junction, Spot }
+import ./area { Area, EndOfDay, Junction, Spot }
 import ./area_file
 import ./samples { clock, homeward, junction, lift, long_and_short, run, two_valleys, with_closing }
 
@@ -239,6 +239,42 @@ test "a closing time isn't marked as a closure, and outlasts one" {
   expect top_and_low(press(edit app, "c")) == ["16:04", "15:49"]
 }
 
+test "t asks for dusk and the margin, which stay until they're cleared" {
+  var app = App.new(two_valleys())
+  screen = press(edit app, "t")
+  expect screen.contains(each("End of the day", "Dusk            none", "Margin (min)    0"))
+  _ = press(edit app, "23:59\r120\rt\r\r")
+  expect app.area.end_of_day == EndOfDay { dusk: clock(23, 59), margin: 120 }
+  _ = press(edit app, "tnone\r0\r")
+  expect app.area == two_valleys() and screen_after("t9:00\r5{escape}") == screen_after("")
+}
+
+test "a bad dusk or margin changes neither, and the form says why" {
+  var app = App.new(two_valleys())
+  (answers, why) = each(
+    ("24:00\r10\r", "from 00:00 to 23:59, or none"),
+    ("17:00\r121\r", "from 0 to 120"),
+    ("17:00\r-1\r", "from 0 to 120"),
+    ("17:00\rnone\r", "from 0 to 120"),
+  )
+  expect press(edit app, "t{answers}").contains(why)
+  expect app.area == two_valleys() and app.mode is :form(_)
+}
+
+test "the end of the day brings the example's times forward, and one u takes it back" {
+  var app = App.new(area_file.example())
+  screen = press(edit app, "t16:45\r10\r")
+  expect ["Mont Clair", "Larches", "Lac Noir", "Roche"].map(name => label(screen, name))
+    == ["16:01", "16:20", "15:37", "15:08"]
+  expect not screen.contains("▼")
+  expect label(press(edit app, "u"), "Mont Clair") == "any time" and app.area == area_file.example()
+}
+
+test "a dusk and a margin that are set on the empty map stay for the example" {
+  var app = App.new(Area.new())
+  expect label(press(edit app, "t16:45\r10\rx"), "Mont Clair") == "16:01"
+}
+
 test "deleting a link leaves its junctions" {
   screen = screen_after("\t d")
   expect screen.contains("Deleted East chair.")
@@ -257,6 +293,8 @@ test "u takes back each kind of edit" {
     "l\t\r\r\r\r\r",
     "\t\t c",
     "\t\t e\r\r\r16:00\r",
+    "t17:00\r\r",
+    "t\r10\r",
   )
   _ = press(edit app, keys)
   expect app.area != two_valleys()
@@ -337,6 +375,8 @@ const moves: [Str] = [
   " e\r\r\r16:00\r",
   " c",
   " d",
+  "t",
+  "t17:00\r10\r",
 ]
 
 test "after any keys, the area can be saved and read back, and undone to the start" (seed: u64) {
@@ -348,7 +388,7 @@ test "after any keys, the area can be saved and read back, and undone to the sta
   _ = session.render((edit provider) => with ui.View = edit provider { show(edit app) })
 
   read = area_file.decode(area_file.encode(app.area))
-  expect read.junctions == app.area.junctions
+  expect read.junctions == app.area.junctions and read.end_of_day == app.area.end_of_day
   expect read.links == app.area.links.sorted_by(link => link.kind is :run(_))
 
   for _ in 0..40 { app.undo() }

@@ -124,3 +124,13 @@ pub fn run_closing_text(link: Link) -> Text {
     ""
   }
 }
+
+// Returns the line that says what the times allow for, if there's to be one.
+pub fn end_of_day_lines(area: Area) -> List<Text> {
+  match (area.end_of_day.dusk, area.end_of_day.margin) {
+    (none, 0) => []
+    (some(dusk), 0) => ["Off the runs by {time_text(dusk)}."]
+    (none, margin) => ["Times keep {margin} min in hand."]
+    (some(dusk), margin) => ["Off the runs by {time_text(dusk)}. Times keep {margin} min in hand."]
+  }
+}

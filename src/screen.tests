@@ -18,9 +18,14 @@ fn press(edit app: App, keys: Str, size: (Int, Int) = (80, 24)) -> Frame {
 
 data Cell { char: Char, style: Style }
 
+// Returns the first of the three rows of details, which are just below the map.
+fn details_row(area: Area, frame: Frame) -> Int {
+  frame.rows - 5 - model.end_of_day_lines(area).size
+}
+
 // Returns the rows between the header and the details.
-fn map_cells(frame: Frame) -> List<List<Cell>> {
-  frame.runs()[1..frame.rows - 5]
+fn map_cells(frame: Frame, area: Area) -> List<List<Cell>> {
+  frame.runs()[1..details_row(area, frame)]
     .map(runs => runs.flat_map(run => run.text.char_list()
       .map(char => Cell { char, style: run.style })))
 }
@@ -77,7 +82,7 @@ test "every label, mark and shade on the map agrees with a plain search" (
 ) {
   var app = App.new(random_resort(seed))
   skier = choose_skier(edit app, turns, level)
-  cells = map_cells(press(edit app, ""))
+  cells = map_cells(press(edit app, ""), app.area)
   for id, junction in app.area.junctions {
     expect place(cells, junction.name) == expected_place(app.area, skier, id)
   }
@@ -87,8 +92,11 @@ test "they still agree when the map has scrolled" (seed: u64, level: Level) {
   var app = App.new(random_resort(seed))
   skier = choose_skier(edit app, 0, level)
   expected = List.filled_by(6, id => expected_place(app.area, skier, id))
+
+  // This leaves the map a single row of spots.
+  size = (35, 10 + model.end_of_day_lines(app.area).size)
   for _ in 0..6 {
-    cells = map_cells(press(edit app, "\t", (35, 10)))
+    cells = map_cells(press(edit app, "\t", size), app.area)
     for id, junction in app.area.junctions {
       shown = place(cells, junction.name)
       expect shown == expected[id] or (shown is none and junction.spot != app.cursor)
@@ -123,7 +131,7 @@ test "the map is up to date after every edit" (seed: u64, level: Level, edits: E
   var app = App.new(random_resort(seed))
   _ = choose_skier(edit app, 0, level)
   for made in edits {
-    cells = map_cells(press(edit app, key(made)))
+    cells = map_cells(press(edit app, key(made)), app.area)
     skier = app.skier() else continue
     for id, junction in app.area.junctions {
       expect place(cells, junction.name) == expected_place(app.area, skier, id)
@@ -140,7 +148,7 @@ test "shade doesn't spill onto a neighbor that has a way home" {
   area.add_link(run("Way", 2, 0, :green, 5))
 
   var app = App.new(area)
-  cells = map_cells(press(edit app, ""))
+  cells = map_cells(press(edit app, ""), app.area)
   expect place(cells, "Trap") == Place { label: "no way", is_shaded: true }
   expect place(cells, "Safe") == Place { label: "any time", is_shaded: false }
 }
@@ -169,7 +177,9 @@ test "the header and the rows below the map agree with a plain search" (
   frame = press(edit app, "\t".repeat(turns % 7))
   id = app.junction() else panic("Tab goes to a junction")
   expect rows(frame)[0].contains("Home: {area.junctions[skier.home].name} (v)")
-  expect rows(frame)[20]
+  details = details_row(area, frame)
+  expect rows(frame)[details + 3..22] == model.end_of_day_lines(area)
+  expect rows(frame)[details + 1]
     == "Leave by {by_level(it => model.leave_by(area, Skier { ..skier, level: it }, id))}"
 
   // The chosen level stands out, in the header and among the times.
@@ -178,15 +188,15 @@ test "the header and the rows below the map agree with a plain search" (
   expect highlighted[0] == "{Int(level) + 1} {title}" and highlighted.last() == "{title} {today}"
 
   usual = model.leave_by(model.reopened(area), skier, id)
-  expect rows(frame)[19].ends_with("({usual} with every run open)") == (usual != today)
+  expect rows(frame)[details].ends_with("({usual} with every run open)") == (usual != today)
 
   for link in area.links.filter(link => link.from == id) {
     shown = rows(press(edit app, " "))
-    expect shown[19].starts_with(
+    expect shown[details].starts_with(
       "{link.name} to {area.junctions[link.to].name}: {link.minutes} min"
     )
-    expect shown[19].ends_with(model.run_closing_text(link))
-    expect shown[20]
+    expect shown[details].ends_with(model.run_closing_text(link))
+    expect shown[details + 1]
       == "Take it by {by_level(it => model.take_by(area, Skier { ..skier, level: it }, link))}"
   }
 }
@@ -209,6 +219,8 @@ test "the table of gates agrees with a plain search" (seed: u64, turns: u8, leve
   shown = rows(press(edit app, "g", (80, 50)))
   expect shown[1].contains("get home to {area.junctions[skier.home].name}")
   expect shown[2..46].filter(row => not row.is_empty()) == expected
+  below = model.end_of_day_lines(area)
+  expect shown[48 - below.size..48] == below
 }
 
 // `about` is all that the table says of a gate, apart from its warning times.
@@ -216,7 +228,8 @@ data GateEntry { about: Text, times: Text }
 
 test "gates that could be taken for each other in the table give the same times" (seed: u64) {
   var app = App.new(lookalike_resort(seed)), entries = List<GateEntry>()
-  for row in rows(press(edit app, "g", (80, 200)))[3..197] {
+  table_end = 197 - model.end_of_day_lines(app.area).size
+  for row in rows(press(edit app, "g", (80, 200)))[3..table_end] {
     // An entry begins with the row that has its closing time.
     if row.cut_text("16:30") is (name, some(times)) {
       entries.push(GateEntry { about: name, times })

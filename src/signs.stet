@@ -6,7 +6,7 @@ import ./clock_text
 import ./closures
 import ./gates { Gate }
 import ./timetable { Skier }
-import ./wording { level_title, lift_details, run_details, warning_text }
+import ./wording { end_of_day_text, level_title, lift_details, run_details, warning_text }
 
 const rule = "=".repeat(72)
 
@@ -60,10 +60,16 @@ pub fn text(area: Area) -> Text? {
 
   // Each sign says which closures it allows for, so that one that's out of date can be spotted.
   closed = closed_run_titles(area)
-  footer = if closed.is_empty() {
+  last_line = if closed.is_empty() {
     "These times are for a day with every run open."
   } else {
     "Closed runs: {closed.join(", ")}."
+  }
+
+  footer = if end_of_day_text(area.end_of_day) is some(line) {
+    "{line}\n{last_line}"
+  } else {
+    last_line
   }
 
   signs

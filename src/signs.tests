@@ -1,8 +1,9 @@
 import ./area { Link }
+import ./area_file
 import ./model
 import ./samples {
   clock, four_levels, homeward, lift, long, long_and_short, lookalike_resort, namesake_resort, peak,
-  random_resort, short, steep, two_valleys, west, with_closing,
+  random_resort, short, steep, two_valleys, west, with_closing, with_end_of_day,
 }
 
 test "a sign has a row for each village and a column for each level" {
@@ -39,6 +40,17 @@ test "each sign allows for the closed runs, and names them" {
     text(two_valleys().with_run(homeward, is_open: false).with_run(steep, is_open: false)) else ""
   expect signs.count("Closed runs: Homeward, Steep.") == 2
   expect signs.count("West          don't ride  don't ride  don't ride  don't ride") == 2
+}
+
+test "each sign allows for dusk and the margin, and says so just above its last line" {
+  signs = text(with_end_of_day(area_file.example(), dusk: clock(16, 45), margin: 10)) else ""
+  clair_chair = signs.split_text(rule).first_where(sign => sign.contains("Clair chair")) else ""
+  expect clair_chair.contains("Sapins        don't ride  15:42       15:42  15:52")
+  ending = """
+    Off the runs by 16:45. Times keep 10 min in hand.
+    These times are for a day with every run open.
+    """
+  expect signs.count(ending) == 6
 }
 
 fn last_line(area: Area) -> Text { (text(area) else "").lines().last() else "" }
@@ -162,6 +174,7 @@ test "every line of every sign agrees with a plain search" (seed: u64) {
       }
     }
 
+    expected.append(model.end_of_day_lines(area))
     expected.push(
       if closed.is_empty() {
         "These times are for a day with every run open."

@@ -9,7 +9,7 @@ import ./form_view
 import ./gates_view
 import ./itinerary
 import ./map_view
-import ./wording { level_title }
+import ./wording { end_of_day_text, level_title }
 
 const help_text: Str = embed "help.txt"
 
@@ -28,6 +28,7 @@ pub fn show(edit app: App) {
     details_view.show(app)
   }
 
+  if end_of_day_text(app.area.end_of_day) is some(text) { ui.label(text) }
   status_line(app)
   ui.key_help()
   match app.mode {

@@ -266,8 +266,25 @@ test "the end of the day brings the example's times forward, and one u takes it 
   screen = press(edit app, "t16:45\r10\r")
   expect ["Mont Clair", "Larches", "Lac Noir", "Roche"].map(name => label(screen, name))
     == ["16:01", "16:20", "15:37", "15:08"]
+  expect has_row(screen, "Off the runs by 16:45. Times keep 10 min in hand.")
   expect not screen.contains("▼")
   expect label(press(edit app, "u"), "Mont Clair") == "any time" and app.area == area_file.example()
+}
+
+test "what the times allow for hides no warning, summary or notice, and isn't hidden by one" {
+  var app = App.new(two_valleys())
+  _ = press(edit app, "t17:00\r120\r\t\t c{each("", "g")}")
+  app.has_file_changed = true
+  screen = press(edit app, "")
+  line = "Off the runs by 17:00. Times keep 120 min in hand."
+  expect has_row(screen, line) and screen.contains("The file has changed.")
+  expect has_row(screen, "Homeward is closed: 3 junctions cut off, 0 to leave earlier.")
+
+  app.save_problem = "the disk is full"
+  app.notice = "Not printed."
+  expect [line, "Not saved: the disk is full", "Not printed."].all(
+    row => has_row(press(edit app, ""), row)
+  )
 }
 
 test "a dusk and a margin that are set on the empty map stay for the example" {

@@ -1,5 +1,5 @@
 // The words and symbols that the screen and the printed signs share.
-import ./area { Area, Level, Lift, Link, Run }
+import ./area { Area, EndOfDay, Level, Lift, Link, Run }
 import ./clock_text
 import ./timetable { Departure }
 
@@ -38,6 +38,17 @@ pub fn run_details(area: Area, link: Link, run: Run) -> Text {
 // This goes at the end of what's said about a run. It's empty if the run has no closing time.
 pub fn closing_note(run: Run) -> Text {
   if run.closes is some(time) { ", closes {clock_text.format(time)}" } else { "" }
+}
+
+// Says what the times allow for. Returns none if there's no dusk and no margin.
+pub fn end_of_day_text(end_of_day: EndOfDay) -> Text? {
+  var sentences = List<Text>()
+  if end_of_day.dusk is some(dusk) { sentences.push("Off the runs by {clock_text.format(dusk)}.") }
+  if end_of_day.margin > 0 {
+    sentences.push("Times keep {end_of_day.margin} min in hand.")
+  }
+
+  if sentences.is_empty() { none } else { sentences.join(" ") }
 }
 
 pub fn departure_text(departure: Departure) -> Text {

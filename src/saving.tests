@@ -9,7 +9,9 @@ import ./area { Area, Junction }
 import ./area_file
 import ./main
 import ./signs
-import ./samples { far_side, homeward, junction, two_valleys, west }
+import ./samples {
+  clock, far_side, homeward, junction, two_valleys, west, with_closing, with_end_of_day,
+}
 
 // The keys that close these runs, from where the cursor starts.
 const close_homeward = "\t\t c"
@@ -525,5 +527,39 @@ test "a save that fails at any step isn't taken for a change from outside" with 
     _ = tasks.sleep(2s)
     expect read_file("area.json") == example_file(is_wolf_open: false)
     expect not program.terminal_output().contains("changed")
+  })
+}
+
+test "dusk, the margin and a run's closing time are saved, and give the same times when reopened"
+    with scenarios {
+  with_example_open(program => {
+    program.type_text("t16:45\r10\r\t\t\t\t\t e\r\r\r16:00\r ")
+    expect shows(program, "15:49")
+    _ = tasks.sleep(1s)
+    before = screen(program)
+    program.type_text("q")
+    expect program.wait_for_exit(5s) == 0
+    expect saved_area()
+      == with_end_of_day(with_closing(area_file.example(), wolf, clock(16, 0)), clock(16, 45), 10)
+
+    reopened = start()
+    reopened.type_text("\t\t\t\t\t  ")
+    expect becomes_true(2s, () => screen(reopened) == before)
+  })
+}
+
+test "a file with a bad dusk, margin or closing time is refused with the reason, and left alone"
+    with scenarios {
+  (before, added, reason) = each(
+    (`"runs"`, `"dusk": "late", `, "Dusk has to be a time such as 17:00."),
+    (`"runs"`, `"margin_minutes": 121, `, "must be 0 to 120"),
+    (`"minutes": 20`, `"closes": "25:00", `, "Homeward needs a closing time such as 16:30."),
+  )
+  bad = area_file.encode(two_valleys()).replace(before, "{added}{before}")
+  with_area_file(() => {
+    write_file("area.json", bad)
+    program = start()
+    expect program.wait_for_exit(5s) == 1 and program.terminal_output().contains(reason)
+    expect read_file("area.json") == bad
   })
 }

@@ -190,3 +190,26 @@ test "closing any run makes no time later" (seed: u64, level: Level) {
     }
   }
 }
+
+test "nor does a new or an earlier closing time or dusk, or more margin" (seed: u64, level: Level) {
+  (area, skier) = (random_area(seed), Skier { home: 0, level })
+  EndOfDay { dusk, margin } = area.end_of_day
+  var rng = random.new(seed)
+  time: ClockTime = [0, clock(16, 0)][rng.below(2)] + rng.below(90)
+  var stricter: List<Area> = [
+    with_end_of_day(area, min(time, dusk else time), margin),
+    with_end_of_day(area, dusk, margin + rng.below(121 - margin)),
+  ]
+  for id, link in area.links {
+    if link.kind is :run(it) {
+      stricter.push(with_closing(area, id, min(time, it.closes else time)))
+    }
+  }
+
+  before = solve(area, skier).latest
+  for changed in stricter {
+    for at, after in solve(changed, skier).latest {
+      expect after.lateness() <= before[at].lateness()
+    }
+  }
+}

@@ -271,6 +271,19 @@ test "the end of the day brings the example's times forward, and one u takes it 
   expect label(press(edit app, "u"), "Mont Clair") == "any time" and app.area == area_file.example()
 }
 
+test "a run's closing time adds to dusk and the margin, until it's cleared" {
+  var app = App.new(area_file.example())
+  _ = press(edit app, "t16:45\r10\r")
+  without = press(edit app, "\t\t\t\t\t ")
+  screen = press(edit app, "e\r\r\r16:00\r")
+  expect screen.contains("Wolf to Larches: 12 min, blue, closes 16:00")
+  expect ["Col du Loup", "Mont Clair", "Lac Noir", "Roche", "Moulin"].map(
+    name => label(screen, name)
+  ) == ["15:49", "15:42", "15:27", "14:58", "15:16"]
+  expect label(press(edit app, "4"), "Mont Clair") == "16:11"
+  expect press(edit app, "2e\r\r\rnone\r") == without
+}
+
 test "what the times allow for hides no warning, summary or notice, and isn't hidden by one" {
   var app = App.new(two_valleys())
   _ = press(edit app, "t17:00\r120\r\t\t c{each("", "g")}")

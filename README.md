@@ -29,7 +29,20 @@ unsaved-areas/1.json, or the next free number. Open that like any other area.
 `l` for a lift or `r` for a run, go to the other end, and press Enter. `e` edits, `m` moves, `d`
 deletes and `u` undoes. The file is JSON that can be edited by hand, as in src/example.json.
 
-No lift can run past midnight: a closing time of 00:30 is taken as that morning's.
+**To plan the end of the day,** there are three settings, and every time allows for all of them.
+- **A run's closing time** is when patrol ropes off its top. Starting down in that minute is too late,
+  but a skier who has started may finish. It's the last question in the run's form. `c` closes the run
+  all day instead, and only that is marked ▼.
+- **Dusk** is when every run has to be finished, and finishing in that minute is in time. Lifts are
+  still ridden after it. Press `t` to set it.
+- **The margin** is how many minutes a skier may lose, in total and anywhere on the way, and still get
+  home. It's 0 to 120, and `t` sets it too. A route's steps are timed with no delay.
+
+Answer `none` to clear a run's closing time or dusk. In the file, a run may have `"closes": "16:20"`,
+and the area `"dusk": "17:00"` and `"margin_minutes": 10`. A junction says "any time" only if there's no
+dusk, and it has a way home with no lift and no run that has a closing time.
+
+No lift can run past midnight: a closing time or a dusk of 00:30 is taken as that morning's.
 
 ## What's proved
 These hold for every area, village and level. src/journey.stet says what "gets home" means. The

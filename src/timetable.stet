@@ -67,6 +67,9 @@ fn Timetable.improve(edit self, area: Area, skier: Skier) -> Bool {
     invariant has_improved
       or every i in 0..id { is_no_better(area, area.links[i], skier.level, @latest) }
 
+    // A link never allows a later time than its far end has. This rules out most of them quickly.
+    if @latest[link.to].lateness() <= @latest[link.from].lateness() { continue }
+
     departure = latest_start(link, skier.level, area.end_of_day, @latest[link.to])
     if departure.lateness() > @latest[link.from].lateness() {
       @latest[link.from] = departure

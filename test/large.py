@@ -78,6 +78,10 @@ try:
     press(terminal, "", "The file has changed.")
     press(terminal, "p", "Not printed: something else")
     os.truncate("area.json", os.path.getsize("area.json") - 1)
+    os.rename("gate-signs.txt", "first-signs.txt")
+
+    press(terminal, "t23:59\r120\r", "Off the runs by 23:59. Times keep 120 min in hand.")
+    press(terminal, "p", "The signs are in gate-signs.txt")
     os.write(terminal, b"q")
     deadline = time.monotonic() + 30
     while program.poll() is None and time.monotonic() < deadline:
@@ -89,7 +93,11 @@ finally:
 
 with open("area.json") as file:
     assert [run["name"] for run in json.load(file)["runs"] if run.get("closed")] == ["Step 0"]
-with open("gate-signs.txt", encoding="utf-8") as file:
+with open("first-signs.txt", encoding="utf-8") as file:
     signs = file.read()
 assert signs.count("Closed runs: Step 0.") == JUNCTIONS
 assert signs.count("16:20") > JUNCTIONS * VILLAGES
+with open("gate-signs.txt", encoding="utf-8") as file:
+    signs = file.read()
+assert signs.count("Times keep 120 min in hand.\nClosed runs: Step 0.") == JUNCTIONS
+assert "16:20" not in signs and signs.count("14:20") > JUNCTIONS

@@ -1,7 +1,7 @@
 // The way home from one junction, step by step, for a skier who leaves at the last safe minute.
 import ./area { Area, ClockTime, Link }
 import ./clock_text
-import ./journey { arrival, can_take, gets_home }
+import ./journey { arrival, can_take, keeps_margin }
 import ./timetable { Skier, solve }
 import ./wording { closing_note, link_title }
 
@@ -81,6 +81,7 @@ fn describe(area: Area, link: Link) -> Text {
 }
 
 // A skier who keeps to the steps' times can take each one, and boards each lift before it closes.
+// So can one who is the whole margin behind them.
 pub proof fn every_step_can_be_taken(
   area: Area,
   skier: Skier,
@@ -94,8 +95,10 @@ pub proof fn every_step_can_be_taken(
   claim if steps(area, solve(area, skier).route(area, skier, start), departure).get(at)
       is some(step) {
     link = area.links[step.id]
+    margin = area.end_of_day.margin
     can_take(area, skier.level, link.from, step.starts, step.id)
-      and (if link.kind is :lift(lift) { step.boards < lift.closes })
+      and can_take(area, skier.level, link.from, step.starts + margin, step.id)
+      and (if link.kind is :lift(lift) { step.boards + margin < lift.closes })
   }
 
   route = solve(area, skier).route(area, skier, start)
@@ -104,7 +107,7 @@ pub proof fn every_step_can_be_taken(
   }
 }
 
-// From any step, at its time, the rest of the route still gets the skier home.
+// From any step, at its time, the rest of the route still keeps the margin.
 proof fn the_rest_gets_home(
   area: Area,
   skier: Skier,
@@ -115,9 +118,9 @@ proof fn the_rest_gets_home(
   at: Size,
 ) {
   require is_timed(area, route, departure, steps) and at < route.size
-  require gets_home(area, skier.home, skier.level, start, departure, route)
+  require keeps_margin(area, skier.home, skier.level, start, departure, route)
 
-  claim gets_home(
+  claim keeps_margin(
     area,
     skier.home,
     skier.level,

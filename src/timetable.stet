@@ -196,7 +196,10 @@ pub proof fn no_runs_are_quicker(area: Area, skier: Skier, start: Size, now: Int
 
   claim duration(area, solve(area, skier).route(area, skier, start)) <= duration(area, other)
 
-  runs_work_at_any_time(area, skier, start, now, minutes_in_day, other)
+  if start != skier.home {
+    dusk_rules_out_any_time(area, skier, solve(area, skier), start)
+    runs_work_at_any_time(area, skier, start, now, minutes_in_day + area.end_of_day.margin, other)
+  }
 }
 
 // After the time shown, no route keeps the margin. Where there's no way, none ever does.

@@ -75,7 +75,7 @@ proof fn way_home_works(area: Area, skier: Skier, timetable: Timetable, at: Size
   require allows(timetable.latest[at], now)
   decreases distance(area, timetable, at)
 
-  claim gets_home(area, skier.home, skier.level, at, now, way_home(area, skier, timetable, at))
+  claim keeps_margin(area, skier.home, skier.level, at, now, way_home(area, skier, timetable, at))
 
   if first_link(area, skier, timetable, at) is some(id) {
     way_home_works(area, skier, timetable, area.links[id].to, arrival(area, now, id))
@@ -92,11 +92,11 @@ pub proof fn no_route_is_missed(
 ) {
   require is_solved(area, skier, timetable) and at < area.junctions.size and now >= 0
 
-  claim if gets_home(area, skier.home, skier.level, at, now, route) {
+  claim if keeps_margin(area, skier.home, skier.level, at, now, route) {
     allows(timetable.latest[at], now)
   }
 
-  if route.size > 0 and can_take(area, skier.level, at, now, route[0]) {
+  if route.size > 0 and can_take(area, skier.level, at, now + area.end_of_day.margin, route[0]) {
     id = route[0]
     no_route_is_missed(
       area,
@@ -120,16 +120,16 @@ proof fn works_whenever_allowed(
 ) {
   require allows(departure, now)
 
-  claim if gets_home(area, skier.home, skier.level, at, departure.lateness(), route) {
-    gets_home(area, skier.home, skier.level, at, now, route)
+  claim if keeps_margin(area, skier.home, skier.level, at, departure.lateness(), route) {
+    keeps_margin(area, skier.home, skier.level, at, now, route)
   }
 
-  last = departure.lateness()
-  if now <= last {
-    earlier_works_too(area, skier, at, last, now, route)
+  (last, then) = (departure.lateness() + area.end_of_day.margin, now + area.end_of_day.margin)
+  if then <= last {
+    earlier_works_too(area, skier, at, last, then, route)
   } else {
     only_runs_stay_open(area, skier, at, last, route)
-    runs_work_at_any_time(area, skier, at, last, now, route)
+    if area.end_of_day.dusk is none { runs_work_at_any_time(area, skier, at, last, then, route) }
   }
 }
 
@@ -173,6 +173,14 @@ proof fn only_runs_stay_open(area: Area, skier: Skier, at: Int, now: Int, route:
   }
 }
 
+// With a dusk, no link can be taken at any time, so only home can be left then.
+proof fn dusk_rules_out_any_time(area: Area, skier: Skier, timetable: Timetable, at: Size) {
+  require is_backed(area, skier, timetable) and at < area.junctions.size
+  require timetable.latest[at] is :any_time
+
+  claim at == skier.home or area.end_of_day.dusk is none
+}
+
 proof fn runs_work_at_any_time(
   area: Area,
   skier: Skier,
@@ -181,6 +189,8 @@ proof fn runs_work_at_any_time(
   then: Int,
   route: [Size],
 ) {
+  require area.end_of_day.dusk is none
+
   claim if never_closes(area, route) and gets_home(area, skier.home, skier.level, at, now, route) {
     gets_home(area, skier.home, skier.level, at, then, route)
   }
@@ -242,11 +252,12 @@ proof fn route_survives_opening(
 ) {
   require only_opens_runs(before, after)
 
-  claim if gets_home(before, skier.home, skier.level, at, now, route) {
-    gets_home(after, skier.home, skier.level, at, now, route)
+  claim if keeps_margin(before, skier.home, skier.level, at, now, route) {
+    keeps_margin(after, skier.home, skier.level, at, now, route)
   }
 
-  if route.size > 0 and can_take(before, skier.level, at, now, route[0]) {
+  if route.size > 0
+      and can_take(before, skier.level, at, now + before.end_of_day.margin, route[0]) {
     id = route[0]
     route_survives_opening(
       before,

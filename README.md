@@ -49,25 +49,30 @@ These hold for every area, village and level. src/journey.stet says what "gets h
 proofs are about the answers that the code gives, and don't rule out a panic in place of an answer.
 
 **The times**
-- A skier who leaves a junction by its time, and follows its route, gets home. They're through every
-  queue before that lift closes, and take only runs that are open, downhill and within their level.
-- After that time no route gets them home, and where there's "no way" none does at any time.
+- A skier who leaves a junction by its time, follows its route, and loses no more than the margin
+  anywhere on the way, gets home. They board every lift and start every run before it closes, finish
+  every run by dusk, and take only runs that are open, downhill and within their level.
+- After that time no route gets them home if they lose the whole margin at the start. Where there's
+  "no way", none does at any time.
 - The same two things hold of the warning time for joining each lift's queue.
-- Closing a run makes no junction's time and no warning time later.
-- For a skier who leaves at a junction's time, no route gets home sooner than its own, queues
-  included. From an "any time" junction, the route is on runs alone, and no other such is quicker.
+- Closing a run, setting a closing time or a dusk, making either earlier, or raising the margin makes
+  no junction's time and no warning time later.
+- For a skier who leaves at a junction's time, no route that keeps the whole margin gets home sooner
+  than its own, queues included. From an "any time" junction, the route is on runs that have no
+  closing time, and no other such is quicker.
 - The searches for the times and for a route both end.
 
 **What's made from them**
 - Every lift has a gate, which lists each level's own warning time.
 - If there's a village, every lift has a sign, with a row for each village. The cell under a level's
   title has that level's time for that lift and village. Wording a time and laying out the sign, with
-  its heading and its list of closed runs, are only tested.
+  its heading, its line about dusk and the margin, and its list of closed runs, are only tested.
 - A route's steps are timed with every queue and ride before them. For a skier who leaves at the last
-  safe minute, each boarding time is before that lift closes. Choosing the route and the minute to
-  time, and writing the steps out, are only tested.
+  safe minute, each step is in time for its closing time, and a run for dusk, with the whole margin to
+  spare. Choosing the route and the minute to time, and writing the steps out, are only tested.
 - The times that the map is given are today's, and a time counts as changed (▼) exactly when it's
-  earlier than with every run open. Drawing the labels is only tested.
+  earlier than with every run open, and the same closing times, dusk and margin. Drawing the labels is
+  only tested.
 - Given those times, the shade covers the middle of each junction in sight that has no way home, and
   no part of the spot of one that has a way. Placing the spots on the screen, and painting the shade,
   are only tested.
@@ -77,10 +82,11 @@ proofs are about the answers that the code gives, and don't rule out a panic in 
   or two junctions with the same name or spot.
 - Adding, changing or deleting a junction, a lift or a run leaves the rest alone, apart from a deleted
   junction's own lifts and runs. An edit is refused only if it would break the rule above, and then it
-  changes nothing. Turning keys and a form's answers into those edits is only tested.
+  changes nothing. Setting dusk and the margin changes nothing else. Turning keys and a form's answers
+  into those edits is only tested.
 - Every change to the area is kept for undo, and an undo brings back the area from before the latest.
-- The JSON that's written for any area reads back with the same junctions, lifts and runs, the lifts
-  first. Getting it onto the disk and back is only tested.
+- The JSON that's written for any area reads back with the same dusk, margin, junctions, lifts and
+  runs, the lifts first. Getting it onto the disk and back is only tested.
 - Each time, the signs are only written after a fresh look at the area's file has found it missing, or
   holding bytes that the session remembers as its own. Remembering the right bytes is only tested, and
   a change in the instant between the look and the writing isn't seen.
@@ -89,11 +95,12 @@ proofs are about the answers that the code gives, and don't rule out a panic in 
   the signs.
 
 ## What's only tested
-- **What's shown and printed.** On random areas of six junctions, the map's labels, marks and shade,
-  the rows below it, the table of gates, a route's steps and the signs are compared with a plain
-  search of every route (src/model.tests). The yellow route is compared with the steps. The runs'
-  colors, the keys and the forms are tried on examples. Gates that read alike are checked to
-  give the same times, and different closed runs to read differently on a sign.
+- **What's shown and printed.** On random areas of six junctions, with and without closing times, dusk
+  and a margin, the map's labels, marks and shade, the rows below it, the table of gates, a route's
+  steps and the signs are compared with a plain search of every route (src/model.tests). The yellow
+  route is compared with the steps. The runs' colors, the keys and the forms are tried on examples.
+  Gates that read alike are checked to give the same times, and different closed runs to read
+  differently on a sign.
 - **Which village is home.** It's proved to be a village, and tested to be the one that was chosen.
 - **Saving,** with a full disk, crashes, signals, a closed terminal, a file that's edited by hand or
   removed, and two planners at once. So is keeping a copy of an area that can't be saved, and refusing

@@ -59,5 +59,5 @@ pub proof fn only_earlier_times_are_marked(area: Area, skier: Skier, id: Size) {
   claim effects(area, skier)[id].is_worse()
     == (effects(area, skier)[id].today.lateness() < effects(area, skier)[id].usual.lateness())
 
-  timetable.opening_runs_makes_no_time_earlier(area, area.with_every_run_open(), skier, id)
+  timetable.being_stricter_makes_no_time_later(area, area.with_every_run_open(), skier, id)
 }

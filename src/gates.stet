@@ -1,6 +1,6 @@
 // The warning times for each lift's gate.
 import ./area { Area, Level, Lift, Link }
-import ./journey { arrival, keeps_margin }
+import ./journey { Delay, arrival, gets_home_despite, is_as_strict, keeps_margin, minutes_lost }
 import ./timetable { Departure, Skier, allows, latest_start, solve }
 
 // Returns, for each link, how late the skier can take it and still get home. For a lift, that's the
@@ -72,6 +72,38 @@ pub proof fn heeding_the_sign_gets_home(area: Area, skier: Skier, id: Size, now:
   timetable.leaving_in_time_gets_home(area, skier, area.links[id].to, arrival(area, now, id))
 }
 
+// It still does if they lose up to the margin in total, in that queue or anywhere after it.
+pub proof fn no_delay_within_the_margin_strands_a_rider(
+  area: Area,
+  skier: Skier,
+  id: Size,
+  now: Int,
+  delays: [Delay],
+) {
+  require skier.home < area.junctions.size and id < area.links.size
+  require allows(last_starts(area, skier)[id], now)
+  require minutes_lost(delays) <= area.end_of_day.margin
+
+  claim if solve(area, skier).route(area, skier, area.links[id].to) returns route
+      and delays.size == route.size + 1 {
+    gets_home_despite(area, skier.home, skier.level, area.links[id].from, now, [id] + route, delays)
+  }
+
+  heeding_the_sign_gets_home(area, skier, id, now)
+  if solve(area, skier).route(area, skier, area.links[id].to) returns route
+      and delays.size == route.size + 1 {
+    timetable.delays_fit_in(
+      area,
+      skier,
+      area.links[id].from,
+      now,
+      area.end_of_day.margin,
+      [id] + route,
+      delays,
+    )
+  }
+}
+
 // After the warning time, no route that begins with this lift keeps the margin.
 pub proof fn riding_later_never_does(area: Area, skier: Skier, id: Size, now: Int, onward: [Size]) {
   require skier.home < area.junctions.size and id < area.links.size
@@ -93,6 +125,21 @@ pub proof fn closing_a_run_makes_no_warning_later(area: Area, skier: Skier, run:
     <= last_starts(area, skier)[id].lateness()
 
   timetable.closing_a_run_makes_no_time_later(area, skier, run, area.links[id].to)
+}
+
+pub proof fn being_stricter_makes_no_warning_later(
+  strict: Area,
+  lax: Area,
+  skier: Skier,
+  id: Size,
+) {
+  require is_as_strict(strict, lax)
+    and skier.home < strict.junctions.size
+    and id < strict.links.size
+
+  claim last_starts(strict, skier)[id].lateness() <= last_starts(lax, skier)[id].lateness()
+
+  timetable.being_stricter_makes_no_time_later(strict, lax, skier, strict.links[id].to)
 }
 
 // The same two rules, for the time that a gate lists under the skier's level.

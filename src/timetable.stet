@@ -1,8 +1,11 @@
 // The last safe departure from every junction, and the quickest route home at that time.
 part proofs/timetable
 
-import ./area { Area, ClockTime, EndOfDay, Level, Link, Run, minutes_in_day }
-import ./journey { arrival, can_take, duration, gets_home, keeps_margin, never_closes }
+import ./area { Area, ClockTime, EndOfDay, Level, Link, minutes_in_day }
+import ./journey {
+  Delay, arrival, can_take, duration, gets_home, gets_home_despite, is_as_strict, keeps_margin,
+  minutes_lost, never_closes,
+}
 import ./quickest
 
 // Who is skiing: the junction that they have to get back to, and the hardest run that they can
@@ -172,6 +175,29 @@ pub proof fn leaving_in_time_gets_home(area: Area, skier: Skier, start: Size, no
   }
 }
 
+// It still does if they lose up to the margin in total, however that's spread along the way.
+pub proof fn no_delay_within_the_margin_strands_them(
+  area: Area,
+  skier: Skier,
+  start: Size,
+  now: Int,
+  delays: [Delay],
+) {
+  require skier.home < area.junctions.size and start < area.junctions.size
+  require allows(solve(area, skier).latest[start], now)
+  require minutes_lost(delays) <= area.end_of_day.margin
+
+  claim if solve(area, skier).route(area, skier, start) returns route
+      and delays.size == route.size {
+    gets_home_despite(area, skier.home, skier.level, start, now, route, delays)
+  }
+
+  leaving_in_time_gets_home(area, skier, start, now)
+  if solve(area, skier).route(area, skier, start) returns route and delays.size == route.size {
+    delays_fit_in(area, skier, start, now, area.end_of_day.margin, route, delays)
+  }
+}
+
 // For a skier who leaves at the time shown, no other route that keeps the margin gets home sooner
 // than the one shown.
 pub proof fn no_route_is_sooner(
@@ -226,5 +252,27 @@ pub proof fn closing_a_run_makes_no_time_later(area: Area, skier: Skier, run: Si
   claim solve(area.with_run(run, is_open: false), skier).latest[start].lateness()
     <= solve(area, skier).latest[start].lateness()
 
-  opening_runs_makes_no_time_earlier(area.with_run(run, is_open: false), area, skier, start)
+  being_stricter_makes_no_time_later(area.with_run(run, is_open: false), area, skier, start)
+}
+
+// Nor does a closing time or a dusk that's new or earlier, more margin, or any mix of these.
+pub proof fn being_stricter_makes_no_time_later(
+  strict: Area,
+  lax: Area,
+  skier: Skier,
+  start: Size,
+) {
+  require is_as_strict(strict, lax)
+  require skier.home < strict.junctions.size and start < strict.junctions.size
+
+  claim solve(strict, skier).latest[start].lateness() <= solve(lax, skier).latest[start].lateness()
+
+  timetable = solve(strict, skier)
+  now = timetable.latest[start].lateness()
+  if now >= 0 {
+    route = way_home(strict, skier, timetable, start)
+    way_home_works(strict, skier, timetable, start, now)
+    route_survives_relaxing(strict, lax, skier, start, now, route)
+    no_route_is_missed(lax, skier, solve(lax, skier), start, now, route)
+  }
 }

@@ -208,63 +208,53 @@ proof fn runs_work_at_any_time(
   }
 }
 
-// Says whether two areas are the same, except that some runs may be open in the second alone.
-pub spec fn only_opens_runs(before: Area, after: Area) -> Bool {
-  after.junctions == before.junctions
-    and after.end_of_day == before.end_of_day
-    and after.links.size == before.links.size
-    and every id, link in before.links {
-      after.links[id] == link
-        or (link.kind is :run(run)
-          and after.links[id] == Link { ..link, kind: :run(Run { ..run, is_open: true }) })
-    }
-}
-
-pub proof fn opening_runs_makes_no_time_earlier(
-  before: Area,
-  after: Area,
+// Wherever a skier loses their spare minutes, they're never later than one who lost them all at the
+// start.
+pub proof fn delays_fit_in(
+  area: Area,
   skier: Skier,
-  start: Size,
+  at: Int,
+  now: Int,
+  spare: Int,
+  route: [Size],
+  delays: [Delay],
 ) {
-  require only_opens_runs(before, after)
-  require skier.home < before.junctions.size and start < before.junctions.size
+  require delays.size == route.size and minutes_lost(delays) <= spare
 
-  claim solve(before, skier).latest[start].lateness()
-    <= solve(after, skier).latest[start].lateness()
+  claim if gets_home(area, skier.home, skier.level, at, now + spare, route) {
+    gets_home_despite(area, skier.home, skier.level, at, now, route, delays)
+  }
 
-  timetable = solve(before, skier)
-  now = timetable.latest[start].lateness()
-  if now >= 0 {
-    route = way_home(before, skier, timetable, start)
-    way_home_works(before, skier, timetable, start, now)
-    route_survives_opening(before, after, skier, start, now, route)
-    no_route_is_missed(after, skier, solve(after, skier), start, now, route)
+  if route.size > 0 and can_take(area, skier.level, at, now + spare, route[0]) {
+    (id, lost) = (route[0], delays[0].before + delays[0].during)
+    end = arrival(area, now, id) + lost
+    delays_fit_in(area, skier, area.links[id].to, end, spare - lost, route[1..], delays[1..])
   }
 }
 
-proof fn route_survives_opening(
-  before: Area,
-  after: Area,
+proof fn route_survives_relaxing(
+  strict: Area,
+  lax: Area,
   skier: Skier,
   at: Int,
   now: Int,
   route: [Size],
 ) {
-  require only_opens_runs(before, after)
+  require is_as_strict(strict, lax)
 
-  claim if keeps_margin(before, skier.home, skier.level, at, now, route) {
-    keeps_margin(after, skier.home, skier.level, at, now, route)
+  claim if keeps_margin(strict, skier.home, skier.level, at, now, route) {
+    keeps_margin(lax, skier.home, skier.level, at, now, route)
   }
 
   if route.size > 0
-      and can_take(before, skier.level, at, now + before.end_of_day.margin, route[0]) {
+      and can_take(strict, skier.level, at, now + strict.end_of_day.margin, route[0]) {
     id = route[0]
-    route_survives_opening(
-      before,
-      after,
+    route_survives_relaxing(
+      strict,
+      lax,
       skier,
-      before.links[id].to,
-      arrival(before, now, id),
+      strict.links[id].to,
+      arrival(strict, now, id),
       route[1..],
     )
   }

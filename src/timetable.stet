@@ -64,11 +64,9 @@ fn Timetable.improve(edit self, area: Area, skier: Skier) -> Bool {
   claim result or every link in area.links { is_no_better(area, link, skier.level, @latest) }
 
   var has_improved = false
-  for id, link in area.links {
+  for link in area.links {
     invariant room_to_improve(@latest) + (if has_improved { 1 } else { 0 })
       <= room_to_improve(old @latest)
-    invariant has_improved
-      or every i in 0..id { is_no_better(area, area.links[i], skier.level, @latest) }
 
     // A link never allows a later time than its far end has. This rules out most of them quickly.
     if @latest[link.to].lateness() <= @latest[link.from].lateness() { continue }
@@ -223,7 +221,6 @@ pub proof fn no_runs_are_quicker(area: Area, skier: Skier, start: Size, now: Int
   claim duration(area, solve(area, skier).route(area, skier, start)) <= duration(area, other)
 
   if start != skier.home {
-    dusk_rules_out_any_time(area, skier, solve(area, skier), start)
     runs_work_at_any_time(area, skier, start, now, minutes_in_day + area.end_of_day.margin, other)
   }
 }

@@ -173,14 +173,6 @@ proof fn only_runs_stay_open(area: Area, skier: Skier, at: Int, now: Int, route:
   }
 }
 
-// With a dusk, no link can be taken at any time, so only home can be left then.
-proof fn dusk_rules_out_any_time(area: Area, skier: Skier, timetable: Timetable, at: Size) {
-  require is_backed(area, skier, timetable) and at < area.junctions.size
-  require timetable.latest[at] is :any_time
-
-  claim at == skier.home or area.end_of_day.dusk is none
-}
-
 proof fn runs_work_at_any_time(
   area: Area,
   skier: Skier,

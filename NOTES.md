@@ -1,15 +1,19 @@
 # Notes
 
 ## Open questions about the spec
-None.
+- **Is it all right that a sign's times are always rounded down?** They were asked for "to the nearest
+  five minutes". But a gate's time is its last safe minute, so rounding up breaks rule 5, and SPEC.md's
+  promise about printed times. A lift that closes at 16:00 with a queue of 6 has to be joined by 15:53,
+  and a skier who trusts a sign with 15:55 finds it shut. A margin doesn't help, since the skier is
+  promised all of it. So times that end in 3, 4, 8 or 9 go down too, and 15:53 is printed as 15:50.
 
 ## Rules that must always hold
 1. If I leave at the time shown, or earlier, follow the route shown, and lose no more than the margin
    anywhere on the way, I get home. I board every lift and start every run before it closes, and
    finish every run by dusk.
 2. I'm never sent up a run, down a closed one, or down one that's above my level.
-3. The time shown is the last for which some route promises that, and a place is shaded only if none
-   does at any time of day.
+3. The time on the screen is the last for which some route promises that, and a place is shaded only
+   if none does at any time of day.
 4. Closing a run, setting a closing time or dusk where there was none, making either earlier, or
    raising the margin never makes any time later.
 5. If I join a lift's queue by the time on its sign, I can ride it and still get home, as in rule 1.
@@ -19,6 +23,9 @@ None.
    saves are never taken for such a change.
 8. If I leave at the time shown, no route that keeps the whole margin gets me home sooner than the
    one shown. At an "any time" junction, no route on runs without closing times does.
+9. Every warning time on a sign ends in 0 or 5, and is less than five minutes from that gate's time in
+   the table of gates, for the same village and level.
+10. A sign says "don't ride" exactly where the table of gates does.
 
 ## Other rules
 - Times are whole minutes of one day, 00:00 to 23:59. A way home that would mean leaving before
@@ -28,6 +35,8 @@ None.
   16:29, so with a queue of 10 minutes its gate has to be reached by 16:19.
 - A gate's time is the last minute to join its queue, ride it, and still get home. That can be long
   before the lift closes.
+- A sign rounds that time down to a five-minute mark, after everything else has been allowed for, so
+  00:04 is printed as 00:00. The rest of a sign, and all of the screen, is to the minute.
 - Starting down a run in its closing minute is too late, but a skier who has started may finish.
   Finishing a run in the minute of dusk is in time. Lifts are still ridden after dusk.
 - The margin counts once, however many lifts and runs there are. The steps are timed with no delay.

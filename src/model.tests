@@ -89,6 +89,16 @@ pub fn warnings(area: Area, home: Size, lift: Link) -> List<Text> {
   )
 }
 
+// Returns what its sign should say. A time that ends in 1, 2, 6 or 7 goes to the nearest five
+// minutes. For one that ends in 3, 4, 8 or 9 that would be too late, so it goes to the mark before.
+pub fn printed_warnings(area: Area, home: Size, lift: Link) -> List<Text> {
+  warnings(area, home, lift).map(text => match text[text.size - 1] {
+    '1'..='4' => "{text[..4]}0"
+    '6'..='9' => "{text[..4]}5"
+    else => "{text}"
+  })
+}
+
 // It can search by halves, since a route that works at one time also works earlier.
 fn last_minute(works: fn(Int) -> Bool) -> Text {
   var good = 0, bad = 24 * 60

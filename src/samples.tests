@@ -227,3 +227,13 @@ pub fn with_gondola(closes: ClockTime) -> Area {
   area.add_link(lift("Gondola", top, vale, closes, queue: 0, ride: 5))
   area
 }
+
+// Returns an area with the junctions and links of `long_and_short`, but with this closing time and
+// queue for its lift, and with a blue run of 33 minutes and a red one of 9.
+pub fn one_chair(closes: ClockTime = clock(16, 0), queue: QueueMinutes = 7) -> Area {
+  var area = long_and_short()
+  area.change_link(0, lift("Chair", low, top, closes, queue, ride: 10))
+  area.change_link(long, run("Long", top, vale, :blue, 33))
+  area.change_link(short, run("Short", top, vale, :red, 9))
+  area
+}

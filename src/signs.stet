@@ -5,7 +5,7 @@ import ./area { Area, Level }
 import ./clock_text
 import ./closures
 import ./gates { Gate }
-import ./timetable { Skier }
+import ./timetable { Departure, Skier }
 import ./wording { end_of_day_text, level_title, lift_details, run_details, warning_text }
 
 const rule = "=".repeat(72)
@@ -29,7 +29,7 @@ fn all_signs(area: Area) -> List<Sign> {
 }
 
 // Below the titles, each village has a row. The cell under a level's title has that level's time
-// for riding this lift and getting to that village.
+// for riding this lift and getting to that village, rounded down.
 spec fn is_right(area: Area, sign: Sign) -> Bool {
   villages = area.villages()
   villages.size > 0
@@ -40,7 +40,7 @@ spec fn is_right(area: Area, sign: Sign) -> Bool {
       sign.rows[at + 1][0] == area.junctions[home].name and every level: Level {
         time = gates.last_starts(area, Skier { home, level })[sign.gate.id]
         sign.rows[0][Int(level) + 1] == level_title(level)
-          and sign.rows[at + 1][Int(level) + 1] == warning_text(time)
+          and sign.rows[at + 1][Int(level) + 1] == warning_text(rounded_down(time))
       }
     }
 }
@@ -50,7 +50,13 @@ fn titles() -> List<Text> {
 }
 
 fn village_row(area: Area, home: Size, gate: Gate) -> List<Text> {
-  [area.junctions[home].name] + gate.times.map(time => warning_text(time))
+  [area.junctions[home].name] + gate.times.map(time => warning_text(rounded_down(time)))
+}
+
+// A five-minute mark is easier to remember. The next one is never used, even if it's nearer, since
+// a gate's time is already the last safe minute.
+fn rounded_down(departure: Departure) -> Departure {
+  if departure is :by(time) { :by(time - time % 5) } else { departure }
 }
 
 // Returns none if the area has no lifts or no villages.

@@ -1,9 +1,11 @@
-import ./area { Link }
+import ./area { Junction, Link }
 import ./area_file
+import ./clock_text
 import ./model
 import ./samples {
-  clock, four_levels, homeward, lift, long, long_and_short, lookalike_resort, namesake_resort, peak,
-  random_resort, short, steep, two_valleys, west, with_closing, with_end_of_day,
+  clock, four_levels, homeward, lift, long, long_and_short, lookalike_resort, low, namesake_resort,
+  one_chair, peak, random_resort, run, short, steep, two_valleys, vale, west, with_closing,
+  with_end_of_day,
 }
 
 test "a sign has a row for each village and a column for each level" {
@@ -15,8 +17,8 @@ test "a sign has a row for each village and a column for each level" {
     To ride this lift and still get home, join the queue no later than:
 
     Home village  ● green     ■ blue  ▲ red  ◆ black
-    West          don't ride  15:49   15:49  15:49
-    East          15:49       15:49   15:49  15:49
+    West          don't ride  15:45   15:45  15:45
+    East          15:45       15:45   15:45  15:45
 
     These times are for a day with every run open.
 
@@ -27,8 +29,8 @@ test "a sign has a row for each village and a column for each level" {
     To ride this lift and still get home, join the queue no later than:
 
     Home village  ● green     ■ blue  ▲ red  ◆ black
-    West          don't ride  16:24   16:24  16:24
-    East          16:24       16:24   16:24  16:24
+    West          don't ride  16:20   16:20  16:20
+    East          16:20       16:20   16:20  16:20
 
     These times are for a day with every run open.
 
@@ -45,7 +47,7 @@ test "each sign allows for the closed runs, and names them" {
 test "each sign allows for dusk and the margin, and says so just above its last line" {
   signs = text(with_end_of_day(area_file.example(), dusk: clock(16, 45), margin: 10)) else ""
   clair_chair = signs.split_text(rule).first_where(sign => sign.contains("Clair chair")) else ""
-  expect clair_chair.contains("Sapins        don't ride  15:42       15:42  15:52")
+  expect clair_chair.contains("Sapins        don't ride  15:40       15:40  15:50")
   ending = """
     Off the runs by 16:45. Times keep 10 min in hand.
     These times are for a day with every run open.
@@ -78,7 +80,7 @@ test "those details include its closing time" {
   }
 
   expect (text(area) else "").ends_with(
-    "15:54\n\nClosed runs: Vale run (Top to Vale, blue, 9 min, closes 16:05).\n"
+    "15:50\n\nClosed runs: Vale run (Top to Vale, blue, 9 min, closes 16:05).\n"
   )
 }
 
@@ -129,8 +131,8 @@ test "each level's time is in its own column" {
     To ride this lift and still get home, join the queue no later than:
 
     Home village  ● green  ■ blue  ▲ red  ◆ black
-    West          15:02    15:12   15:22  15:32
-    East          16:57    16:57   16:57  16:57
+    West          15:00    15:10   15:20  15:30
+    East          16:55    16:55   16:55  16:55
     """)
 }
 
@@ -170,7 +172,7 @@ test "every line of every sign agrees with a plain search" (seed: u64) {
     expected.push("Home village ● green ■ blue ▲ red ◆ black")
     for home, junction in area.junctions {
       if junction.is_village {
-        expected.push("{junction.name} {model.warnings(area, home, link).join(" ")}")
+        expected.push("{junction.name} {model.printed_warnings(area, home, link).join(" ")}")
       }
     }
 
@@ -187,4 +189,98 @@ test "every line of every sign agrees with a plain search" (seed: u64) {
   signs = text(area) else ""
   printed = signs.lines().filter(line => not line.is_blank())
   expect printed.map(line => line.words().list().join(" ")) == expected
+}
+
+// Returns a village's times on the first sign, from green to black.
+fn printed_row(area: Area, village: Str) -> Text {
+  (_, some(rows)) = (text(area) else "").cut_text("Home village") else panic("there's a sign")
+  row = rows.lines().first_where(line => line.starts_with(village)) else panic("it has a row")
+  row.trim_prefix(village).words().list().join(" ")
+}
+
+// Returns the first gate's times for Vale, as the table of gates has them.
+fn exact_row(area: Area) -> Text {
+  gates.for_village(area, vale)[0].times.map(time => warning_text(time)).join(" ")
+}
+
+test "a sign's times are on five-minute marks, and one that's on a mark stays there" {
+  (queue, exact) = each((7, "15:52"), (8, "15:51"), (9, "15:50"))
+  expect exact_row(one_chair(queue: queue)) == "don't ride {exact} {exact} {exact}"
+  expect printed_row(one_chair(queue: queue), "Vale") == "don't ride 15:50 15:50 15:50"
+}
+
+test "a time isn't rounded up, even to a nearer mark, since the lift would be shut" {
+  (queue, exact, printed) =
+    each((6, "15:53", "15:50"), (5, "15:54", "15:50"), (1, "15:58", "15:55"), (0, "15:59", "15:55"))
+
+  expect exact_row(one_chair(queue: queue)) == "don't ride {exact} {exact} {exact}"
+  expect printed_row(one_chair(queue: queue), "Vale") == "don't ride {printed} {printed} {printed}"
+}
+
+test "a sign's heading is to the minute" {
+  area = one_chair(closes: clock(16, 9))
+  expect (text(area) else "").lines()[1..3]
+    == ["Chair, closes at 16:09", "Low to Top, 10 min, queue 7 min"]
+  expect exact_row(area) == "don't ride 16:01 16:01 16:01"
+  expect printed_row(area, "Vale") == "don't ride 16:00 16:00 16:00"
+}
+
+fn chair_at_dusk() -> Area { with_end_of_day(one_chair(), dusk: clock(16, 33), margin: 6) }
+
+test "times are rounded after dusk and the margin, which are given to the minute" {
+  expect exact_row(chair_at_dusk()) == "don't ride 15:37 15:46 15:46"
+  expect printed_row(chair_at_dusk(), "Vale") == "don't ride 15:35 15:45 15:45"
+  expect (text(chair_at_dusk()) else "").lines()
+    .has("Off the runs by 16:33. Times keep 6 min in hand.")
+}
+
+test "times are rounded after closures" {
+  closed = chair_at_dusk().with_run(short, is_open: false)
+  expect printed_row(closed, "Vale") == "don't ride 15:35 15:35 15:35"
+  expect last_line(closed) == "Closed runs: Short."
+  expect text(closed.with_run(short, is_open: true)) == text(chair_at_dusk())
+}
+
+test "every village's times are rounded" {
+  var area = chair_at_dusk()
+  area.change_junction(low, Junction { ..area.junctions[low], is_village: true })
+  area.add_link(run("Lane", vale, low, :green, 12))
+  expect printed_row(area, "Vale") == "don't ride 15:35 15:45 15:45"
+  expect printed_row(area, "Low") == "don't ride 15:25 15:45 15:45"
+}
+
+test "rounding stays within the day, and neither adds nor removes a \"don't ride\"" {
+  (closes, queue, exact, printed) = each(
+    (clock(0, 10), 7, "00:02", "00:00"),
+    (clock(0, 8), 7, "00:00", "00:00"),
+    (clock(0, 7), 7, "don't ride", "don't ride"),
+    (clock(23, 59), 0, "23:58", "23:55"),
+  )
+
+  area = one_chair(closes, queue)
+  expect exact_row(area) == "don't ride {exact} {exact} {exact}"
+  expect printed_row(area, "Vale") == "don't ride {printed} {printed} {printed}"
+}
+
+test "a skier who trusts a sign gets home with the whole margin, and gives up under five minutes" (
+  seed: u64,
+) {
+  area = random_resort(seed)
+  for sign in all_signs(area) {
+    link = sign.gate.link
+    for at, home in area.villages() {
+      for level in Level.all {
+        cell = sign.rows[at + 1][Int(level) + 1]
+        last_safe = model.take_by(area, Skier { home, level }, link)
+        expect (cell == "don't ride") == (last_safe == "no way")
+        if cell == "don't ride" { continue }
+
+        time = clock_text.parse(cell) else panic("{cell} isn't a time")
+        expect cell.ends_with("0") or cell.ends_with("5")
+        expect clock_text.parse(last_safe) is some(last) and last - time < 5
+        expect model.arrival(area, link, level, model.delayed(area, time)) is some(then)
+          and model.gets_home(area, Skier { home, level }, link.to, then)
+      }
+    }
+  }
 }

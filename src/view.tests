@@ -2,7 +2,9 @@
 import random
 import ./area { Area, EndOfDay, Junction, Spot }
 import ./area_file
-import ./samples { clock, homeward, junction, lift, long_and_short, run, two_valleys, with_closing }
+import ./samples {
+  clock, homeward, junction, lift, long_and_short, one_chair, run, two_valleys, with_closing,
+}
 
 const up = "\x1b[A"
 const down = "\x1b[B"
@@ -452,6 +454,14 @@ test "the table of gates tells apart two lifts that were given the same suggeste
 test "the table of gates shows the end of a long name" {
   screen = screen_after(" eGrande Rochette express north\r\r\r\rg")
   expect screen.contains("north")
+}
+
+test "the screen is to the minute, though the signs are rounded" {
+  var app = App.new(one_chair())
+  expect label(press(edit app, ""), "Low") == "15:52"
+  expect press(edit app, "g").contains("don't ride  15:52       15:52       15:52")
+  expect press(edit app, "g\t\t").contains("■ blue 15:52")
+  expect press(edit app, "\r").contains("Leave Low by 15:52.")
 }
 
 test "? shows all of the help, and the line of keys fits in 80 columns" {

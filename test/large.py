@@ -8,6 +8,7 @@ import fcntl
 import json
 import os
 import pty
+import re
 import select
 import struct
 import subprocess
@@ -101,3 +102,6 @@ with open("gate-signs.txt", encoding="utf-8") as file:
     signs = file.read()
 assert signs.count("Times keep 120 min in hand.\nClosed runs: Step 0.") == JUNCTIONS
 assert "16:20" not in signs and signs.count("14:20") > JUNCTIONS
+rows = "\n".join(re.findall(r"^(?:J\d+|Home)  .*", signs, re.MULTILINE))
+assert rows.count("\n") + 1 == JUNCTIONS * VILLAGES
+assert set(re.findall(r"\d\d:\d(\d)", rows)) == {"0", "5"}

@@ -5,7 +5,8 @@ import ./area { Area, Level }
 import ./clock_text
 import ./closures
 import ./gates { Gate }
-import ./timetable { Departure, Skier }
+import ./journey { Delay, gets_home_despite, minutes_lost }
+import ./timetable { Departure, Skier, solve }
 import ./wording { end_of_day_text, level_title, lift_details, run_details, warning_text }
 
 const rule = "=".repeat(72)
@@ -110,4 +111,78 @@ fn heading(area: Area, gate: Gate) -> Text {
     To ride this lift and still get home, join the queue no later than:
 
     """
+}
+
+// What's printed for a village and a level, where `at` is the village's position among the
+// villages.
+spec fn cell(sign: Sign, at: Size, level: Level) -> Text {
+  require at + 1 < sign.rows.size and Int(level) + 1 < sign.rows[at + 1].size
+
+  sign.rows[at + 1][Int(level) + 1]
+}
+
+// A cell says "don't ride" exactly where the table of gates does. Any other reads as a time on a
+// five-minute mark, which is the table's or up to four minutes before it.
+pub proof fn a_sign_keeps_close_to_the_table(
+  area: Area,
+  sign: Sign,
+  at: Size,
+  level: Level,
+  gate: Gate,
+) {
+  require is_right(area, sign) and at < area.villages().size
+  require gates.is_right(area, area.villages()[at], gate) and gate.id == sign.gate.id
+
+  claim (cell(sign, at, level) == "don't ride")
+    == (warning_text(gate.times[Int(level)]) == "don't ride")
+  claim cell(sign, at, level) == "don't ride"
+    or (clock_text.parse(cell(sign, at, level)) is some(printed)
+      and clock_text.parse(warning_text(gate.times[Int(level)])) is some(exact)
+      and printed % 5 == 0
+      and exact - 5 < printed <= exact)
+
+  // Every lift closes, so no gate says "any time".
+  prove gate.times[Int(level)] is not :any_time
+
+  if gate.times[Int(level)] is :by(time) {
+    clock_text.every_time_reads_back(time)
+    clock_text.every_time_reads_back(time - time % 5)
+  }
+}
+
+// A skier who joins the queue by the time that they read on a sign, and loses no more than the
+// margin anywhere on the way, gets home.
+pub proof fn trusting_a_sign_gets_home(
+  area: Area,
+  sign: Sign,
+  at: Size,
+  skier: Skier,
+  now: Size,
+  delays: [Delay],
+) {
+  require is_right(area, sign) and at < area.villages().size and skier.home == area.villages()[at]
+  require clock_text.parse(cell(sign, at, skier.level)) is some(printed) and now <= printed
+  require minutes_lost(delays) <= area.end_of_day.margin
+
+  claim if solve(area, skier).route(area, skier, sign.gate.link.to) returns route
+      and delays.size == route.size + 1 {
+    gets_home_despite(
+      area,
+      skier.home,
+      skier.level,
+      sign.gate.link.from,
+      now,
+      [sign.gate.id] + route,
+      delays,
+    )
+  }
+
+  gates.no_delay_within_the_margin_strands_a_rider(area, skier, sign.gate.id, now, delays)
+}
+
+// Whatever makes no gate's time later, such as closing a run, makes no sign's time later either.
+pub proof fn rounding_keeps_times_in_order(earlier: Departure, later: Departure) {
+  require earlier.lateness() <= later.lateness()
+
+  claim rounded_down(earlier).lateness() <= rounded_down(later).lateness()
 }

@@ -25,6 +25,11 @@ unsaved-areas/1.json, or the next free number. Open that like any other area.
 - `g` lists the gates' warning times, and `p` prints the signs to gate-signs.txt, replacing what was
   there. To choose another file, run `tmp/main --signs signs.txt resort.json`.
 
+**The signs' warning times are rounded down** to a five-minute mark, so 15:42 and 15:44 are both
+printed as 15:40. They're never rounded up, since a gate's time is already the last safe minute.
+Rounding comes last, after closures, closing times, dusk and the margin. The rest of a sign, and
+everything on the screen, is to the minute.
+
 **To draw,** press `j` to place a junction, and answer `y` to make it a village. On a junction, press
 `l` for a lift or `r` for a run, go to the other end, and press Enter. `e` edits, `m` moves, `d`
 deletes and `u` undoes. The file is JSON that can be edited by hand, as in src/example.json.
@@ -54,9 +59,9 @@ proofs are about the answers that the code gives, and don't rule out a panic in 
   every run by dusk, and take only runs that are open, downhill and within their level.
 - After that time no route gets them home if they lose the whole margin at the start. Where there's
   "no way", none does at any time.
-- The same two things hold of the warning time for joining each lift's queue.
+- The same two things hold of the warning time for joining each lift's queue, before it's rounded.
 - Closing a run, setting a closing time or a dusk, making either earlier, or raising the margin makes
-  no junction's time and no warning time later.
+  no junction's time and no warning time later, rounded or not.
 - For a skier who leaves at a junction's time, no route that keeps the whole margin gets home sooner
   than its own, queues included. From an "any time" junction, the route is on runs that have no
   closing time, and no other such is quicker.
@@ -65,8 +70,11 @@ proofs are about the answers that the code gives, and don't rule out a panic in 
 **What's made from them**
 - Every lift has a gate, which lists each level's own warning time.
 - If there's a village, every lift has a sign, with a row for each village. The cell under a level's
-  title has that level's time for that lift and village. Wording a time and laying out the sign, with
-  its heading, its line about dusk and the margin, and its list of closed runs, are only tested.
+  title says "don't ride" exactly where that lift's gate does, for that village and level. Any other
+  has a time on a five-minute mark, which is the gate's or up to four minutes before it.
+- A skier who joins the queue by the time in that cell, and loses no more than the margin anywhere on
+  the way, gets home. Laying out the sign, with its heading, its line about dusk and the margin, and
+  its list of closed runs, is only tested, and so is drawing the table of gates.
 - A route's steps are timed with every queue and ride before them. For a skier who leaves at the last
   safe minute, each step is in time for its closing time, and a run for dusk, with the whole margin to
   spare. Choosing the route and the minute to time, and writing the steps out, are only tested.

@@ -15,6 +15,6 @@ any time  no dusk, and the way home has no lift and no run that closes
 closes    a lift has to be boarded, or a run started, before then (e)
 dusk      every run has to be finished by then, but lifts go on (t)
 margin    minutes a skier may lose, in total, and still get home (t)
-
+signs     warning times are rounded down to a five-minute mark (p)
 ⌂ village   ╥ lift   ● green  ■ blue  ▲ red  ◆ black   ✕ closed run
 A dotted run is closed or too hard. The way home is marked in yellow.

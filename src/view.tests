@@ -466,6 +466,7 @@ test "the screen is to the minute, though the signs are rounded" {
 
 test "? shows all of the help, and the line of keys fits in 80 columns" {
   for line in help_text.lines() { expect screen_after("?").contains(line) }
+  expect screen_after("?").contains("rounded down to a five-minute mark")
   expect screen_after("??") == screen_after("")
   expect screen_after(each("", " ", "\t\t ", up, "g")).trim_end().ends_with("q quit")
 }

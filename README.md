@@ -51,64 +51,68 @@ No lift can run past midnight: a closing time or a dusk of 00:30 is taken as tha
 
 ## What's proved
 These hold for every area, village and level. src/journey.stet says what "gets home" means. The
-proofs are about the answers that the code gives, and don't rule out a panic in place of an answer.
+proofs are about the answers that the code works out, and don't rule out a crash in place of an
+answer. Turning keys into edits, and answers into words and pictures on the screen or a sign, is only
+tested.
 
 **The times**
 - A skier who leaves a junction by its time, follows its route, and loses no more than the margin
   anywhere on the way, gets home. They board every lift and start every run before it closes, finish
   every run by dusk, and take only runs that are open, downhill and within their level.
-- After that time no route gets them home if they lose the whole margin at the start. Where there's
-  "no way", none does at any time.
-- The same two things hold of the warning time for joining each lift's queue, before it's rounded.
+- No later time would do: a skier who leaves later, and loses the whole margin at the start, can't get
+  home by any route. Where there's "no way", that's so at every time of day.
+- Every lift's gate has a warning time for each level, and the same two rules hold for joining its
+  queue by that time, before it's rounded.
 - Closing a run, setting a closing time or a dusk, making either earlier, or raising the margin makes
   no junction's time and no warning time later, rounded or not.
-- For a skier who leaves at a junction's time, no route that keeps the whole margin gets home sooner
-  than its own, queues included. From an "any time" junction, the route is on runs that have no
-  closing time, and no other such is quicker.
+- A time counts as changed (▼) exactly when today's closed runs make it earlier than with every run
+  open.
 - The searches for the times and for a route both end.
 
-**What's made from them**
-- Every lift has a gate, which lists each level's own warning time.
-- If there's a village, every lift has a sign, with a row for each village. The cell under a level's
-  title says "don't ride" exactly where that lift's gate does, for that village and level. Any other
-  has a time on a five-minute mark, which is the gate's or up to four minutes before it.
-- A skier who joins the queue by the time in that cell, and loses no more than the margin anywhere on
-  the way, gets home. Laying out the sign, with its heading, its line about dusk and the margin, and
-  its list of closed runs, is only tested, and so is drawing the table of gates.
-- A route's steps are timed with every queue and ride before them. For a skier who leaves at the last
-  safe minute, each step is in time for its closing time, and a run for dusk, with the whole margin to
-  spare. Choosing the route and the minute to time, and writing the steps out, are only tested.
-- The times that the map is given are today's, and a time counts as changed (▼) exactly when it's
-  earlier than with every run open, and the same closing times, dusk and margin. Drawing the labels is
-  only tested.
-- Given those times, the shade covers the middle of each junction in sight that has no way home, and
-  no part of the spot of one that has a way. Placing the spots on the screen, and painting the shade,
-  are only tested.
+**The route**
+- For a skier who leaves at a junction's time, no other route that keeps the whole margin gets home
+  sooner, queues included. From an "any time" junction, the route is the quickest that uses only runs
+  with no closing time.
+- Each step is timed with every queue, ride and run before it. For a skier who leaves at the
+  junction's time, every step meets its closing time, and every run meets dusk, with the whole margin
+  to spare. That the screen lists the steps for this route and this time is only tested.
+
+**The signs and the shade**
+- If there's a village, every lift has a sign, with a row for each village and a column for each level.
+- A skier who joins the queue by the time on the sign, and loses no more than the margin anywhere on
+  the way, gets home.
+- A sign says "don't ride" exactly where the table of gates does. Otherwise its time is on a
+  five-minute mark, and is the table's or up to four minutes before it. The two share their wording,
+  so it's only tested that they don't both give too early a time, or a needless "don't ride".
+- The shade covers the middle of each junction in sight that has no way home, and no part of the spot
+  of one that has a way.
 
 **The area**
 - No edit or file can give an area a run that doesn't go downhill, a lift that ends where it starts,
-  or two junctions with the same name or spot.
-- Adding, changing or deleting a junction, a lift or a run leaves the rest alone, apart from a deleted
-  junction's own lifts and runs. An edit is refused only if it would break the rule above, and then it
-  changes nothing. Setting dusk and the margin changes nothing else. Turning keys and a form's answers
-  into those edits is only tested.
+  or two junctions with exactly the same name or spot.
+- An edit is refused only if it would break that rule, and then it changes nothing.
+- An edit leaves the rest of the area alone, except that a deleted junction's lifts and runs go too.
 - Every change to the area is kept for undo, and an undo brings back the area from before the latest.
+
+**The files**
 - The JSON that's written for any area reads back with the same dusk, margin, junctions, lifts and
   runs, the lifts first. Getting it onto the disk and back is only tested.
-- Each time, the signs are only written after a fresh look at the area's file has found it missing, or
-  holding bytes that the session remembers as its own. Remembering the right bytes is only tested, and
-  a change in the instant between the look and the writing isn't seen.
-- The signs are only written once the area's file has been found or saved, and a check has found that
-  theirs is another. No code uses files except to read the area, save it or a copy of it, and print
-  the signs.
+- Before each printing, the program looks at the area's file, and writes no signs if it holds anything
+  but what the session remembers reading or saving. That it remembers rightly is only tested, and a
+  change in the instant between the look and the writing isn't seen.
+- Before each printing, it also makes sure that the area's file exists, and that the signs are going
+  to a different file.
+- Only the code for reading the area, saving it or a copy of it, and printing the signs can use files.
+  That opening an area leaves its file alone, and that a save spares someone else's changes, are only
+  tested.
 
 ## What's only tested
 - **What's shown and printed.** On random areas of six junctions, with and without closing times, dusk
   and a margin, the map's labels, marks and shade, the rows below it, the table of gates, a route's
   steps and the signs are compared with a plain search of every route (src/model.tests). The yellow
   route is compared with the steps. The runs' colors, the keys and the forms are tried on examples.
-  Gates that read alike are checked to give the same times, and different closed runs to read
-  differently on a sign.
+  Lifts, or closed runs, with exactly the same name are checked to be told apart wherever it matters.
+  Names that only look the same, such as "Chair" and "Chair ", aren't told apart (see REVIEWS.md).
 - **Which village is home.** It's proved to be a village, and tested to be the one that was chosen.
 - **Saving,** with a full disk, crashes, signals, a closed terminal, a file that's edited by hand or
   removed, and two planners at once. So is keeping a copy of an area that can't be saved, and refusing

@@ -137,6 +137,33 @@ test "it says when a closure doesn't matter to this skier" {
   expect screen_after("\t\t\t  c").contains("Steep is closed: no time changes.")
 }
 
+// Returns an app that shows the example, with just this run closed.
+fn example_without(name: Str) -> App {
+  area = area_file.example()
+  id = area.links.find_where(link => link.name == name) else panic("the example has {name}")
+  App.new(area.with_run(id, is_open: false))
+}
+
+test "what the map says of a closure names the level and the village" {
+  (closed, keys, line) = each(
+    ("Gorge", "v2", "Gorge is closed. Blue to Roche: no junction's time changes."),
+    ("Gorge", "v3", "Gorge is closed. Red to Roche: 7 junctions cut off, 0 to leave earlier."),
+    ("Forest", "v3", "Forest is closed. Red to Roche: 0 junctions cut off, 1 to leave earlier."),
+  )
+  var app = example_without(closed)
+  expect has_row(press(edit app, keys), line)
+}
+
+test "the table of gates counts the gates that a closure changes, whichever level is chosen" {
+  (closed, keys, line) = each(
+    ("Gorge", "v", "Gorge is closed. Gates changed for Roche: 4 of 6."),
+    ("Gorge", "", "Gorge is closed. Gates changed for Sapins: 0 of 6."),
+    ("Forest", "v", "Forest is closed. Gates changed for Roche: 0 of 6."),
+  )
+  var app = example_without(closed)
+  expect has_row(press(edit app, "{keys}{each(1..5)}g"), line)
+}
+
 test "only a run can be closed, and the notice goes at the next key" {
   expect screen_after(each("c", " c")).contains("To close a run")
   expect screen_after("c2") == screen_after("")

@@ -1,9 +1,10 @@
 // These tests read whole screens, cell by cell and with their colors, and compare them with the
 // plain search in model.tests.
+import random
 import extra/term_ui as ui
 import extra/tui { Color, Frame, Style }
 import ./app { App }
-import ./area { Area, Junction, Level }
+import ./area { Area, Junction, Level, Link }
 import ./itinerary
 import ./model
 import ./samples { junction, lookalike_resort, random_resort, run }
@@ -221,6 +222,91 @@ test "the table of gates agrees with a plain search" (seed: u64, turns: u8, leve
   expect shown[2..46].filter(row => not row.is_empty()) == expected
   below = model.end_of_day_lines(area)
   expect shown[48 - below.size..48] == below
+}
+
+// Returns a `random_resort` in which the names are of many lengths, and some have wide letters.
+fn long_named_resort(seed: u64) -> Area {
+  var rng = random.new(seed), area = random_resort(seed)
+  for id, junction in copy area.junctions {
+    name = junction.name + ["x", "山"][rng.below(2)].repeat(rng.below(40))
+    area.change_junction(id, Junction { ..junction, name })
+  }
+
+  for id, link in copy area.links {
+    name = link.name + ["y", "谷"][rng.below(2)].repeat(rng.below(40))
+    area.change_link(id, Link { ..link, name })
+  }
+
+  area
+}
+
+fn junction_counts(area: Area, skier: Skier) -> Text {
+  var cut_off = 0, earlier = 0
+  for id in 0..area.junctions.size {
+    today = model.leave_by(area, skier, id)
+    if today == model.leave_by(model.reopened(area), skier, id) { continue }
+    if today == "no way" { cut_off += 1 } else { earlier += 1 }
+  }
+
+  if cut_off + earlier == 0 { return "no junction's time changes." }
+  "{cut_off.with_noun("junction", "junctions")} cut off, {earlier} to leave earlier."
+}
+
+fn gate_counts(area: Area, home: Size) -> Text {
+  lifts = area.links.filter(link => link.kind is :lift(_))
+  changed = lifts.count(
+    link => model.warnings(area, home, link) != model.warnings(model.reopened(area), home, link)
+  )
+  "{changed} of {lifts.size}."
+}
+
+fn is_name_or_its_start(shown: Str, name: Str) -> Bool {
+  shown == name
+    or (shown.strip_suffix("…") is some(start) and start.size >= 3 and name.starts_with(start))
+}
+
+test "the line about closures is true of all that it names, and only its names are shortened" (
+  seed: u64,
+  turns: u8,
+  level: Level,
+  is_on_table: Bool,
+) {
+  area = each(random_resort(seed), long_named_resort(seed))
+  var app = App.new(area)
+  skier = choose_skier(edit app, turns, level)
+  columns = 80 + Int(turns) % 16
+  line = rows(press(edit app, if is_on_table { "g" } else { "" }, (columns, 24)))[22]
+  closed = area.links.filter(link => link.kind is :run(run) and not run.is_open)
+  if closed.is_empty() {
+    expect line == ""
+    return
+  }
+
+  (runs, verb) = if closed.size == 1 {
+    ("{closed[0].name}", "is")
+  } else {
+    ("{closed.size} runs", "are")
+  }
+
+  (scope, counts) = if is_on_table {
+    ("Gates changed for", gate_counts(area, skier.home))
+  } else {
+    ("{["Green", "Blue", "Red", "Black"][Int(level)]} to", junction_counts(area, skier))
+  }
+
+  village = area.junctions[skier.home].name
+  whole = "{runs} {verb} closed. {scope} {village}: {counts}"
+  if tui.display_width(whole) <= columns {
+    expect line == whole
+    return
+  }
+
+  (shown_runs, rest) = line.cut_text(" {verb} closed. {scope} ")
+  expect shown_runs == runs or (closed.size == 1 and is_name_or_its_start(shown_runs, runs))
+  expect rest?.strip_suffix(": {counts}") is some(shown) and is_name_or_its_start(shown, village)
+
+  // Each name may fall a column short, since a wide letter can't be split.
+  expect tui.display_width(line) >= columns - 2
 }
 
 // `about` is all that the table says of a gate, apart from its warning times.

@@ -26,6 +26,7 @@
 9. Every warning time on a sign ends in 0 or 5, and is less than five minutes from that gate's time in
    the table of gates, for the same village and level.
 10. A sign says "don't ride" exactly where the table of gates does.
+11. What the screen says of a closure is true of everything that it says it counts.
 
 ## Other rules
 - Times are whole minutes of one day, 00:00 to 23:59. A way home that would mean leaving before
@@ -57,6 +58,9 @@
 - Deleting a junction deletes its lifts and runs. Undo reaches back to the start of the session.
 - Closures are saved with the area, and their effect is measured against a day with every run open,
   with the same closing times, dusk and margin. A run that's reopened keeps its closing time.
+- The line about closures counts junctions on the map, for the level and village that it names. Below
+  the table it counts that village's gates, and a gate has changed if any of its four times has, to the
+  minute. If the line is too long, the run's name and the village's share the room that the rest leaves.
 - The chosen village and level aren't saved: a session starts with the first village and blue.
 - A dusk or a margin that's set on the empty map is kept when `x` brings in the example.
 - "Off the runs by 17:00." and "Times keep 10 min in hand." share a row of their own on the map and the

@@ -21,7 +21,8 @@ unsaved-areas/1.json, or the next free number. Open that like any other area.
 - The arrows and Tab move the cursor, and Enter shows the quickest way home from a junction, for
   a skier who leaves at its time.
 - Space selects a lift or a run that leaves the junction, and `c` closes that run or opens it. Times
-  that a closure has changed are marked ▼.
+  that a closure has changed are marked ▼. A line counts them for the chosen level and village, and
+  below the table of gates it counts that village's changed gates, for all four levels.
 - `g` lists the gates' warning times, and `p` prints the signs to gate-signs.txt, replacing what was
   there. To choose another file, run `tmp/main --signs signs.txt resort.json`.
 
@@ -108,9 +109,10 @@ tested.
 
 ## What's only tested
 - **What's shown and printed.** On random areas of six junctions, with and without closing times, dusk
-  and a margin, the map's labels, marks and shade, the rows below it, the table of gates, a route's
-  steps and the signs are compared with a plain search of every route (src/model.tests). The yellow
-  route is compared with the steps. The runs' colors, the keys and the forms are tried on examples.
+  and a margin, the map's labels, marks and shade, the rows below it, the table of gates, the line
+  about closures, a route's steps and the signs are compared with a plain search of every route
+  (src/model.tests). The yellow route is compared with the steps. The runs' colors, the keys and the
+  forms are tried on examples.
   Lifts, or closed runs, with exactly the same name are checked to be told apart wherever it matters.
   Names that only look the same, such as "Chair" and "Chair ", aren't told apart (see REVIEWS.md).
 - **Which village is home.** It's proved to be a village, and tested to be the one that was chosen.

@@ -4,10 +4,11 @@ import ./samples { homeward, random_resort, steep, two_valleys, west }
 
 test "the summary counts the closed runs, and the junctions that they affect" {
   skier = Skier { home: west, level: :red }
-  expect summary(two_valleys(), skier) is none
+  expect junction_summary(two_valleys(), skier, 80) is none
 
   area = two_valleys().with_run(steep, is_open: false).with_run(homeward, is_open: false)
-  expect summary(area, skier) == "2 runs are closed: 3 junctions cut off, 0 to leave earlier."
+  expect junction_summary(area, skier, 80)
+    == "2 runs are closed. Red to West: 3 junctions cut off, 0 to leave earlier."
 }
 
 test "the summary's counts agree with a plain search" (seed: u64, level: Level) {
@@ -19,16 +20,16 @@ test "the summary's counts agree with a plain search" (seed: u64, level: Level) 
     if today == "no way" { cut_off += 1 } else { earlier += 1 }
   }
 
-  text = summary(area, skier) else {
+  text = junction_summary(area, skier, 80) else {
     expect model.reopened(area) == area
     return
   }
 
   expect text.ends_with(
     if cut_off + earlier == 0 {
-      "closed: no time changes."
+      "to Col: no junction's time changes."
     } else {
-      "closed: {cut_off.with_noun("junction", "junctions")} cut off, {earlier} to leave earlier."
+      "to Col: {cut_off.with_noun("junction", "junctions")} cut off, {earlier} to leave earlier."
     }
   )
 }

@@ -260,6 +260,18 @@ fn gate_counts(area: Area, home: Size) -> Text {
   "{changed} of {lifts.size}."
 }
 
+test "the count of changed gates is up to date after every edit" (seed: u64, edits: Edits) {
+  var app = App.new(random_resort(seed))
+  _ = press(edit app, "g")
+  for made in edits {
+    line = rows(press(edit app, "g{key(made)}g"))[22]
+    skier = app.skier() else return
+    if model.reopened(app.area) != app.area {
+      expect line.ends_with(": {gate_counts(app.area, skier.home)}")
+    }
+  }
+}
+
 fn is_name_or_its_start(shown: Str, name: Str) -> Bool {
   shown == name
     or (shown.strip_suffix("…") is some(start) and start.size >= 3 and name.starts_with(start))

@@ -29,7 +29,7 @@ pub fn show(edit app: App) {
   }
 
   if end_of_day_text(app.area.end_of_day) is some(text) { ui.label(text) }
-  status_line(app)
+  status_line(edit app)
   ui.key_help()
   match app.mode {
     :map => map_keys(edit app)
@@ -142,7 +142,7 @@ fn header(app: App) {
   })
 }
 
-fn status_line(app: App) {
+fn status_line(edit app: App) {
   warning = Style { color: :red, bold: true }
   if app.save_problem is some(problem) {
     ui.label("Not saved: {problem}", style: warning)
@@ -154,10 +154,12 @@ fn status_line(app: App) {
     return ui.label(app.notice, style: Style { color: :cyan, bold: true })
   }
 
-  ui.label(status(app), style: Style { color: :yellow, bold: true })
+  ui.with_size(height: :fixed(1), (columns, _) => {
+    ui.label(status(edit app, columns), style: Style { color: :yellow, bold: true })
+  })
 }
 
-fn status(app: App) -> Text {
+fn status(edit app: App, columns: Size) -> Text {
   if app.mode is :placing(Placing { purpose, start }) {
     name = app.area.junctions[start].name
     return match purpose {
@@ -168,7 +170,11 @@ fn status(app: App) -> Text {
   }
 
   skier = app.skier() else return ""
-  closures.summary(app.area, skier) else ""
+  if app.mode is :gates {
+    return closures.gate_summary(edit app.gate_counter, app.area, skier.home, columns) else ""
+  }
+
+  closures.junction_summary(app.area, skier, columns) else ""
 }
 
 fn welcome(edit app: App) {

@@ -123,18 +123,21 @@ test "closing a run marks the times that it brings forward" {
   screen = screen_after("3\t\t\t  c{escape}")
   expect labels(screen) == ["HOME", "any time", "▼15:24", "15:49"]
   expect screen.contains("Ledge, 2000 m (15:40 with every run open)")
-  expect screen.contains("Steep is closed: 0 junctions cut off, 1 to leave earlier.")
+  expect screen.contains("Steep is closed. Red to West: 0 junctions cut off, 1 to leave earlier.")
 }
 
 test "closing a run shades the places that it cuts off, until it's opened again" {
   screen = screen_after("\t\t c")
   expect labels(screen) == ["HOME", "▼no way", "▼no way", "▼no way"] and screen.contains("░")
-  expect screen.contains("Homeward is closed: 3 junctions cut off, 0 to leave earlier.")
+  expect screen.contains(
+    "Homeward is closed. Blue to West: 3 junctions cut off, 0 to leave earlier."
+  )
   expect screen_after("\t\t cc") == screen_after("\t\t ")
 }
 
 test "it says when a closure doesn't matter to this skier" {
-  expect screen_after("\t\t\t  c").contains("Steep is closed: no time changes.")
+  expect screen_after("\t\t\t  c")
+    .contains("Steep is closed. Blue to West: no junction's time changes.")
 }
 
 // Returns an app that shows the example, with just this run closed.
@@ -315,12 +318,16 @@ test "a run's closing time adds to dusk and the margin, until it's cleared" {
 
 test "what the times allow for hides no warning, summary or notice, and isn't hidden by one" {
   var app = App.new(two_valleys())
-  _ = press(edit app, "t17:00\r120\r\t\t c{each("", "g")}")
+  (keys, summary) = each(
+    ("", "Blue to West: 3 junctions cut off, 0 to leave earlier."),
+    ("g", "Gates changed for West: 2 of 2."),
+  )
+  _ = press(edit app, "t17:00\r120\r\t\t c{keys}")
   app.has_file_changed = true
   screen = press(edit app, "")
   line = "Off the runs by 17:00. Times keep 120 min in hand."
   expect has_row(screen, line) and screen.contains("The file has changed.")
-  expect has_row(screen, "Homeward is closed: 3 junctions cut off, 0 to leave earlier.")
+  expect has_row(screen, "Homeward is closed. {summary}")
 
   app.save_problem = "the disk is full"
   app.notice = "Not printed."

@@ -17,6 +17,7 @@ import time
 
 JUNCTIONS = 2000
 VILLAGES = 10
+REDRAW = "\x0c"  # Ctrl-L
 
 
 def make_area():
@@ -69,8 +70,9 @@ program = subprocess.Popen(
 try:
     press(terminal, "", "J0, 4000 m")
     press(terminal, "\r", "Leave J0 at any time")
-    press(terminal, "\r c", "Step 0 is closed: 1 junction cut off")
+    press(terminal, "\r c", "Step 0 is closed. Blue to J1991: 1 junction cut off")
     press(terminal, "g", "Lift 1000")
+    press(terminal, REDRAW, "Step 0 is closed. Gates changed for J1991: 1 of 2000.")
     press(terminal, "p", "The signs are in gate-signs.txt")
     press(terminal, "g", "Step 0 to J1")
 

@@ -329,6 +329,35 @@ test "the signs don't take the place of an area's file that's been removed" with
   })
 }
 
+test "with the two paths swapped, the signs don't replace the area" with scenarios {
+  with_area_file(() => {
+    program = start_command("--signs area.json signs.txt", has_terminal: true)
+    program.type_text("xp")
+    _ = tasks.sleep(1s)
+    expect read_file("area.json") == area_file.encode(two_valleys())
+    expect shows(program, "Not printed: there's something other than signs in area.json.")
+  })
+}
+
+test "a note in gate-signs.txt is left alone, but an empty file and old signs are replaced"
+    with scenarios {
+  with_area_file(() => {
+    write_file("gate-signs.txt", "Ring the printer")
+    program = start()
+    program.type_text("p")
+    expect shows(program, "Not printed:") and read_file("gate-signs.txt") == "Ring the printer"
+
+    write_file("gate-signs.txt", "")
+    program.type_text("p")
+    expect shows(program, "The signs are in")
+    expect read_file("gate-signs.txt") == signs.text(two_valleys())
+
+    program.type_text("{close_homeward}p")
+    closed = two_valleys().with_run(homeward, is_open: false)
+    expect becomes_true(2s, () => read_file("gate-signs.txt") == signs.text(closed))
+  })
+}
+
 test "it says so if the signs can't be written" with scenarios {
   with_area_file(() => {
     main_host().edit_disk(disk => disk.free_bytes = 0)

@@ -1,9 +1,10 @@
 // These tests run the real main on a simulated machine, with a disk that can fail.
+import random
 import tasks
 import extra/tui
 import server/scenarios {
-  HostProcess, becomes_true, count_files_containing, main_host, read_file, remove_file, run_command,
-  start_command, write_file,
+  HostProcess, becomes_true, count_files_containing, main_host, read_file, read_file_bytes,
+  remove_file, run_command, start_command, write_file,
 }
 import ./area { Area, Junction }
 import ./area_file
@@ -355,6 +356,57 @@ test "a note in gate-signs.txt is left alone, but an empty file and old signs ar
     program.type_text("{close_homeward}p")
     closed = two_valleys().with_run(homeward, is_open: false)
     expect becomes_true(2s, () => read_file("gate-signs.txt") == signs.text(closed))
+  })
+}
+
+// Returns what might be in the signs' file. Much of it only just misses being signs.
+fn random_contents(edit rng: random.Rng) -> List<u8> {
+  before = ["", "", "", "", " ", "\n", "\u{feff}", "Notes\n"][rng.below(8)]
+  row = "=".repeat([0, 1, 71, 72, 72, 72, 73, 144][rng.below(8)])
+  after = ["", "\n", "\r\n", "\r", " \n", " Notes\n"][rng.below(6)]
+  rest = List.filled_by([0, 0, 1, 200][rng.below(4)], _ => u8(rng.below(256)))
+  concat([before, row, after, rest])
+}
+
+test "each printing replaces what's there exactly if it's signs or an empty file" (seed: u64)
+    with scenarios {
+  with_area_file(() => {
+    var rng = random.new(seed)
+    (arguments, path) =
+      [("area.json", "gate-signs.txt"), ("--signs out.txt area.json", "out.txt")][rng.below(2)]
+    program = start_command(arguments, has_terminal: true)
+    expect shows(program, "HOME")
+    for _ in 0..6 {
+      contents = random_contents(edit rng)
+      write_file(path, contents)
+      program.type_text("p")
+      _ = tasks.sleep(1s)
+      if contents.is_empty() or contents.utf8_lossy().lines().first() == "=".repeat(72) {
+        expect read_file(path) == signs.text(two_valleys())
+        expect screen(program).contains("The signs are in")
+      } else {
+        expect read_file_bytes(path) == contents and screen(program).contains("Not printed: ")
+      }
+    }
+  })
+}
+
+test "the signs don't go to a file that can't be read, a folder or a device" with scenarios {
+  with_area_file(() => {
+    (path, reason) = each(
+      ("secret.txt", "access is denied"),
+      ("folder", "Not printed: can't read"),
+      ("/dev/printer", "Not printed: can't read"),
+    )
+    names = ["secret.txt", "folder/notes.txt", "/dev/printer"]
+    for name in names { write_file(name, "") }
+    main_host().edit_disk(disk => disk.denied = ["secret.txt"])
+    program = start_command("--signs {path} area.json", has_terminal: true)
+    program.type_text("p")
+    expect shows(program, "Not printed: ") and shows(program, reason)
+
+    main_host().edit_disk(disk => disk.denied = [])
+    expect names.all(name => read_file(name) == "")
   })
 }
 

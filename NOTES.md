@@ -27,6 +27,7 @@
    the table of gates, for the same village and level.
 10. A sign says "don't ride" exactly where the table of gates does.
 11. What the screen says of a closure is true of everything that it says it counts.
+12. Printing never replaces anything but signs or an empty file.
 
 ## Other rules
 - Times are whole minutes of one day, 00:00 to 23:59. A way home that would mean leaving before
@@ -76,6 +77,8 @@
   of them, until the file is put back or removed. "Not saved" takes the warning's place.
 - `p` looks at the file each time. If it's changed, or is there but can't be read, `p` writes nothing
   and says why. A pipe can't be read again. While the file can't be read, the warning stays as it was.
+- A file holds signs if its first line is exactly 72 `=`, which LF, CR LF or the file's end may follow.
+  `p` doesn't write to a pipe or a device, such as a printer's.
 - The program doesn't write over a changed file. From the next edit it shows "Not saved", as it does
   for any save that fails, and keeps trying. A file that's been removed is made again by the next
   save, or by printing the signs.

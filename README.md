@@ -23,8 +23,10 @@ unsaved-areas/1.json, or the next free number. Open that like any other area.
 - Space selects a lift or a run that leaves the junction, and `c` closes that run or opens it. Times
   that a closure has changed are marked ▼. A line counts them for the chosen level and village, and
   below the table of gates it counts that village's changed gates, for all four levels.
-- `g` lists the gates' warning times, and `p` prints the signs to gate-signs.txt, replacing what was
-  there. To choose another file, run `tmp/main --signs signs.txt resort.json`.
+- `g` lists the gates' warning times, and `p` prints the signs to gate-signs.txt. To choose another
+  file, run `tmp/main --signs signs.txt resort.json`.
+- `p` makes a new file, or replaces an empty one or earlier signs, which begin with a row of 72 `=`.
+  It leaves any other file alone, and one that it can't read, and says "Not printed:" and why.
 
 **The signs' warning times are rounded down** to a five-minute mark, so 15:42 and 15:44 are both
 printed as 15:40. They're never rounded up, since a gate's time is already the last safe minute.
@@ -103,6 +105,9 @@ tested.
   change in the instant between the look and the writing isn't seen.
 - Before each printing, it also makes sure that the area's file exists, and that the signs are going
   to a different file.
+- Before each printing, it reads the start of the signs' file, and writes only if that passes for
+  signs or is empty. Reading that start and recognizing signs are only tested, and here too a change in
+  the instant before the writing isn't seen.
 - Only the code for reading the area, saving it or a copy of it, and printing the signs can use files.
   That opening an area leaves its file alone, and that a save spares someone else's changes, are only
   tested.
@@ -119,6 +124,8 @@ tested.
 - **Saving,** with a full disk, crashes, signals, a closed terminal, a file that's edited by hand or
   removed, and two planners at once. So is keeping a copy of an area that can't be saved, and refusing
   a bad file and leaving it alone.
+- **What printing replaces,** on random files that are signs or nearly so, and on a file that can't be
+  read, a folder and a device.
 - **Changes from outside.** The warning, and whether `p` prints, are checked after every sequence of
   three edits, printings, pauses and changes to the file, and after saves that fail.
 - **Size.** The built program is run on an area of 2,000 junctions and 6,000 lifts and runs.

@@ -58,6 +58,26 @@ fn autosave(path: Path, edit state: State) {
   }
 }
 
+// Returns the first bytes of the signs' file, of which a missing file has none. The rest isn't
+// read, since a mistaken path may lead to a file of any size.
+fn read_start(path: Path) -> List<u8> {
+  claim never uses files except [files.read]
+
+  {
+    found = io.stat(path) else return []
+
+    // A read of a pipe could wait forever.
+    if found.kind is not :file { fail io.error(path, :not_file) }
+
+    var start = List.filled(signs.start_size, u8(0))
+    size = io.open(path).read_at(0, edit start)
+    start.truncate(size)
+    start
+  } catch e {
+    fail Failure { message: "can't read the signs' file: {e}" }
+  }
+}
+
 // Returns what to tell the planner.
 fn print_signs(paths: Paths, edit state: State) -> Text {
   // Each printing has its own look at the area's file, which has to find no change from outside.
@@ -72,7 +92,12 @@ fn print_signs(paths: Paths, edit state: State) -> Text {
     Store.look(path: path) returned :unchanged or Store.save(path: path) returned _
   }
 
-  claim never uses files except [Store.look, Store.save, io.is_same_file, io.save]
+  // Nor do they replace any other file, unless this printing has found it empty or holding signs.
+  claim before io.save(path, _) {
+    last read_start(path) returned start and signs.may_replace(start)
+  }
+
+  claim never uses files except [Store.look, Store.save, io.is_same_file, read_start, io.save]
 
   // This can be slow, so it comes before the look at the file.
   prepared = signs.text(state.app.area)
@@ -86,6 +111,10 @@ fn print_signs(paths: Paths, edit state: State) -> Text {
     if found is :missing { state.store.save(paths.area, state.app.area) }
     if io.is_same_file(paths.area, paths.signs) {
       return "Not printed: the signs would replace the area's own file."
+    }
+
+    if not signs.may_replace(read_start(paths.signs)) {
+      return "Not printed: there's something other than signs in {paths.signs.display()}."
     }
 
     io.save(paths.signs, text)

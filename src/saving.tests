@@ -537,10 +537,11 @@ fn FileHistory.write(edit self, take contents: Text?) {
 }
 
 fn expect_signs_unless(is_changed: Bool, program: HostProcess, drawn: Area) {
-  write_file("gate-signs.txt", "earlier signs")
+  earlier = "{"=".repeat(72)}\nearlier signs"
+  write_file("gate-signs.txt", earlier)
   program.type_text("p")
   _ = tasks.sleep(30ms)
-  expect read_file("gate-signs.txt") == if is_changed { "earlier signs" } else { signs.text(drawn) }
+  expect read_file("gate-signs.txt") == if is_changed { earlier } else { signs.text(drawn) }
   expect screen(program).contains(if is_changed { refusal } else { "The signs are in" })
 }
 

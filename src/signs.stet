@@ -11,6 +11,15 @@ import ./wording { end_of_day_text, level_title, lift_details, run_details, warn
 
 const rule = "=".repeat(72)
 
+// This much of a file is enough for `may_replace`.
+pub const start_size = rule.size + "\r\n".size
+
+// Returns whether a file that begins with these bytes is empty or holds signs.
+pub fn may_replace(start: [u8]) -> Bool {
+  rest = start.strip_prefix(rule) else return start.is_empty()
+  rest.is_empty() or rest.starts_with("\n") or rest.starts_with("\r\n")
+}
+
 // `rows` is the sign's table, cell by cell.
 data Sign { gate: Gate, rows: List<List<Text>> }
 

@@ -1,0 +1,90 @@
+#!/usr/bin/env python3
+"""Prints signs with right-to-left names, and has FriBidi lay them out by Unicode's rules."""
+import ctypes
+import fcntl
+import json
+import os
+import pty
+import select
+import struct
+import subprocess
+import sys
+import termios
+import unicodedata
+
+try:
+    fribidi = ctypes.CDLL("libfribidi.so.0")
+except OSError:
+    with open(os.environ["SKIP_FILE"], "w") as file:
+        file.write("FriBidi isn't installed")
+    sys.exit(0)
+
+AUTOMATIC, LEFT_TO_RIGHT = 0x40, 0x110  # the direction of a whole line
+
+
+def visible(text):
+    return "".join(char for char in text if unicodedata.category(char) != "Cf")
+
+
+def laid_out(line, direction=AUTOMATIC):
+    """Returns the line's visible characters, from left to right."""
+    codes = (ctypes.c_uint32 * len(line))(*map(ord, line))
+    order = (ctypes.c_int * len(line))()
+    base = ctypes.c_uint32(direction)
+    assert fribidi.fribidi_log2vis(codes, len(line), ctypes.byref(base), None, None, order, None)
+    return visible(line[at] for at in order)
+
+
+def wait_for(terminal, text):
+    output = b""
+    while text.encode() not in output:
+        assert select.select([terminal], [], [], 30)[0], f"it didn't show {text!r}"
+        output += os.read(terminal, 1 << 16)
+
+
+def printed_lines(area):
+    with open("area.json", "w") as file:
+        json.dump(area, file)
+    terminal, child_side = pty.openpty()
+    fcntl.ioctl(child_side, termios.TIOCSWINSZ, struct.pack("HHHH", 24, 80, 0, 0))
+    program = subprocess.Popen(
+        [os.environ["PROGRAM"], "area.json"],
+        stdin=child_side, stdout=child_side, stderr=child_side,
+        env={**os.environ, "TERM": "xterm-256color"},
+    )
+    try:
+        wait_for(terminal, "Last Lift Home")
+        os.write(terminal, b"p")
+        wait_for(terminal, "gate-signs.txt")
+    finally:
+        program.kill()
+        program.wait()
+        os.close(terminal)
+        os.close(child_side)
+    with open("gate-signs.txt", encoding="utf-8") as file:
+        return file.read().splitlines()
+
+
+def run(name, start, end, difficulty, minutes):
+    return {"name": name, "from": start, "to": end, "difficulty": difficulty, "minutes": minutes}
+
+
+def make_area(top, vale, low, chair):
+    return {
+        "dusk": "16:33",
+        "junctions": [
+            {"name": top, "x": 3, "y": 0, "altitude": 2000},
+            {"name": vale, "x": 6, "y": 6, "altitude": 1000, "village": True},
+            {"name": low, "x": 0, "y": 7, "altitude": 800},
+        ],
+        "lifts": [{"name": chair, "from": low, "to": top, "closes": "16:00",
+                   "queue_minutes": 7, "ride_minutes": 10}],
+        "runs": [run("Long", top, vale, "blue", 33), run("Short", top, vale, "red", 9),
+                 run("Road", top, vale, "green", 60)],
+    }
+
+
+for village in ["فاريا", "חרמון"]:
+    lines = [laid_out(line) for line in printed_lines(make_area("Top", village, "مزار", "Chair"))]
+    assert lines[7].split() == [village[::-1], "15:15", "15:40", "15:50", "15:50"], lines[7]
+    assert lines[2] == "مزار"[::-1] + " to Top, 10 min, queue 7 min", lines[2]

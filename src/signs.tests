@@ -191,6 +191,47 @@ test "every line of every sign agrees with a plain search" (seed: u64) {
   expect printed.map(line => line.words().list().join(" ")) == expected
 }
 
+// Returns a `namesake_resort` in which every name begins with this word.
+fn resort_in(seed: u64, word: Str) -> Area {
+  var area = namesake_resort(seed)
+  for id, junction in copy area.junctions {
+    area.change_junction(id, Junction { ..junction, name: "{word} {junction.name}" })
+  }
+
+  for id, link in copy area.links {
+    area.change_link(id, Link { ..link, name: "{word} {link.name}" })
+  }
+
+  area
+}
+
+// By Unicode's rules, what's between U+2068 and U+2069 takes its own direction, and can't move
+// anything around it. test/directions.py lays out such lines, where FriBidi is installed.
+test "right-to-left text is kept apart from the rest of a sign, and nothing else changes" (
+  seed: u64,
+) {
+  word = each("فاريا", "חרמון", "١٢٣٤٥", "𞤀𞤣𞤤𞤢𞤥")
+  latin = text(resort_in(seed, "Zzzzz")) else return
+  signs = text(resort_in(seed, word)) else ""
+  for piece in signs.split_text("\u{2069}") {
+    (outside, inside) = piece.cut_text("\u{2068}")
+    expect not outside.contains(word)
+    if inside is some(name) { expect name.starts_with(word) and name.words().count() <= 3 }
+  }
+
+  var visible = ""
+  for char in signs.chars {
+    if not unicode.is_default_ignorable(char) { visible.push_char(char) }
+  }
+
+  expect visible == latin.replace("Zzzzz", word)
+}
+
+test "signs with no right-to-left text have no marks of direction" (seed: u64) {
+  signs = text(resort_in(seed, each("Flégère", "Эльбрус", "白馬", "\u{feff}Ski"))) else ""
+  expect signs.lines().all(line => not line.chars.any(char => char.is_unsafe_to_print()))
+}
+
 // Returns a village's times on the first sign, from green to black.
 fn printed_row(area: Area, village: Str) -> Text {
   (_, some(rows)) = (text(area) else "").cut_text("Home village") else panic("there's a sign")

@@ -5,6 +5,8 @@ import fcntl
 import json
 import os
 import pty
+import random
+import re
 import select
 import struct
 import subprocess
@@ -88,3 +90,44 @@ for village in ["فاريا", "חרמון"]:
     lines = [laid_out(line) for line in printed_lines(make_area("Top", village, "مزار", "Chair"))]
     assert lines[7].split() == [village[::-1], "15:15", "15:40", "15:50", "15:50"], lines[7]
     assert lines[2] == "مزار"[::-1] + " to Top, 10 min, queue 7 min", lines[2]
+
+# Whatever the names, a line looks as it would if each were laid out alone and put in its place.
+WORDS = ["فاريا", "مزار", "חרמון", "חֶרְמוֹן", "ދިވެހި", "ߒߞߏ", "ﻻﻙ", "𞤀𞤣𞤤", "١٢", "۱۲", "2000", "Ski", "山",
+         "(", ")", "!", "-"]
+
+
+def random_names(rng, count):
+    names = set()
+    while len(names) < count:
+        name = " ".join(rng.choices(WORDS, k=rng.randint(1, 3)))
+        if not any(name in other or other in name for other in names) and not name.isascii():
+            names.add(name)
+    return rng.sample(sorted(names), count)
+
+
+def columns_of_cells(line):
+    """Returns where each level's cell starts, in a viewer that ignores direction."""
+    starts = [match.end() for match in re.finditer("  +", line)]
+    return [
+        sum(2 if unicodedata.east_asian_width(char) == "W" else 1
+            for char in visible(line[:start]) if not unicodedata.combining(char))
+        for start in starts
+    ]
+
+
+for seed in range(60):
+    names = random_names(random.Random(seed), 7)
+    top, vale, low, chair, *closed = names
+    area = make_area(top, vale, low, chair)
+    area["junctions"][2]["village"] = True
+    area["runs"] += [
+        {**run(name, top, vale, "black", 5), "closed": True} for name in closed + closed[-1:]
+    ]
+
+    lines = printed_lines(area)
+    any_name = "|".join(map(re.escape, names))
+    for line in lines:
+        expected = re.sub(any_name, lambda name: laid_out(name[0]), visible(line))
+        for direction in [AUTOMATIC, LEFT_TO_RIGHT]:
+            assert laid_out(line, direction) == expected, f"seed {seed}: {line!a}"
+    assert columns_of_cells(lines[6]) == columns_of_cells(lines[7]) == columns_of_cells(lines[8])

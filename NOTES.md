@@ -28,6 +28,7 @@
 10. A sign says "don't ride" exactly where the table of gates does.
 11. What the screen says of a closure is true of everything that it says it counts.
 12. Printing never replaces anything but signs or an empty file.
+13. Each time on a sign stands under its own level, whatever the names.
 
 ## Other rules
 - Times are whole minutes of one day, 00:00 to 23:59. A way home that would mean leaving before

@@ -33,6 +33,10 @@ printed as 15:40. They're never rounded up, since a gate's time is already the l
 Rounding comes last, after closures, closing times, dusk and the margin. The rest of a sign, and
 everything on the screen, is to the minute.
 
+**A name in Arabic, Hebrew or another right-to-left script** is printed between invisible marks. In a
+viewer that follows Unicode's rules for mixed directions, the name reads in its own direction, and the
+parts of its line stay in left-to-right order. The columns also line up where direction is ignored.
+
 **To draw,** press `j` to place a junction, and answer `y` to make it a village. On a junction, press
 `l` for a lift or `r` for a run, go to the other end, and press Enter. `e` edits, `m` moves, `d`
 deletes and `u` undoes. The file is JSON that can be edited by hand, as in src/example.json.
@@ -120,6 +124,8 @@ tested.
   forms are tried on examples.
   Lifts, or closed runs, with exactly the same name are checked to be told apart wherever it matters.
   Names that only look the same, such as "Chair" and "Chair ", aren't told apart (see REVIEWS.md).
+- **Right-to-left names.** Signs with random names are laid out by ICU, if that's installed, and
+  the order of every line is checked (test/directions.py).
 - **Which village is home.** It's proved to be a village, and tested to be the one that was chosen.
 - **Saving,** with a full disk, crashes, signals, a closed terminal, a file that's edited by hand or
   removed, and two planners at once. So is keeping a copy of an area that can't be saved, and refusing

@@ -22,7 +22,8 @@ pub fn show(area: Area, skier: Skier) {
       times = gate.times.map(time => warning_text(time))
       table_row(gate.link.name, clock_text.format(gate.lift.closes), times, skier.level, Style {})
       if all.count(other => other.link.name == gate.link.name) > 1 {
-        ui.text("  {lift_details(area, gate.link, gate.lift)}", style: Style { dim: true })
+        details = lift_details(area, gate.link, gate.lift, name => name)
+        ui.text("  {details}", style: Style { dim: true })
       }
     })
   })

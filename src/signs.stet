@@ -88,9 +88,7 @@ pub fn text(area: Area) -> Text? {
     last_line
   }
 
-  signs
-    .map(sign => "{heading(area, sign.gate)}\n{unicode.format_table(sign.rows, [])}\n{footer}\n")
-    .join("\n")
+  signs.map(sign => "{heading(area, sign.gate)}\n{table_text(sign.rows)}\n{footer}\n").join("\n")
 }
 
 // A run that shares its name with another, open or closed, is given with enough to tell which it
@@ -104,9 +102,9 @@ fn closed_run_titles(area: Area) -> List<Text> {
   closures.closed_runs(area).map(link => {
     :run(run) = link.kind else panic("only runs are closed")
     if runs_named.get(link.name) == 1 {
-      "{link.name}"
+      isolated(link.name)
     } else {
-      "{link.name} ({run_details(area, link, run)})"
+      "{isolated(link.name)} ({run_details(area, link, run, isolated)})"
     }
   })
 }
@@ -114,12 +112,39 @@ fn closed_run_titles(area: Area) -> List<Text> {
 fn heading(area: Area, gate: Gate) -> Text {
   """
     {rule}
-    {gate.link.name}, closes at {clock_text.format(gate.lift.closes)}
-    {lift_details(area, gate.link, gate.lift)}
+    {isolated(gate.link.name)}, closes at {clock_text.format(gate.lift.closes)}
+    {lift_details(area, gate.link, gate.lift, isolated)}
 
     To ride this lift and still get home, join the queue no later than:
 
     """
+}
+
+// The names are isolated last, since `format_table` doesn't let marks of direction through.
+fn table_text(rows: [List<Text>]) -> Text {
+  var text = ""
+  for at, line in unicode.format_table(rows, []).lines() {
+    name = rows[at][0]
+    times = line.strip_prefix(name) else panic("a row begins with its first cell")
+    text.add("{isolated(name)}{times}\n")
+  }
+
+  text
+}
+
+// Every name goes onto a sign through this. Right-to-left text would draw the times and words
+// beside it into its own direction, so such a name is put between Unicode's isolates, which take no
+// room. The left-to-right marks around those are for viewers that don't know isolates.
+fn isolated(name: Str) -> Text {
+  if not name.chars.any(is_right_to_left) { return name }
+  "\u{200e}\u{2068}{name}\u{2069}\u{200e}"
+}
+
+// These are the blocks that Unicode keeps for right-to-left scripts. They include Arabic's digits,
+// which can reorder a line too.
+fn is_right_to_left(char: Char) -> Bool {
+  char is '\u{590}'..='\u{8ff}' | '\u{fb1d}'..='\u{fdff}' | '\u{fe70}'..='\u{fefe}'
+    | '\u{10800}'..='\u{10fff}' | '\u{1e800}'..='\u{1efff}'
 }
 
 // What's printed for a village and a level, where `at` is the village's position among the

@@ -206,7 +206,7 @@ fn resort_in(seed: u64, word: Str) -> Area {
 }
 
 // By Unicode's rules, what's between U+2068 and U+2069 takes its own direction, and can't move
-// anything around it. test/directions.py lays out such lines, where FriBidi is installed.
+// anything around it. test/directions.py lays out such lines, where ICU is installed.
 test "right-to-left text is kept apart from the rest of a sign, and nothing else changes" (
   seed: u64,
 ) {

@@ -23,16 +23,16 @@ pub fn link_mark(link: Link) -> Str {
 pub fn link_title(link: Link) -> Text { "{link_mark(link)} {link.name}" }
 
 // With its closing time, this is all that a lift's warning times depend on. So it tells apart any
-// two lifts of one name whose times differ.
-pub fn lift_details(area: Area, link: Link, lift: Lift) -> Text {
+// two lifts of one name whose times differ. `shown` gives the text for a junction's name.
+pub fn lift_details(area: Area, link: Link, lift: Lift, shown: fn(Str) -> Text) -> Text {
   (from, to) = (area.junctions[link.from].name, area.junctions[link.to].name)
-  "{from} to {to}, {link.minutes} min, queue {lift.queue} min"
+  "{shown(from)} to {shown(to)}, {link.minutes} min, queue {lift.queue} min"
 }
 
 // Two runs that agree in all of this are alike to a skier, so it doesn't matter which is closed.
-pub fn run_details(area: Area, link: Link, run: Run) -> Text {
+pub fn run_details(area: Area, link: Link, run: Run, shown: fn(Str) -> Text) -> Text {
   (from, to) = (area.junctions[link.from].name, area.junctions[link.to].name)
-  "{from} to {to}, {run.difficulty.name}, {link.minutes} min{closing_note(run)}"
+  "{shown(from)} to {shown(to)}, {run.difficulty.name}, {link.minutes} min{closing_note(run)}"
 }
 
 // This goes at the end of what's said about a run. It's empty if the run has no closing time.

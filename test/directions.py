@@ -1,6 +1,7 @@
 #!/usr/bin/env python3
-"""Prints signs with right-to-left names, and has FriBidi lay them out by Unicode's rules."""
+"""Prints signs with right-to-left names, and has ICU lay them out, as it does for browsers."""
 import ctypes
+import ctypes.util
 import fcntl
 import json
 import os
@@ -14,14 +15,19 @@ import sys
 import termios
 import unicodedata
 
-try:
-    fribidi = ctypes.CDLL("libfribidi.so.0")
-except OSError:
+LIBRARY = ctypes.util.find_library("icuuc")
+if not LIBRARY or ".so." not in LIBRARY:
     with open(os.environ["SKIP_FILE"], "w") as file:
-        file.write("FriBidi isn't installed")
+        file.write("ICU isn't installed")
     sys.exit(0)
 
-AUTOMATIC, LEFT_TO_RIGHT = 0x40, 0x110  # the direction of a whole line
+ICU = ctypes.CDLL(LIBRARY)
+AUTOMATIC, LEFT_TO_RIGHT = 0xFE, 0  # the direction of a whole line
+
+
+def icu(name):
+    """ICU's functions have its version at the end of their names."""
+    return getattr(ICU, f"{name}_{LIBRARY.split('.')[2]}")
 
 
 def visible(text):
@@ -30,11 +36,15 @@ def visible(text):
 
 def laid_out(line, direction=AUTOMATIC):
     """Returns the line's visible characters, from left to right."""
-    codes = (ctypes.c_uint32 * len(line))(*map(ord, line))
-    order = (ctypes.c_int * len(line))()
-    base = ctypes.c_uint32(direction)
-    assert fribidi.fribidi_log2vis(codes, len(line), ctypes.byref(base), None, None, order, None)
-    return visible(line[at] for at in order)
+    icu("ubidi_open").restype = ctypes.c_void_p
+    layout, error = ctypes.c_void_p(icu("ubidi_open")()), ctypes.c_int(0)
+    units = line.encode("utf-16-le")
+    output = ctypes.create_string_buffer(len(units))
+    icu("ubidi_setPara")(layout, units, len(units) // 2, direction, None, ctypes.byref(error))
+    icu("ubidi_writeReordered")(layout, output, len(units) // 2, 0, ctypes.byref(error))
+    icu("ubidi_close")(layout)
+    assert error.value <= 0  # Below 0 is only a warning, that the output has no closing zero.
+    return visible(output.raw.decode("utf-16-le"))
 
 
 def wait_for(terminal, text):
@@ -110,7 +120,7 @@ def columns_of_cells(line):
     starts = [match.end() for match in re.finditer("  +", line)]
     return [
         sum(2 if unicodedata.east_asian_width(char) == "W" else 1
-            for char in visible(line[:start]) if not unicodedata.combining(char))
+            for char in visible(line[:start]) if unicodedata.category(char) != "Mn")
         for start in starts
     ]
 

@@ -1,9 +1,9 @@
 // A Session runs the view with no terminal.
 import random
-import ./area { Area, EndOfDay, Junction, Spot }
+import ./area { Area, EndOfDay, Junction, Link, Name, Spot }
 import ./area_file
 import ./samples {
-  clock, homeward, junction, lift, long_and_short, one_chair, run, two_valleys, with_closing,
+  clock, homeward, junction, lift, long_and_short, one_chair, run, top, two_valleys, with_closing,
 }
 
 const up = "\x1b[A"
@@ -483,6 +483,29 @@ test "the table of gates tells apart two lifts that were given the same suggeste
 
   screen = press(edit app, "g")
   expect screen.contains("West to Ledge") and screen.contains("East to Ledge")
+}
+
+// Returns the first four rows of the table of gates, for `one_chair` with a second lift.
+fn rows_for_two_lifts(take first: Name, take second: Name) -> List<Text> {
+  var area = one_chair()
+  area.change_link(0, Link { ..area.links[0], name: first })
+  area.add_junction(junction("Far", 2, 7, 700))
+  area.add_link(lift(second, 3, top, closes: clock(16, 0), queue: 25, ride: 10))
+  var app = App.new(area)
+  press(edit app, "g").lines()[3..7].map(line => line.replace("│", "").trim())
+}
+
+test "it tells apart lifts whose names differ only in a space, or in how an accent is encoded" {
+  (first, second) = each(("Chair", "Chair "), ("Fl\u{e9}g\u{e8}re", "Fle\u{301}ge\u{300}re"))
+  rows = rows_for_two_lifts(first, second)
+  for (time, details) in [
+    ("15:52", "Low to Top, 10 min, queue 7 min"),
+    ("15:34", "Far to Top, 10 min, queue 25 min"),
+  ] {
+    expect rows.find_where(row => row.contains(time)) is some(at) and rows.get(at + 1) == details
+  }
+
+  expect rows_for_two_lifts("Chair", "Chair 2")[2..].all(row => row.is_empty())
 }
 
 test "the table of gates shows the end of a long name" {

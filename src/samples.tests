@@ -202,6 +202,36 @@ pub fn namesake_resort(seed: u64) -> Area {
   area
 }
 
+// Returns a `random_resort` whose lifts and runs have names that are close, but that a reader can
+// tell apart unless they're the same.
+pub fn accented_resort(seed: u64) -> Area {
+  var rng = random.new(seed), area = random_resort(seed)
+  names = ["Flégère 2", "Flégère ²", "Flégère2", "Flegere 2", "flégère 2", "Flégère", "Việt 2"]
+  for id, link in copy area.links {
+    area.change_link(id, Link { ..link, name: names[rng.below(names.size)] })
+  }
+
+  area
+}
+
+// Returns an `accented_resort` whose names read the same, but have other spaces and encodings.
+pub fn respelled_resort(seed: u64) -> Area {
+  var rng = random.new(seed), area = accented_resort(seed)
+  spaces = ["", " ", "  ", "\u{a0}", "\u{202f}", "\u{3000}", " \u{2009}"]
+  for id, link in copy area.links {
+    name = link.name
+      .replace(" ", spaces[1 + rng.below(6)])
+      .replace("é", ["é", "e\u{301}"][rng.below(2)])
+      .replace("ệ", ["ệ", "e\u{323}\u{302}", "e\u{302}\u{323}", "ê\u{323}"][rng.below(4)])
+    area.change_link(id, Link {
+      ..link,
+      name: "{spaces[rng.below(7)]}{name}{spaces[rng.below(7)]}",
+    })
+  }
+
+  area
+}
+
 // The junctions of `long_and_short`, and its runs.
 pub const top: Size = 0
 pub const vale: Size = 1

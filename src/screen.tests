@@ -7,7 +7,9 @@ import ./app { App }
 import ./area { Area, Junction, Level, Link }
 import ./itinerary
 import ./model
-import ./samples { junction, lookalike_resort, random_resort, run }
+import ./samples {
+  accented_resort, junction, lookalike_resort, random_resort, respelled_resort, run,
+}
 import ./timetable { Skier }
 import ./view
 
@@ -340,6 +342,24 @@ test "gates that could be taken for each other in the table give the same times"
   for entry in entries {
     expect entries.all(other => other.about != entry.about or other.times == entry.times)
   }
+}
+
+test "a gate has its details exactly if another's name reads the same, however it's spelled" (
+  seed: u64,
+) {
+  (plain, area) = (accented_resort(seed), respelled_resort(seed))
+  lifts = List.filled_by(area.links.size, id => id).filter(id => area.links[id].kind is :lift(_))
+  expected = lifts
+    .sorted_by(id => area.links[id].name[..])
+    .map(id => lifts.count(other => plain.links[other].name == plain.links[id].name) > 1)
+
+  var app = App.new(area), has_details = List<Bool>()
+  for row in rows(press(edit app, "g", (80, 60))) {
+    if row.contains(" 16:") and not row.starts_with("Off the runs") { has_details.push(false) }
+    if row.contains(" min, queue ") { has_details[has_details.size - 1] = true }
+  }
+
+  expect has_details == expected
 }
 
 test "the route that's shown is for the chosen junction, village and level" (

@@ -3,9 +3,9 @@ import ./area_file
 import ./clock_text
 import ./model
 import ./samples {
-  clock, four_levels, homeward, lift, long, long_and_short, lookalike_resort, low, namesake_resort,
-  one_chair, peak, random_resort, run, short, steep, two_valleys, vale, west, with_closing,
-  with_end_of_day,
+  accented_resort, clock, four_levels, homeward, lift, long, long_and_short, lookalike_resort, low,
+  namesake_resort, one_chair, peak, random_resort, respelled_resort, run, short, steep, two_valleys,
+  vale, west, with_closing, with_end_of_day,
 }
 
 test "a sign has a row for each village and a column for each level" {
@@ -118,6 +118,19 @@ test "signs that list the same closures are for the same closed runs" (seed: u64
     if link.kind is :lift(_) { continue }
     signs = text(open.with_run(id, is_open: false)) else return
     expect closed_by_line.get_or_insert(signs.lines().last() else "", link) == link
+  }
+}
+
+test "a closed run has its details exactly if another's name reads the same, however it's spelled" (
+  seed: u64,
+) {
+  (plain, open) = (accented_resort(seed), model.reopened(respelled_resort(seed)))
+  for id, link in open.links {
+    if link.kind is :lift(_) { continue }
+    signs = text(open.with_run(id, is_open: false)) else return
+    name = plain.links[id].name
+    is_shared = plain.links.count(other => other.kind is :run(_) and other.name == name) > 1
+    expect signs.contains("Closed runs: {link.name}{if is_shared { " (" } else { "." }}")
   }
 }
 

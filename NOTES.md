@@ -54,8 +54,9 @@
   map. A run between equal altitudes is refused, and so is a change of altitude that would make one.
 - No two junctions share a name or a spot. Only exactly the same name is refused, so a file can have
   both "Vale" and "Vale ". The map has 1,999 spots each way.
-- Lifts and runs may share a name, but two gates that read alike never give different times. A sign
-  has its lift's ends, ride and queue, and so does the table of gates where a name is shared.
+- Lifts and runs may share a name, as README.md defines that. Upper and lower case count as different.
+  A sign has its lift's ends, ride and queue, and so does the table of gates where a name is shared. So
+  two gates that read alike never give different times, apart from the look-alikes that README.md names.
 - A file lists the lifts before the runs, so they come first among the ways out once it's reopened.
 - Deleting a junction deletes its lifts and runs. Undo reaches back to the start of the session.
 - Closures are saved with the area, and their effect is measured against a day with every run open,
@@ -70,7 +71,7 @@
 - Home only moves if another village is chosen, or if an edit or an undo adds or removes a village.
 - A gate's sign covers every village and level, and names the closed runs that it allows for. It says
   "don't ride" if that lift leads to no way home, even where another way leaves from its foot.
-- If any other run, open or closed, has a closed run's name, a sign adds its ends, difficulty and
+- If any other run, open or closed, shares a closed run's name, a sign adds its ends, difficulty and
   minutes, and any closing time: "Vale run (Top to Vale, red, 9 min, closes 16:05)". The line below
   the map gives just the name.
 - The file counts as changed when it exists, and holds other bytes than this session last read or

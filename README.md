@@ -41,6 +41,12 @@ parts of its line stay in left-to-right order. The columns also line up where di
 `l` for a lift or `r` for a run, go to the other end, and press Enter. `e` edits, `m` moves, `d`
 deletes and `u` undoes. The file is JSON that can be edited by hand, as in src/example.json.
 
+**Lifts or runs may share a name.** The table of gates then gives each lift's ends, ride and queue,
+and a sign gives a closed run's ends, difficulty and minutes. Names count as shared if they differ only
+in spaces at either end, in the kind or length of a space between words, or in how an accent is
+encoded. Other look-alikes aren't caught, such as a Cyrillic "а" for a Latin "a", a zero-width
+character, or junctions named "Vale" and "Vale ".
+
 **To plan the end of the day,** there are three settings, and every time allows for all of them.
 - **A run's closing time** is when patrol ropes off its top. Starting down in that minute is too late,
   but a skier who has started may finish. It's the last question in the run's form. `c` closes the run
@@ -122,8 +128,8 @@ tested.
   about closures, a route's steps and the signs are compared with a plain search of every route
   (src/model.tests). The yellow route is compared with the steps. The runs' colors, the keys and the
   forms are tried on examples.
-  Lifts, or closed runs, with exactly the same name are checked to be told apart wherever it matters.
-  Names that only look the same, such as "Chair" and "Chair ", aren't told apart (see REVIEWS.md).
+  Lifts, or closed runs, that share a name are checked to be told apart wherever it matters, with
+  random spaces and encodings of accents.
 - **Right-to-left names.** Signs with random names are laid out by ICU, if that's installed, and
   the order of every line is checked (test/directions.py).
 - **Which village is home.** It's proved to be a village, and tested to be the one that was chosen.

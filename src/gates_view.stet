@@ -5,10 +5,11 @@ import ./area { Area, Level }
 import ./clock_text
 import ./gates
 import ./timetable { Skier }
-import ./wording { level_title, lift_details, warning_text }
+import ./wording { NameCounts, level_title, lift_details, warning_text }
 
 pub fn show(area: Area, skier: Skier) {
   all = gates.for_village(area, skier.home)
+  names = NameCounts.among(area, link => link.kind is :lift(_))
   title = "Last time to join each queue and get home to {area.junctions[skier.home].name}"
   ui.panel(title, height: :fill, padding: (1, 0), () => {
     ui.row(() => {
@@ -21,7 +22,7 @@ pub fn show(area: Area, skier: Skier) {
       gate = all[index]
       times = gate.times.map(time => warning_text(time))
       table_row(gate.link.name, clock_text.format(gate.lift.closes), times, skier.level, Style {})
-      if all.count(other => other.link.name == gate.link.name) > 1 {
+      if names.is_shared(gate.link.name) {
         details = lift_details(area, gate.link, gate.lift, name => name)
         ui.text("  {details}", style: Style { dim: true })
       }

@@ -7,7 +7,9 @@ import ./closures
 import ./gates { Gate }
 import ./journey { Delay, gets_home_despite, minutes_lost }
 import ./timetable { Departure, Skier, solve }
-import ./wording { end_of_day_text, level_title, lift_details, run_details, warning_text }
+import ./wording {
+  NameCounts, end_of_day_text, level_title, lift_details, run_details, warning_text,
+}
 
 const rule = "=".repeat(72)
 
@@ -94,17 +96,13 @@ pub fn text(area: Area) -> Text? {
 // A run that shares its name with another, open or closed, is given with enough to tell which it
 // is.
 fn closed_run_titles(area: Area) -> List<Text> {
-  var runs_named = Map<Text, Int>()
-  for link in area.links {
-    if link.kind is :run(_) { runs_named.increment(link.name) }
-  }
-
+  names = NameCounts.among(area, link => link.kind is :run(_))
   closures.closed_runs(area).map(link => {
     :run(run) = link.kind else panic("only runs are closed")
-    if runs_named.get(link.name) == 1 {
-      isolated(link.name)
-    } else {
+    if names.is_shared(link.name) {
       "{isolated(link.name)} ({run_details(area, link, run, isolated)})"
+    } else {
+      isolated(link.name)
     }
   })
 }

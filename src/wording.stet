@@ -1,4 +1,5 @@
 // The words and symbols that the screen and the printed signs share.
+import unicode
 import ./area { Area, EndOfDay, Level, Lift, Link, Run }
 import ./clock_text
 import ./timetable { Departure }
@@ -21,6 +22,26 @@ pub fn link_mark(link: Link) -> Str {
 }
 
 pub fn link_title(link: Link) -> Text { "{link_mark(link)} {link.name}" }
+
+// How many of some lifts or runs have each name, as a person reads it.
+pub type NameCounts { by_reading: Map<Text, Int> }
+
+pub fn NameCounts.among(area: Area, is_counted: fn(Link) -> Bool) -> NameCounts {
+  var by_reading = Map<Text, Int>()
+  for link in area.links {
+    if is_counted(link) { by_reading.increment(reading(link.name)) }
+  }
+
+  NameCounts { by_reading }
+}
+
+pub fn NameCounts.is_shared(self, name: Str) -> Bool {
+  @by_reading.get(reading(name)) is some(count) and count > 1
+}
+
+// Leaves out what can't be seen of a name: spaces at its ends, the kind and length of those between
+// its words, and how its accents are encoded. Case can be seen, so this isn't `unicode.name_key`.
+fn reading(name: Str) -> Text { unicode.words(unicode.nfc(name)).join(" ") }
 
 // With its closing time, this is all that a lift's warning times depend on. So it tells apart any
 // two lifts of one name whose times differ. `shown` gives the text for a junction's name.

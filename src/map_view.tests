@@ -1,6 +1,7 @@
+import ./area { Junction }
 import ./itinerary
 import ./model
-import ./samples { long_and_short, random_resort, steep, two_valleys }
+import ./samples { clock, junction, lift, long_and_short, random_resort, run, steep, two_valleys }
 
 // Returns the marks of the links that are drawn in this way, in the order of the help's legend.
 fn marks(app: App, is_wanted: fn(Style) -> Bool) -> Text {
@@ -59,4 +60,23 @@ test "a run is faint if it's closed or too hard, and otherwise has its own color
   expect marks(at_ledge(two_valleys(), :red), style => style.color == faint_ink) == ""
   expect marks(at_ledge(closed, :red), style => style.color == faint_ink) == "✕"
   expect marks(at_ledge(two_valleys(), :red), style => style.color == :numbered(160)) == "▲"
+}
+
+fn picture(app: App) -> Text {
+  var frame = Frame.new((80, 18))
+  draw(edit frame, app)
+  frame.text()
+}
+
+test "a lift and a run between a junction and the one just below it are shown beside the labels" {
+  var area = Area.new()
+  area.add_junction(junction("Top", 3, 3, 2000))
+  area.add_junction(Junction { ..junction("Vale", 3, 4, 1000), is_village: true })
+  area.add_link(lift("Chair", 1, 0, closes: clock(16, 0), queue: 7, ride: 10))
+  area.add_link(run("Long", 0, 1, :blue, 33))
+
+  app = App.new(area)
+  expect ["╥↑", "■↓", "Top", "[any time]", "⌂ Vale", " HOME "].all(it => picture(app).contains(it))
+  expect marks(app, style => style.background == route_color) == "■"
+  expect picture(App.new(area.with_run(1, is_open: false))).contains("✕↓")
 }

@@ -1,3 +1,4 @@
+import random
 import ./area { Junction }
 import ./itinerary
 import ./model
@@ -80,3 +81,97 @@ test "a lift and a run between a junction and the one just below it are shown be
   expect marks(app, style => style.background == route_color) == "■"
   expect picture(App.new(area.with_run(1, is_open: false))).contains("✕↓")
 }
+
+// Returns an area whose first two junctions are close together, with lifts and runs between them.
+// The second is home. Any third is halfway between them, or beside the first. Names are of any
+// length, and there are no more links than there's sure to be room for.
+fn close_pair(seed: u64) -> Area {
+  var rng = random.new(seed), area = Area.new()
+  (across, down, most_links) =
+    [(0, 1, 8), (0, 1, 8), (0, 2, 4), (1, 1, 2), (1, 0, 1), (2, 0, 2), (2, 2, 2)][rng.below(7)]
+  (x, y) = (rng.below(7 - across), rng.below(7))
+  var spots: List<(Int, Int)> = [(x, y), (x + across, y + down)]
+  if across == 1 and rng.below(2) == 0 { spots = [(x + 1, y), (x, y + down)] }
+  if rng.below(2) == 0 { spots.reverse() }
+
+  var link_count = 1 + rng.below(most_links)
+  if across % 2 == 0 and down % 2 == 0 {
+    spots.push((x + across / 2, y + down / 2))
+  } else if across == 0 and 0 < x < 6 and rng.below(2) == 0 {
+    spots.push((x + [-1, 1][rng.below(2)], spots[0].1))
+    link_count = min(link_count, 3)
+  }
+
+  for id, spot in spots {
+    name = "{id}{["x", "山"][rng.below(2)].repeat(rng.below(24))}"
+    area.add_junction(Junction { ..junction(name, spot.0, spot.1, 900 - id), is_village: id == 1 })
+  }
+
+  for id in 0..link_count {
+    from = rng.below(2)
+    if rng.below(3) == 0 {
+      area.add_link(lift("Lift", from, 1 - from, clock(16, 0), queue: 5, ride: 10))
+    } else {
+      area.add_link(run("Run", 0, 1, Level.all[rng.below(4)], 1 + rng.below(20)))
+      if rng.below(4) == 0 { area = area.with_run(id, is_open: false) }
+    }
+  }
+
+  area
+}
+
+// Returns each mark that's on the map with the cell after it, and whether it's in yellow.
+fn drawn_marks(app: App) -> List<(Text, Bool)> {
+  var frame = Frame.new((80, 18)), found = List<(Text, Bool)>()
+  draw(edit frame, app)
+  for runs in frame.runs() {
+    cells = runs.flat_map(run => run.text.char_list().map(char => (char, run.style.background)))
+    for at, (char, ground) in cells {
+      if "╥●■▲◆✕".contains("{char}") {
+        found.push(("{char}{cells.get(at + 1)?.0 else ' '}", ground == route_color))
+      }
+    }
+  }
+
+  found
+}
+
+test "no label hides a link's mark, arrow or yellow where there's room beside it" (
+  seed: u64,
+  level: Level,
+) {
+  area = close_pair(seed)
+  var app = App.new(area)
+  app.level = level
+  skier = app.skier() else panic("there's a village")
+  route = solve(area, skier).route(area, skier, 0)
+
+  var expected = List<(Text, Bool)>()
+  for id, link in area.links {
+    (from, to) = (area.junctions[link.from].spot, area.junctions[link.to].spot)
+
+    // A spot is much wider than it's high, so a diagonal is nearly level.
+    arrow = if to.x > from.x {
+      "→"
+    } else if to.x < from.x {
+      "←"
+    } else if to.y > from.y {
+      "↓"
+    } else {
+      "↑"
+    }
+
+    expected.push(("{link_mark(link)}{arrow}", route.has(id)))
+  }
+
+  expect drawn_marks(app).sorted() == expected.sorted()
+
+  // Nor is any of a label lost.
+  shown = picture(app)
+  expect shown.contains(" HOME ") and shown.contains("{model.leave_by(area, skier, 0)}]")
+  var bare = copy area
+  for _ in 0..area.links.size { bare.remove_link(0) }
+  expect letters_of_names(shown) == letters_of_names(picture(App.new(bare)))
+}
+
+fn letters_of_names(shown: Str) -> List<Size> { ["x", "山", "⌂", "…"].map(it => shown.count(it)) }

@@ -37,6 +37,12 @@ everything on the screen, is to the minute.
 viewer that follows Unicode's rules for mixed directions, the name reads in its own direction, and the
 parts of its line stay in left-to-right order. The columns also line up where direction is ignored.
 
+**Each lift and run has a mark and an arrow** at its middle. If a label or another mark would hide
+them, as between a junction and the one directly below it, they're put beside the labels. That takes two
+free cells side by side, before the next junction to the left or right, or the edge of the screen. Where
+wide labels or many links leave none, the mark stays hidden, with its yellow or ✕. The link still counts,
+and is listed under "Ways out". Move a junction to make room.
+
 **To draw,** press `j` to place a junction, and answer `y` to make it a village. On a junction, press
 `l` for a lift or `r` for a run, go to the other end, and press Enter. `e` edits, `m` moves, `d`
 deletes and `u` undoes. The file is JSON that can be edited by hand, as in src/example.json.
@@ -130,6 +136,8 @@ tested.
   forms are tried on examples.
   Lifts, or closed runs, that share a name are checked to be told apart wherever it matters, with
   random spaces and encodings of accents.
+- **Marks beside labels.** Each link's mark, arrow and yellow are read off the map, for junctions that
+  are close together in any direction, with names of any length.
 - **Right-to-left names.** Signs with random names are laid out by ICU, if that's installed, and
   the order of every line is checked (test/directions.py).
 - **Which village is home.** It's proved to be a village, and tested to be the one that was chosen.

@@ -3,6 +3,7 @@ import extra/tui { Color, Frame, Style }
 import ./app { App }
 import ./area { Area, Level, Link, Spot }
 import ./closures { Effect }
+import ./marks { Room }
 import ./sketch { Curve, Pen, Point, Sketch, cell_center }
 import ./timetable { Departure, solve }
 import ./wording { departure_text, link_mark }
@@ -71,6 +72,9 @@ fn Window.point(self, spot: Spot) -> Point {
   cell_center(column, row)
 }
 
+// Text that's drawn over the links, from this column on.
+data Label { column: Int, row: Int, text: Text, style: Style }
+
 pub fn draw(edit frame: Frame, app: App) {
   window = Window(app, frame)
   effects = app.skier().map(skier => closures.effects(app.area, skier))
@@ -83,22 +87,24 @@ pub fn draw(edit frame: Frame, app: App) {
     frame.put(column, row, "░", Style { color: :numbered(250), background: shade })
   }
 
-  draw_links(edit frame, app, window, (column, row) => if shaded.has((column, row)) {
+  var labels = List<Label>()
+  for id, _ in app.area.junctions {
+    labels.append(junction_labels(app, window, id, effects.map(all => all[id])))
+  }
+
+  labels.append(scroll_labels(frame, app.area, window))
+  draw_links(edit frame, app, window, labels, (column, row) => if shaded.has((column, row)) {
     shade
   } else {
     snow
   })
-
-  for id, _ in app.area.junctions {
-    draw_junction(edit frame, app, window, id, effects.map(all => all[id]))
-  }
 
   if app.junction() is none {
     (column, row) = window.cell(app.cursor)
     frame.put(column - 1, row, " + ", Style { color: ink, background: snow, reverse: true })
   }
 
-  draw_scroll_marks(edit frame, app.area, window)
+  for label in labels { frame.put(label.column, label.row, label.text, label.style) }
 }
 
 // Returns the cells in an oval around each junction that has no way home. An oval is larger than a
@@ -157,7 +163,13 @@ fn oval(center: (Int, Int)) -> List<(Int, Int)> {
   cells
 }
 
-fn draw_links(edit frame: Frame, app: App, window: Window, background: fn(Int, Int) -> Color) {
+fn draw_links(
+  edit frame: Frame,
+  app: App,
+  window: Window,
+  labels: [Label],
+  background: fn(Int, Int) -> Color,
+) {
   curves = link_curves(app.area, window)
   var sketch = Sketch.new(frame.columns, frame.rows)
   (highlighted, color) = highlight(app)
@@ -175,13 +187,29 @@ fn draw_links(edit frame: Frame, app: App, window: Window, background: fn(Int, I
 
   sketch.paint(edit frame, background)
 
-  for id, link in app.area.links {
-    (column, row) = curves[id].middle().cell()
+  for mark in marks.place(curves, room_for_marks(frame, app.area, window, labels)) {
+    (id, (column, row)) = (mark.id, mark.cell)
+    link = app.area.links[id]
     pen = link_pen(link, app.level)
-    for (at, text) in [(column - 1, link_mark(link)), (column, curves[id].arrow())] {
+    for (at, text) in [(column, link_mark(link)), (column + 1, curves[id].arrow())] {
       ground = if highlighted.has(id) { color } else { background(at, row) }
       frame.put(at, row, text, Style { color: pen.color, background: ground, bold: true })
     }
+  }
+}
+
+fn room_for_marks(frame: Frame, area: Area, window: Window, labels: [Label]) -> Room {
+  var taken = Set<(Int, Int)>()
+  for label in labels {
+    for across in 0..tui.display_width(label.text) { taken.add((label.column + across, label.row)) }
+  }
+
+  spots = area.junctions.map(junction => junction.spot).filter(spot => window.shows(spot.x, spot.y))
+  Room {
+    columns: frame.columns,
+    rows: frame.rows,
+    taken,
+    junctions: spots.map(spot => window.cell(spot)),
   }
 }
 
@@ -225,10 +253,11 @@ fn link_pen(link: Link, level: Level) -> Pen {
   }
 }
 
-fn draw_junction(edit frame: Frame, app: App, window: Window, id: Size, effect: Effect?) {
+// Returns its name and its time, if it's in sight.
+fn junction_labels(app: App, window: Window, id: Size, effect: Effect?) -> List<Label> {
   junction = app.area.junctions[id]
   Spot { x, y } = junction.spot
-  if not window.shows(x, y) { return }
+  if not window.shows(x, y) { return [] }
 
   // A long name may spread into the spots beside it, if they're both empty.
   has_room = [x - 1, x + 1].all(
@@ -248,38 +277,38 @@ fn draw_junction(edit frame: Frame, app: App, window: Window, id: Size, effect: 
   (column, row) = window.cell(junction.spot)
   is_selected = junction.spot == app.cursor
   ground = if effect?.today is some(:no_way) { shade } else { snow }
-  put_centered(edit frame, column, row - 1, name, Style {
-    color: ink,
-    background: ground,
-    bold: true,
-    reverse: is_selected,
-  })
-
-  put_centered(edit frame, column, row, if is_selected { "[{time}]" } else { " {time} " }, Style {
-    color: snow,
-    background,
-    bold: true,
-  })
+  name_style = Style { color: ink, background: ground, bold: true, reverse: is_selected }
+  time_style = Style { color: snow, background, bold: true }
+  [
+    centered(column, row - 1, name, name_style),
+    centered(column, row, if is_selected { "[{time}]" } else { " {time} " }, time_style),
+  ]
 }
 
-fn put_centered(edit frame: Frame, column: Int, row: Int, text: Str, style: Style) {
-  frame.put(column - tui.display_width(text) / 2, row, text, style)
+fn centered(column: Int, row: Int, text: Str, style: Style) -> Label {
+  Label { column: column - tui.display_width(text) / 2, row, text, style }
 }
 
-// Points to each side on which there are junctions out of sight.
-fn draw_scroll_marks(edit frame: Frame, area: Area, window: Window) {
+// These point to each side on which there are junctions out of sight.
+fn scroll_labels(frame: Frame, area: Area, window: Window) -> List<Label> {
   spots = area.junctions.map(junction => junction.spot)
   style = Style { color: snow, background: ink }
+  var labels = List<Label>()
 
   // This column is between two spots' labels.
   column = window.width / 2 * spot_columns - 1
-  if spots.any(spot => spot.x < window.left) { frame.put(0, frame.rows / 2, "<", style) }
-  if spots.any(spot => spot.y < window.top) { frame.put(column, 0, "^", style) }
+  if spots.any(spot => spot.x < window.left) {
+    labels.push(centered(0, frame.rows / 2, "<", style))
+  }
+
+  if spots.any(spot => spot.y < window.top) { labels.push(centered(column, 0, "^", style)) }
   if spots.any(spot => spot.x >= window.left + window.width) {
-    frame.put(frame.columns - 1, frame.rows / 2, ">", style)
+    labels.push(centered(frame.columns - 1, frame.rows / 2, ">", style))
   }
 
   if spots.any(spot => spot.y >= window.top + window.height) {
-    frame.put(column, frame.rows - 1, "v", style)
+    labels.push(centered(column, frame.rows - 1, "v", style))
   }
+
+  labels
 }

@@ -77,7 +77,7 @@ test "a lift and a run between a junction and the one just below it are shown be
   area.add_link(run("Long", 0, 1, :blue, 33))
 
   app = App.new(area)
-  expect ["╥↑", "■↓", "Top", "[any time]", "⌂ Vale", " HOME "].all(it => picture(app).contains(it))
+  expect ["╥↑", "■↓", "Top", "[any time]", "⌂ Vale", "HOME"].all(it => picture(app).contains(it))
   expect marks(app, style => style.background == route_color) == "■"
   expect picture(App.new(area.with_run(1, is_open: false))).contains("✕↓")
 }
@@ -168,10 +168,24 @@ test "no label hides a link's mark, arrow or yellow where there's room beside it
 
   // Nor is any of a label lost.
   shown = picture(app)
-  expect shown.contains(" HOME ") and shown.contains("{model.leave_by(area, skier, 0)}]")
+  expect shown.contains("HOME") and shown.contains("{model.leave_by(area, skier, 0)}]")
   var bare = copy area
   for _ in 0..area.links.size { bare.remove_link(0) }
   expect letters_of_names(shown) == letters_of_names(picture(App.new(bare)))
 }
 
 fn letters_of_names(shown: Str) -> List<Size> { ["x", "山", "⌂", "…"].map(it => shown.count(it)) }
+
+test "where there's no room for a mark, the labels are whole and it isn't put past a neighbor" {
+  var area = Area.new()
+  for id in 0..6 {
+    place = junction("Junction {id}", 2 + id % 3, 3 + id / 3, 2000 - id)
+    area.add_junction(Junction { ..place, is_village: id == 5 })
+  }
+
+  for id in 0..5 { area.add_link(run("Lane", id, id + 1, :green, 5)) }
+  area.add_link(run("Drop", 1, 4, :black, 5))
+  shown = picture(App.new(area))
+  expect not shown.contains("◆↓") and shown.count("any time") == 5
+  for id in 0..5 { expect shown.contains("Junction {id}") }
+}

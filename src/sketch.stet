@@ -30,6 +30,12 @@ pub fn Curve.between(start: Point, end: Point, bend: F64) -> Curve {
 
 pub fn Curve.middle(self) -> Point { halfway(halfway(@start, @control), halfway(@control, @end)) }
 
+// This is where the middle would be with no bend.
+pub fn Curve.between_ends(self) -> Point { halfway(@start, @end) }
+
+// Returns how far apart the ends are, as the dots across plus the dots down.
+pub fn Curve.span(self) -> F64 { (@end.x - @start.x).abs() + (@end.y - @start.y).abs() }
+
 // Returns the arrow that's nearest to the curve's direction at its middle.
 pub fn Curve.arrow(self) -> Str {
   (across, down) = (@end.x - @start.x, @end.y - @start.y)

@@ -1,9 +1,10 @@
 // A Session runs the view with no terminal.
 import random
-import ./area { Area, EndOfDay, Junction, Link, Name, Spot }
+import ./area { Area, EndOfDay, Junction, Link, MarginMinutes, Name, Spot }
 import ./area_file
 import ./samples {
   clock, homeward, junction, lift, long_and_short, one_chair, run, top, two_valleys, with_closing,
+  with_end_of_day,
 }
 
 const up = "\x1b[A"
@@ -117,6 +118,23 @@ test "Enter shows the route, which follows the level" {
   expect screen_after("\t\t\t\r").contains("15:24  ● Gentle to East")
   expect screen_after("\t\t\t\r3").contains("15:40  ▲ Steep to East")
   expect screen_after("\r{escape}") == screen_after("")
+}
+
+// Returns the words of the route from Low, where the lift closes at 00:10.
+fn route_at_midnight(margin: MarginMinutes, level: Str) -> Text {
+  var app = App.new(with_end_of_day(one_chair(closes: clock(0, 10)), margin: margin))
+  screen = press(edit app, "{level}\t\t\r")
+  inside = screen.lines().filter_map(line => line.split_text("│").get(1).map(it => copy it.trim()))
+  inside.join(" ")
+}
+
+test "a route that's only ruled out by the margin says so" {
+  var app = App.new(with_end_of_day(one_chair(closes: clock(0, 10)), margin: 6))
+  expect press(edit app, "").contains("░ no way ░")
+  expect route_at_midnight(6, "2")
+    == "No blue skier can get from Low to Vale with 6 min in hand, at any time of day."
+  expect route_at_midnight(0, "2").starts_with("Leave Low by 00:02.")
+  expect route_at_midnight(0, "1") == "No green skier can get from Low to Vale, at any time of day."
 }
 
 test "closing a run marks the times that it brings forward" {

@@ -1,8 +1,9 @@
 import ./area { Level }
 import ./model
 import ./samples {
-  clock, east, four_levels, junction, ledge, lift, long_and_short, low, peak, random_resort, spur,
-  short, top, two_valleys, vale, west, with_closing, with_end_of_day, with_gondola,
+  clock, east, four_levels, junction, ledge, lift, long_and_short, low, peak, random_area,
+  random_resort, spur, short, top, two_valleys, vale, west, with_closing, with_end_of_day,
+  with_gondola,
 }
 
 test "each step has its time, and each lift its queue" {
@@ -219,6 +220,26 @@ test "every line agrees with skiing the route" (seed: u64, level: Level) {
       if start != home {
         expect lines(area, skier, start) == model_lines(area, skier, start)
       }
+    }
+  }
+}
+
+// A route that works at some time of day also works at midnight, so that's the time to try.
+test "when it says that nobody can get home, that's true as it's worded" (seed: u64, level: Level) {
+  area = random_area(seed)
+  for home in 0..area.junctions.size {
+    skier = Skier { home, level }
+    for start in 0..area.junctions.size {
+      sentence = lines(area, skier, start)[0]
+      if not sentence.starts_with("No ") { continue }
+
+      in_hand = if sentence.cut_text(" with ").1 is some(rest) {
+        rest.trim_suffix(" min in hand, at any time of day.").to_int() else panic("{rest} is odd")
+      } else {
+        0
+      }
+
+      expect not model.gets_home(area, skier, start, in_hand)
     }
   }
 }

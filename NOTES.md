@@ -32,7 +32,8 @@
 
 ## Other rules
 - Times are whole minutes of one day, 00:00 to 23:59. A way home that would mean leaving before
-  00:00, once the margin is taken off, counts as none. Lifts and runs have no opening time.
+  00:00, once the margin is taken off, counts as none. So if there's a margin, a route that says that
+  nobody can get home names it. Lifts and runs have no opening time.
 - No lift runs past midnight. A closing time or a dusk of 00:30 is that morning's.
 - Boarding in the closing minute is too late. A lift that closes at 16:30 takes its last rider at
   16:29, so with a queue of 10 minutes its gate has to be reached by 16:19.

@@ -10,7 +10,7 @@ p       print the gates' signs    u  undo    q  quit (changes are saved)
 
 15:47     the last safe time to leave, with every queue allowed for
 any time  no dusk, and the way home has no lift and no run that closes
-░ no way  there's no way home at this level
+░ no way  there's no way home at this level that keeps the margin
 ▼         a closed run has made this time earlier
 closes    a lift has to be boarded, or a run started, before then (e)
 dusk      every run has to be finished by then, but lifts go on (t)

@@ -48,8 +48,12 @@ pub fn lines(area: Area, skier: Skier, start: Size) -> List<Text> {
 
   timetable = solve(area, skier)
   route = timetable.route(area, skier, start)
+  margin = area.end_of_day.margin
   match timetable.latest[start] {
-    :no_way => ["No {skier.level.name} skier can get from {here} to {home}, at any time of day."]
+    :no_way => {
+      in_hand = if margin > 0 { " with {margin} min in hand" } else { "" }
+      ["No {skier.level.name} skier can get from {here} to {home}{in_hand}, at any time of day."]
+    }
     :any_time => {
       var lines: List<Text> = ["Leave {here} at any time. No lift is needed."]
       for id in route { lines.push("  {describe(area, area.links[id])}") }
@@ -58,7 +62,6 @@ pub fn lines(area: Area, skier: Skier, start: Size) -> List<Text> {
     :by(departure) => {
       timed = steps(area, route, departure)
       last = timed.last() else panic("a route from anywhere but home has a step")
-      margin = area.end_of_day.margin
       in_hand = if margin > 0 { ", with {margin} min in hand" } else { "" }
       ["Leave {here} by {clock_text.format(departure)}{in_hand}."]
         + timed.flat_map(step => step_lines(area, step))

@@ -175,6 +175,13 @@ fn model_lines(area: Area, skier: Skier, start: Size) -> List<Text> {
       + model.run_closing_text(link)
   )
   label = model.leave_by(area, skier, start)
+  margin = area.end_of_day.margin
+  if label == "no way" and margin > 0 {
+    return [
+      "No {skier.level.name} skier can get from {here} to {home} with {margin} min in hand, at any time of day.",
+    ]
+  }
+
   if label == "no way" {
     return ["No {skier.level.name} skier can get from {here} to {home}, at any time of day."]
   }
@@ -189,7 +196,6 @@ fn model_lines(area: Area, skier: Skier, start: Size) -> List<Text> {
       + ["Home at {home} after {minutes} min."]
   }
 
-  margin = area.end_of_day.margin
   var lines: List<Text> = [
     if margin == 0 {
       "Leave {here} by {label}."

@@ -43,8 +43,9 @@ test "the yellow way home has the same links as the steps" (seed: u64, level: Le
   for _ in 0..6 {
     app.jump(is_forward: true)
     (some(skier), some(start)) = (app.skier(), app.junction()) else panic("a route has two ends")
-    steps = itinerary.lines(app.area, skier, start)
-      .filter(line => line.contains(" to ") and line.contains(" min"))
+    steps = itinerary.lines(app.area, skier, start).filter(
+      line => line.contains(" to ") and line.contains(" min") and not line.starts_with("No ")
+    )
     (yellow, color) = highlight(app)
     expect color == route_color and yellow.size == steps.size
     for id in yellow {

@@ -372,6 +372,11 @@ test "the route that's shown is for the chosen junction, village and level" (
   screen = press(edit app, "{"\t".repeat(turns % 7)}\r").text()
   start = app.junction() else panic("Tab goes to a junction")
   expect screen.contains("The way home for a {level.name} skier")
-  expect screen.lines().filter_map(line => line.split_text("│").get(1).map(inside => words(inside)))
-    == itinerary.lines(app.area, skier, start).map(line => words(line))
+  shown =
+    screen.lines().filter_map(line => line.split_text("│").get(1).map(inside => words(inside)))
+  expected = itinerary.lines(app.area, skier, start).map(line => words(line))
+
+  // The sentence for "no way" takes two rows if it names the margin.
+  is_wrapped = expected[0].starts_with("No ") and app.area.end_of_day.margin > 0
+  expect expected == if is_wrapped { [shown.join(" ")] } else { shown }
 }

@@ -1,11 +1,7 @@
 # Notes
 
 ## Open questions about the spec
-- **Is it all right that a sign's times are always rounded down?** They were asked for "to the nearest
-  five minutes". But a gate's time is its last safe minute, so rounding up breaks rule 5, and SPEC.md's
-  promise about printed times. A lift that closes at 16:00 with a queue of 6 has to be joined by 15:53,
-  and a skier who trusts a sign with 15:55 finds it shut. A margin doesn't help, since the skier is
-  promised all of it. So times that end in 3, 4, 8 or 9 go down too, and 15:53 is printed as 15:50.
+None.
 
 ## Rules that must always hold
 1. If I leave at the time shown, or earlier, follow the route shown, and lose no more than the margin
@@ -23,8 +19,8 @@
    saves are never taken for such a change.
 8. If I leave at the time shown, no route that keeps the whole margin gets me home sooner than the
    one shown. At an "any time" junction, no route on runs without closing times does.
-9. Every warning time on a sign ends in 0 or 5, and is less than five minutes from that gate's time in
-   the table of gates, for the same village and level.
+9. Every warning time on a sign is that gate's time in the table of gates, for the same village and
+   level, rounded down so that it ends in 0 or 5.
 10. A sign says "don't ride" exactly where the table of gates does.
 11. What the screen says of a closure is true of everything that it says it counts.
 12. Printing never replaces anything but signs or an empty file.

@@ -77,7 +77,7 @@ None.
 - `p` looks at the file each time. If it's changed, or is there but can't be read, `p` writes nothing
   and says why. A pipe can't be read again. While the file can't be read, the warning stays as it was.
 - A file holds signs if its first line is exactly 72 `=`, which LF, CR LF or the file's end may follow.
-  `p` doesn't write to a pipe or a device, such as a printer's.
+  A byte-order mark may come first. `p` doesn't write to a pipe or a device, such as a printer's.
 - The program doesn't write over a changed file. From the next edit it shows "Not saved", as it does
   for any save that fails, and keeps trying. A file that's been removed is made again by the next
   save, or by printing the signs.

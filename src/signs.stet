@@ -13,12 +13,16 @@ import ./wording {
 
 const rule = "=".repeat(72)
 
+// An editor may put this before the first line, and end that with CR LF, when it saves the signs.
+const byte_order_mark = "\u{feff}"
+
 // This much of a file is enough for `may_replace`.
-pub const start_size = rule.size + "\r\n".size
+pub const start_size = byte_order_mark.size + rule.size + "\r\n".size
 
 // Returns whether a file that begins with these bytes is empty or holds signs.
 pub fn may_replace(start: [u8]) -> Bool {
-  rest = start.strip_prefix(rule) else return start.is_empty()
+  line = start.strip_prefix(byte_order_mark) else start
+  rest = line.strip_prefix(rule) else return start.is_empty()
   rest.is_empty() or rest.starts_with("\n") or rest.starts_with("\r\n")
 }
 

@@ -1,4 +1,4 @@
-import ./area { Junction, Link }
+import ./area { Junction, Link, Name }
 import ./area_file
 import ./clock_text
 import ./model
@@ -250,6 +250,17 @@ test "right-to-left text is kept apart from the rest of a sign, and nothing else
   }
 
   expect visible == latin.replace("Zzzzz", word)
+}
+
+test "whatever a village is called, its times start in the same columns as the levels" (
+  name: Name,
+) {
+  var area = one_chair()
+  area.change_junction(vale, Junction { ..area.junctions[vale], name }) catch _ { return }
+  lines = (text(area) else "").lines()
+  titles = lines[6].strip_suffix("● green     ■ blue  ▲ red  ◆ black") else panic("it has titles")
+  village = lines[7].strip_suffix("don't ride  15:50   15:50  15:50") else panic("it has times")
+  expect unicode.display_width(village) == unicode.display_width(titles) and village.contains(name)
 }
 
 test "signs with no right-to-left text have no marks of direction" (seed: u64) {

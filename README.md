@@ -134,8 +134,8 @@ tested.
   about closures, a route's steps and the signs are compared with a plain search of every route
   (src/model.tests). The yellow route is compared with the steps. The runs' colors, the keys and the
   forms are tried on examples.
-  Lifts, or closed runs, that share a name are checked to be told apart wherever it matters, with
-  random spaces and encodings of accents.
+- **Shared names.** Lifts, or closed runs, that share a name are checked to be told apart wherever it
+  matters, with random spaces and encodings of accents.
 - **Marks beside labels.** Each link's mark, arrow and yellow are read off the map, for junctions that
   are close together in any direction, with names of any length.
 - **Right-to-left names.** Signs with random names are laid out by ICU, if that's installed, and

@@ -65,6 +65,7 @@ fn read_start(path: Path) -> List<u8> {
 
   {
     found = io.stat(path) else return []
+    if found.kind is :folder { fail io.error(path, :is_folder) }
 
     // A read of a pipe could wait forever.
     if found.kind is not :file { fail io.error(path, :not_file) }

@@ -395,8 +395,8 @@ test "the signs don't go to a file that can't be read, a folder or a device" wit
   with_area_file(() => {
     (path, reason) = each(
       ("secret.txt", "access is denied"),
-      ("folder", "Not printed: can't read"),
-      ("/dev/printer", "Not printed: can't read"),
+      ("folder", "it's a folder"),
+      ("/dev/printer", "it's a pipe"),
     )
     names = ["secret.txt", "folder/notes.txt", "/dev/printer"]
     for name in names { write_file(name, "") }

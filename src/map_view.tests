@@ -33,7 +33,7 @@ test "the yellow way home goes round a closed run" {
 
 test "the yellow way home takes the quicker of two runs" {
   var app = App.new(long_and_short())
-  app.move_cursor(-3, 7)
+  app.move_cursor(1, 4)
   expect marks(app, style => style.background == route_color) == "╥■"
 }
 

@@ -232,23 +232,32 @@ pub fn respelled_resort(seed: u64) -> Area {
   area
 }
 
-// The junctions of `long_and_short`, and its runs.
+// The junctions of `long_and_short` and `one_chair`, and their runs.
 pub const top: Size = 0
 pub const vale: Size = 1
 pub const low: Size = 2
 pub const long: Size = 1
 pub const short: Size = 2
 
-// Returns an area with a lift from Low to Top, and two runs from there to Vale, the slower first.
-pub fn long_and_short() -> Area {
+//      Top
+//   Vale
+//        Low
+fn top_vale_and_low(links: [Link]) -> Area {
   var area = Area.new()
-  area.add_junction(junction("Top", 3, 0, 2000))
-  area.add_junction(Junction { ..junction("Vale", 6, 6, 1000), is_village: true })
-  area.add_junction(junction("Low", 0, 7, 800))
-  area.add_link(lift("Chair", low, top, closes: clock(16, 0), queue: 5, ride: 10))
-  area.add_link(run("Long", top, vale, :green, 55))
-  area.add_link(run("Short", top, vale, :blue, 9))
+  area.add_junction(junction("Top", 2, 0, 2000))
+  area.add_junction(Junction { ..junction("Vale", 1, 3, 1000), is_village: true })
+  area.add_junction(junction("Low", 3, 4, 800))
+  for link in links { area.add_link(link) }
   area
+}
+
+// Every level can get home here, and a blue skier has two runs to choose from.
+pub fn long_and_short() -> Area {
+  top_vale_and_low([
+    lift("Chair", low, top, closes: clock(16, 0), queue: 5, ride: 10),
+    run("Long", top, vale, :green, 55),
+    run("Short", top, vale, :blue, 9),
+  ])
 }
 
 // Returns `long_and_short` with a lift from Top to Vale, which is quicker than either run.
@@ -258,12 +267,11 @@ pub fn with_gondola(closes: ClockTime) -> Area {
   area
 }
 
-// Returns an area with the junctions and links of `long_and_short`, but with this closing time and
-// queue for its lift, and with a blue run of 33 minutes and a red one of 9.
+// This is for trying one gate's times. A green skier can't get home here, and the other levels can.
 pub fn one_chair(closes: ClockTime = clock(16, 0), queue: QueueMinutes = 7) -> Area {
-  var area = long_and_short()
-  area.change_link(0, lift("Chair", low, top, closes, queue, ride: 10))
-  area.change_link(long, run("Long", top, vale, :blue, 33))
-  area.change_link(short, run("Short", top, vale, :red, 9))
-  area
+  top_vale_and_low([
+    lift("Chair", low, top, closes, queue, ride: 10),
+    run("Long", top, vale, :blue, 33),
+    run("Short", top, vale, :red, 9),
+  ])
 }

@@ -11,7 +11,7 @@ import ./area_file
 import ./main
 import ./signs
 import ./samples {
-  clock, far_side, homeward, junction, two_valleys, west, with_closing, with_end_of_day,
+  clock, far_side, homeward, junction, one_chair, two_valleys, west, with_closing, with_end_of_day,
 }
 
 // The keys that close these runs, from where the cursor starts.
@@ -307,6 +307,20 @@ test "p prints the signs for the area as it is now" with scenarios {
     program.type_text("p{close_homeward}gp")
     expect shows(program, "don't ride") and shows(program, "The signs are in {path}.")
     expect read_file(path) == signs.text(two_valleys().with_run(homeward, is_open: false))
+  })
+}
+
+test "old signs stay when there's nothing left to print" with scenarios {
+  with_area_file(() => {
+    write_file("area.json", area_file.encode(one_chair()))
+    program = start()
+    program.type_text("p")
+    expect shows(program, "The signs are in")
+    earlier = read_file_bytes("gate-signs.txt") else panic("the signs were printed")
+
+    program.type_text("\t\t dp")
+    expect shows(program, "There are no signs until there's a lift and a village.")
+    expect read_file_bytes("gate-signs.txt") == earlier
   })
 }
 

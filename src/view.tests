@@ -2,9 +2,10 @@
 import random
 import ./area { Area, EndOfDay, Junction, Link, MarginMinutes, Name, Spot }
 import ./area_file
+import ./signs
 import ./samples {
-  clock, homeward, junction, lift, long_and_short, one_chair, run, top, two_valleys, with_closing,
-  with_end_of_day,
+  clock, homeward, junction, lift, long_and_short, one_chair, run, top, two_valleys, vale,
+  with_closing, with_end_of_day,
 }
 
 const up = "\x1b[A"
@@ -13,6 +14,8 @@ const right = "\x1b[C"
 const left = "\x1b[D"
 const escape = "\x1b"
 const back_tab = "\x1b[Z"
+const page_up = "\x1b[5~"
+const page_down = "\x1b[6~"
 
 // Types the keys, and returns the text on the screen.
 fn press(edit app: App, keys: Str, size: (Int, Int) = (80, 24)) -> Text {
@@ -55,6 +58,21 @@ test "every junction is labeled for the chosen village and level" {
   expect screen_after("vv") == screen_after("")
 }
 
+test "the labels give altitudes until a junction is made a village" {
+  var area = one_chair()
+  area.change_junction(vale, Junction { ..area.junctions[vale], is_village: false })
+  var app = App.new(area)
+  screen = press(edit app, "")
+  expect ["Top", "Vale", "Low"].map(name => label(screen, name)) == ["2000 m", "1000 m", "800 m"]
+  expect not screen.contains("░")
+  expect has_row(screen, "Make a junction a village, to see the times for getting there.")
+
+  expect press(edit app, "\te\r\rmaybe\r")
+    .contains("Answer y if skiers can stay here, and n if not.")
+  corrected = press(edit app, "\r\r\x15YES\r")
+  expect label(corrected, "Vale") == "HOME" and label(corrected, "Low") == "15:52"
+}
+
 test "only places that have no way home are shaded" {
   expect not screen_after("").contains("░")
   expect screen_after("1").contains("░Ledge░") and not screen_after("1").contains("West░")
@@ -82,6 +100,19 @@ test "the map scrolls to the cursor, which stops at its edge" {
   expect label(press(edit app, "\t\t{up}{right}"), "Faraway") == "no way"
   _ = press(edit app, "{down}{left}")
   expect app.cursor == Spot { x: 998, y: -998 }
+}
+
+test "the map's edges point to the junctions that are out of sight" {
+  var area = one_chair()
+  area.add_junction(junction("Far", 20, 20, 700))
+  var app = App.new(area)
+  from_top = press(edit app, "").lines()[1..19].map(line => copy line)
+  expect from_top.any(row => row.char_list().get(79) == '>') and from_top[17].contains("v")
+  expect not from_top.any(row => row.contains("<") or row.contains("^"))
+
+  from_far = press(edit app, back_tab).lines()[1..19].map(line => copy line)
+  expect from_far.any(row => row.starts_with("<")) and from_far[0].contains("^")
+  expect not from_far.any(row => row.contains(">") or row.contains("v"))
 }
 
 test "neighbors with long names don't cover each other" {
@@ -114,10 +145,49 @@ test "Space goes through the ways out, and shows the times for taking each" {
   expect screen_after(" {right}{left}") == screen_after("")
 }
 
+test "the list of ways out begins just before the one that's selected" {
+  var area = one_chair()
+  for name in ["Third", "Fourth"] { area.add_link(run(name, top, vale, :blue, 10)) }
+  var app = App.new(area)
+  whole = "Ways out   ■ Long  ▲ Short  ■ Third  ■ Fourth"
+  for list in [
+    whole,
+    whole,
+    "Ways out … ▲ Short  ■ Third  ■ Fourth",
+    "Ways out … ■ Third  ■ Fourth",
+    whole,
+  ] {
+    expect press(edit app, " ").lines()[21].trim_end() == list
+  }
+}
+
+test "the rows below the map say when there's no way out, or no junction" {
+  var app = App.new(one_chair())
+  expect press(edit app, "\t").lines()[21].trim_end() == "Ways out   none"
+  expect press(edit app, right).lines()[19..23].join("").trim_end() == "Open snow"
+}
+
 test "Enter shows the route, which follows the level" {
   expect screen_after("\t\t\t\r").contains("15:24  ● Gentle to East")
   expect screen_after("\t\t\t\r3").contains("15:40  ▲ Steep to East")
   expect screen_after("\r{escape}") == screen_after("")
+}
+
+test "Page Down and Page Up scroll a route that's too long for the screen" {
+  var area = Area.new()
+  for id in 0..=12 {
+    area.add_junction(Junction { ..junction("J{id}", id, 0, 1000), is_village: id == 12 })
+  }
+
+  for id in 0..12 {
+    area.add_link(lift("Lift {id}", id, id + 1, clock(16, 0), queue: 2, ride: 3))
+  }
+
+  (keys, is_at_end) = each(("", false), (page_down, true), ("{page_down}{page_up}", false))
+  var app = App.new(area)
+  screen = press(edit app, "\r{keys}")
+  expect screen.contains("Leave J0 by 15:02.") == not is_at_end
+  expect screen.contains("16:02  Home at J12.") == is_at_end
 }
 
 // Returns the words of the route from Low, where the lift closes at 00:10.
@@ -234,6 +304,17 @@ test "an area is drawn from nothing, and gets its times" {
   expect app.area.links == [lift("Chair", 2, 0, clock(15, 45), 7, 6), run("Long", 0, 1, :red, 14)]
   expect ["Vale", "Top", "Hut"].map(name => label(screen, name)).join(", ")
     == "HOME, any time, 15:37"
+}
+
+test "l, r and m each say where to take the cursor" {
+  var app = App.new(one_chair())
+  for (keys, prompt) in [
+    ("l", "Go to the end of the lift from Top, and press Enter."),
+    ("{escape}r", "Go to the foot of the run from Top, and press Enter."),
+    ("{escape}m", "Go to the new spot for Top, and press Enter."),
+  ] {
+    expect has_row(press(edit app, keys), prompt)
+  }
 }
 
 test "a link needs another junction to end at, and a run needs a lower one" {
@@ -363,6 +444,15 @@ test "deleting a link leaves its junctions" {
   screen = screen_after("\t d")
   expect screen.contains("Deleted East chair.")
   expect labels(screen) == ["HOME", "any time", "no way", "no way"]
+}
+
+test "d names the junction that it deleted, or says that there's none" {
+  var app = App.new(one_chair())
+  expect has_row(press(edit app, "\t{right}d"), "There's nothing here to delete.")
+  expect has_row(
+    press(edit app, "{left}d"),
+    "Deleted Vale, with its lifts and runs. Press u to undo.",
+  )
 }
 
 test "u takes back each kind of edit" {
@@ -537,6 +627,20 @@ test "the screen is to the minute, though the signs are rounded" {
   expect press(edit app, "g").contains("don't ride  15:52       15:52       15:52")
   expect press(edit app, "g\t\t").contains("■ blue 15:52")
   expect press(edit app, "\r").contains("Leave Low by 15:52.")
+}
+
+test "a lift that closes after midnight gives that morning's times, in the table and on the signs" {
+  var app = App.new(one_chair())
+  screen = press(edit app, " d dl\t\rNight gondola\r00:45\r5\r10\rg")
+  expect has_row(screen, "Chair 16:00 00:22 00:22 00:22 00:22")
+  expect has_row(screen, "Night gondola 00:45 00:39 00:39 00:39 00:39")
+
+  printed =
+    (signs.text(app.area) else "").lines().filter(line => line.starts_with("Vale")).join("\n")
+  expect printed == """
+    Vale          00:20    00:20   00:20  00:20
+    Vale          00:35    00:35   00:35  00:35
+    """
 }
 
 test "? shows all of the help, and the line of keys fits in 80 columns" {

@@ -2,7 +2,6 @@
 // screen or the keys. It keeps no times, so none that's shown can be out of date.
 import ./area { Area, Coordinate, Junction, Level, Name, Refusal, Spot, is_downhill }
 import ./area_file
-import ./closures { GateCounter }
 import ./form { BadAnswer, Form }
 import ./timetable { Skier }
 
@@ -28,7 +27,6 @@ pub type App {
   // This asks main to write the signs, since it has the files.
   pub wants_signs: Bool = false,
   pub level: Level = :blue,
-  pub gate_counter: GateCounter = GateCounter.new(),
   // This is a name, since a junction's position changes when another is removed.
   chosen_village: Name? = none,
   history: List<Frozen<Snapshot>> = [],

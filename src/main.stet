@@ -11,6 +11,7 @@ import extra/term_ui as ui
 import ./app { App }
 import ./area { Area }
 import ./area_file
+import ./gate_counter { GateCounter }
 import ./signs
 import ./store { Failure, Store, keep_copy }
 import ./view
@@ -45,7 +46,7 @@ const save_interval = 250ms
 
 data Paths { area: Path, signs: Path }
 
-type State { app: App, store: Store }
+type State { app: App, store: Store, gate_counter: GateCounter = GateCounter.new() }
 
 fn autosave(path: Path, edit state: State) {
   if not state.store.holds(state.app.area) and ui.every("save", save_interval) {
@@ -133,7 +134,7 @@ fn print_signs(paths: Paths, edit state: State) -> Text {
 fn show(paths: Paths, edit state: State) {
   watch.catch_up(paths.area, edit state.store)
   state.app.has_file_changed = state.store.file_state() is :changed
-  view.show(edit state.app)
+  view.show(edit state.app, edit state.gate_counter)
   if replace(edit state.app.wants_signs, false) {
     state.app.notice = print_signs(paths, edit state)
   }

@@ -5,6 +5,7 @@ import extra/term_ui as ui
 import extra/tui { Color, Frame, Style }
 import ./app { App }
 import ./area { Area, Junction, Level, Link }
+import ./gate_counter { GateCounter }
 import ./itinerary
 import ./model
 import ./samples {
@@ -14,9 +15,22 @@ import ./timetable { Skier }
 import ./view
 
 fn press(edit app: App, keys: Str, size: (Int, Int) = (80, 24)) -> Frame {
+  var counter = GateCounter.new()
+  press_with(edit app, edit counter, keys, size)
+}
+
+// This is for a test that keeps one counter from key to key, as the program does.
+fn press_with(
+  edit app: App,
+  edit counter: GateCounter,
+  keys: Str,
+  size: (Int, Int) = (80, 24),
+) -> Frame {
   var session = ui.Session.new(size)
   session.send_keys(keys, uses_alt: false)
-  session.render((edit provider) => with ui.View = edit provider { view.show(edit app) })
+  session.render((edit provider) => with ui.View = edit provider {
+    view.show(edit app, edit counter)
+  })
 }
 
 data Cell { char: Char, style: Style }
@@ -263,10 +277,10 @@ fn gate_counts(area: Area, home: Size) -> Text {
 }
 
 test "the count of changed gates is up to date after every edit" (seed: u64, edits: Edits) {
-  var app = App.new(random_resort(seed))
-  _ = press(edit app, "g")
+  var app = App.new(random_resort(seed)), counter = GateCounter.new()
+  _ = press_with(edit app, edit counter, "g")
   for made in edits {
-    line = rows(press(edit app, "g{key(made)}g"))[22]
+    line = rows(press_with(edit app, edit counter, "g{key(made)}g"))[22]
     skier = app.skier() else return
     if model.reopened(app.area) != app.area {
       expect line.ends_with(": {gate_counts(app.area, skier.home)}")

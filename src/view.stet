@@ -3,9 +3,11 @@ import extra/term_ui as ui
 import extra/tui { Run, Style }
 import ./app { App, Placing }
 import ./area { Level }
+import ./closure_line
 import ./closures
 import ./details_view
 import ./form_view
+import ./gate_counter { GateCounter }
 import ./gates_view
 import ./itinerary
 import ./map_view
@@ -13,13 +15,34 @@ import ./wording { end_of_day_text, level_title }
 
 const help_text: Str = embed "help.txt"
 
-// This runs again after every key, so the state is changed only inside a handler.
-pub fn show(edit app: App) {
+// This runs several times for each key, so `app` is changed only inside a handler. `counter` only
+// saves time, and is brought up to date before anything is drawn.
+pub fn show(edit app: App, edit counter: GateCounter) {
   ui.intercept_keys(_ => {
     app.notice.clear()
     false
   })
 
+  changed_gates = count_changed_gates(app, edit counter)
+  draw(app, changed_gates)
+  match app.mode {
+    :map => map_keys(edit app)
+    :route => route_dialog(edit app)
+    :gates => gates_keys(edit app)
+    :help => help_dialog(edit app)
+    :form(_) => form_dialog(edit app)
+    :placing(placing) => placing_keys(edit app, placing)
+  }
+}
+
+// Returns none unless the table of gates is open and a run is closed.
+fn count_changed_gates(app: App, edit counter: GateCounter) -> Size? {
+  if app.mode is not :gates or closures.closed_runs(app.area).is_empty() { return none }
+  counter.count(app.area, (try app.skier()).home)
+}
+
+// Draws all but the dialogs, which come with their keys.
+fn draw(app: App, changed_gates: Size?) {
   header(app)
   if app.mode is :gates and app.skier() is some(skier) {
     gates_view.show(app.area, skier)
@@ -29,16 +52,8 @@ pub fn show(edit app: App) {
   }
 
   if end_of_day_text(app.area.end_of_day) is some(text) { ui.label(text) }
-  status_line(edit app)
+  status_line(app, changed_gates)
   ui.key_help()
-  match app.mode {
-    :map => map_keys(edit app)
-    :route => route_dialog(edit app)
-    :gates => gates_keys(edit app)
-    :help => help_dialog(edit app)
-    :form(_) => form_dialog(edit app)
-    :placing(placing) => placing_keys(edit app, placing)
-  }
 }
 
 fn map_keys(edit app: App) {
@@ -142,7 +157,7 @@ fn header(app: App) {
   })
 }
 
-fn status_line(edit app: App) {
+fn status_line(app: App, changed_gates: Size?) {
   warning = Style { color: :red, bold: true }
   if app.save_problem is some(problem) {
     ui.label("Not saved: {problem}", style: warning)
@@ -155,11 +170,11 @@ fn status_line(edit app: App) {
   }
 
   ui.with_size(height: :fixed(1), (columns, _) => {
-    ui.label(status(edit app, columns), style: Style { color: :yellow, bold: true })
+    ui.label(status(app, changed_gates, columns), style: Style { color: :yellow, bold: true })
   })
 }
 
-fn status(edit app: App, columns: Size) -> Text {
+fn status(app: App, changed_gates: Size?, columns: Size) -> Text {
   if app.mode is :placing(Placing { purpose, start }) {
     name = app.area.junctions[start].name
     return match purpose {
@@ -170,11 +185,11 @@ fn status(edit app: App, columns: Size) -> Text {
   }
 
   skier = app.skier() else return ""
-  if app.mode is :gates {
-    return closures.gate_summary(edit app.gate_counter, app.area, skier.home, columns) else ""
+  if changed_gates is some(count) {
+    return closure_line.for_gates(app.area, skier.home, count, columns)
   }
 
-  closures.junction_summary(app.area, skier, columns) else ""
+  closure_line.for_map(app.area, skier, columns) else ""
 }
 
 fn welcome(edit app: App) {

@@ -19,9 +19,11 @@ const page_down = "\x1b[6~"
 
 // Types the keys, and returns the text on the screen.
 fn press(edit app: App, keys: Str, size: (Int, Int) = (80, 24)) -> Text {
-  var session = ui.Session.new(size)
+  var session = ui.Session.new(size), counter = GateCounter.new()
   session.send_keys(keys, uses_alt: false)
-  session.render((edit provider) => with ui.View = edit provider { show(edit app) }).text()
+  session
+    .render((edit provider) => with ui.View = edit provider { show(edit app, edit counter) })
+    .text()
 }
 
 fn screen_after(keys: Str) -> Text {
@@ -559,7 +561,10 @@ test "after any keys, the area can be saved and read back, and undone to the sta
     session.send_keys(moves[rng.below(moves.size)], uses_alt: false)
   }
 
-  _ = session.render((edit provider) => with ui.View = edit provider { show(edit app) })
+  var counter = GateCounter.new()
+  _ = session.render((edit provider) => with ui.View = edit provider {
+    show(edit app, edit counter)
+  })
 
   read = area_file.decode(area_file.encode(app.area))
   expect read.junctions == app.area.junctions and read.end_of_day == app.area.end_of_day

@@ -2,16 +2,16 @@ import ./area { Level }
 import ./model
 import ./samples { homeward, random_resort, steep, two_valleys, west }
 
-test "the summary counts the closed runs, and the junctions that they affect" {
+test "the map's line counts the closed runs, and the junctions that they affect" {
   skier = Skier { home: west, level: :red }
-  expect junction_summary(two_valleys(), skier, 80) is none
+  expect for_map(two_valleys(), skier, 80) is none
 
   area = two_valleys().with_run(steep, is_open: false).with_run(homeward, is_open: false)
-  expect junction_summary(area, skier, 80)
+  expect for_map(area, skier, 80)
     == "2 runs are closed. Red to West: 3 junctions cut off, 0 to leave earlier."
 }
 
-test "the summary's counts agree with a plain search" (seed: u64, level: Level) {
+test "the counts in the map's line agree with a plain search" (seed: u64, level: Level) {
   (area, skier) = (random_resort(seed), Skier { home: 2, level })
   var cut_off = 0, earlier = 0
   for id in 0..area.junctions.size {
@@ -20,7 +20,7 @@ test "the summary's counts agree with a plain search" (seed: u64, level: Level) 
     if today == "no way" { cut_off += 1 } else { earlier += 1 }
   }
 
-  text = junction_summary(area, skier, 80) else {
+  text = for_map(area, skier, 80) else {
     expect model.reopened(area) == area
     return
   }

@@ -12,7 +12,7 @@ import ./app { App }
 import ./area { Area }
 import ./area_file
 import ./gate_counter { GateCounter }
-import ./signs
+import ./printing { Paths, print_signs }
 import ./store { Failure, Store, keep_copy }
 import ./view
 import ./watch { Lookout, Watch }
@@ -44,8 +44,6 @@ const screen_options = ui.Options { uses_mouse: false, uses_alt: false, redraw_o
 // How soon a change is saved, and how often a save that fails is tried again.
 const save_interval = 250ms
 
-data Paths { area: Path, signs: Path }
-
 type State { app: App, store: Store, gate_counter: GateCounter = GateCounter.new() }
 
 fn autosave(path: Path, edit state: State) {
@@ -59,84 +57,13 @@ fn autosave(path: Path, edit state: State) {
   }
 }
 
-// Returns the first bytes of the signs' file, of which a missing file has none. The rest isn't
-// read, since a mistaken path may lead to a file of any size.
-fn read_start(path: Path) -> List<u8> {
-  claim never uses files except [files.read]
-
-  {
-    found = io.stat(path) else return []
-    if found.kind is :folder { fail io.error(path, :is_folder) }
-
-    // A read of a pipe could wait forever.
-    if found.kind is not :file { fail io.error(path, :not_file) }
-
-    var start = List.filled(signs.start_size, u8(0))
-    size = io.open(path).read_at(0, edit start)
-    start.truncate(size)
-    start
-  } catch e {
-    fail Failure { message: "can't read the signs' file: {e}" }
-  }
-}
-
-// Returns what to tell the planner.
-fn print_signs(paths: Paths, edit state: State) -> Text {
-  // Each printing has its own look at the area's file, which has to find no change from outside.
-  claim before io.save(_, _) {
-    last Store.look(path: paths.area) returned found and found is not :changed
-  }
-
-  // The signs never take the place of the area. A missing file isn't the same as any other, so the
-  // area's has to be there first.
-  claim before io.save(path, _) { last io.is_same_file(paths.area, path) returned false }
-  claim before io.is_same_file(path, _) {
-    Store.look(path: path) returned :unchanged or Store.save(path: path) returned _
-  }
-
-  // Nor do they replace any other file, unless this printing has found it empty or holding signs.
-  claim before io.save(path, _) {
-    last read_start(path) returned start and signs.may_replace(start)
-  }
-
-  claim never uses files except [Store.look, Store.save, io.is_same_file, read_start, io.save]
-
-  // This can be slow, so it comes before the look at the file.
-  prepared = signs.text(state.app.area)
-  {
-    found = state.store.look(paths.area)
-    if found is :changed {
-      return "Not printed: something else has changed the area's file."
-    }
-
-    text = prepared else return "There are no signs until there's a lift and a village."
-    if found is :missing { state.store.save(paths.area, state.app.area) }
-    if io.is_same_file(paths.area, paths.signs) {
-      return "Not printed: the signs would replace the area's own file."
-    }
-
-    if not signs.may_replace(read_start(paths.signs)) {
-      return "Not printed: there's something other than signs in {paths.signs.display()}."
-    }
-
-    io.save(paths.signs, text)
-  } catch e {
-    return match e {
-      Failure(failure) => "Not printed: {failure.message}"
-      io.Error(problem) => "Not printed: {problem}"
-    }
-  }
-
-  "The signs are in {paths.signs.display()}."
-}
-
 // This is the view, with all that it does to files.
 fn show(paths: Paths, edit state: State) {
   watch.catch_up(paths.area, edit state.store)
   state.app.has_file_changed = state.store.file_state() is :changed
   view.show(edit state.app, edit state.gate_counter)
   if replace(edit state.app.wants_signs, false) {
-    state.app.notice = print_signs(paths, edit state)
+    state.app.notice = print_signs(paths, state.app.area, edit state.store)
   }
 
   autosave(paths.area, edit state)

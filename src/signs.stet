@@ -11,20 +11,8 @@ import ./wording {
   NameCounts, end_of_day_text, level_title, lift_details, run_details, warning_text,
 }
 
-const rule = "=".repeat(72)
-
-// An editor may put this before the first line, and end that with CR LF, when it saves the signs.
-const byte_order_mark = "\u{feff}"
-
-// This much of a file is enough for `may_replace`.
-pub const start_size = byte_order_mark.size + rule.size + "\r\n".size
-
-// Returns whether a file that begins with these bytes is empty or holds signs.
-pub fn may_replace(start: [u8]) -> Bool {
-  line = start.strip_prefix(byte_order_mark) else start
-  rest = line.strip_prefix(rule) else return start.is_empty()
-  rest.is_empty() or rest.starts_with("\n") or rest.starts_with("\r\n")
-}
+// Every sign begins with this.
+pub const rule = "=".repeat(72)
 
 // `rows` is the sign's table, cell by cell.
 data Sign { gate: Gate, rows: List<List<Text>> }

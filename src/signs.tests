@@ -37,11 +37,6 @@ test "a sign has a row for each village and a column for each level" {
     """
 }
 
-test "signs that an editor has saved with a byte-order mark and CR LF may still be replaced" {
-  saved = "\u{feff}{(text(two_valleys()) else "").replace("\n", "\r\n")}"
-  expect may_replace(saved.bytes[..start_size])
-}
-
 test "each sign allows for the closed runs, and names them" {
   signs =
     text(two_valleys().with_run(homeward, is_open: false).with_run(steep, is_open: false)) else ""

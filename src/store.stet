@@ -76,13 +76,21 @@ pub fn read(path: Path) -> List<u8>? {
   claim never uses files except [io.stat, io.read]
 
   {
-    // A second read of a pipe could wait forever.
-    if (try io.stat(path)).kind is not :file { fail io.error(path, :not_file) }
+    if not has_plain_file(path, if_folder: :not_file) { return none }
     io.read(path)
   } catch e {
     if e.reason is :missing { return none }
     fail Failure { message: "can't read the area: {e}" }
   }
+}
+
+// Returns false if nothing is there. It fails for anything but a plain file, since a read of a pipe
+// could wait forever. `if_folder` is the reason that it gives for a folder.
+pub fn has_plain_file(path: Path, if_folder: system.FsError) -> Bool {
+  found = io.stat(path) else return false
+  if found.kind is :folder { fail io.error(path, if_folder) }
+  if found.kind is not :file { fail io.error(path, :not_file) }
+  true
 }
 
 // Returns whether the program can end now without losing any work. It looks at the file, which

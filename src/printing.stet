@@ -1,7 +1,7 @@
 // Writes the signs to their file, unless they'd be out of date or would replace something else.
 import io
 import ./area { Area }
-import ./signs { rule }
+import ./sign_layout { rule }
 import ./store { Failure, Store }
 
 pub data Paths { area: Path, signs: Path }
@@ -26,7 +26,7 @@ pub fn print_signs(paths: Paths, area: Area, edit kept: Store) -> Text {
   claim never uses files except [Store.look, Store.save, io.is_same_file, read_start, io.save]
 
   // This can be slow, so it comes before the look at the file.
-  prepared = signs.text(area)
+  prepared = sign_layout.text(area)
   {
     found = kept.look(paths.area)
     if found is :changed {

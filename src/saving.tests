@@ -9,7 +9,7 @@ import server/scenarios {
 import ./area { Area, Junction }
 import ./area_file
 import ./main
-import ./signs
+import ./sign_layout
 import ./samples {
   clock, far_side, homeward, junction, one_chair, two_valleys, west, with_closing, with_end_of_day,
 }
@@ -306,7 +306,7 @@ test "p prints the signs for the area as it is now" with scenarios {
     program = start_command(arguments, has_terminal: true)
     program.type_text("p{close_homeward}gp")
     expect shows(program, "don't ride") and shows(program, "The signs are in {path}.")
-    expect read_file(path) == signs.text(two_valleys().with_run(homeward, is_open: false))
+    expect read_file(path) == sign_layout.text(two_valleys().with_run(homeward, is_open: false))
   })
 }
 
@@ -365,11 +365,11 @@ test "a note in gate-signs.txt is left alone, but an empty file and old signs ar
     write_file("gate-signs.txt", "")
     program.type_text("p")
     expect shows(program, "The signs are in")
-    expect read_file("gate-signs.txt") == signs.text(two_valleys())
+    expect read_file("gate-signs.txt") == sign_layout.text(two_valleys())
 
     program.type_text("{close_homeward}p")
     closed = two_valleys().with_run(homeward, is_open: false)
-    expect becomes_true(2s, () => read_file("gate-signs.txt") == signs.text(closed))
+    expect becomes_true(2s, () => read_file("gate-signs.txt") == sign_layout.text(closed))
   })
 }
 
@@ -396,7 +396,7 @@ test "each printing replaces what's there exactly if it's signs or an empty file
       program.type_text("p")
       _ = tasks.sleep(1s)
       if contents.is_empty() or contents.utf8_lossy().lines().first() == "=".repeat(72) {
-        expect read_file(path) == signs.text(two_valleys())
+        expect read_file(path) == sign_layout.text(two_valleys())
         expect screen(program).contains("The signs are in")
       } else {
         expect read_file_bytes(path) == contents and screen(program).contains("Not printed: ")
@@ -508,7 +508,7 @@ test "the map and the gates warn of a change from outside, until the file is put
 
     program.type_text("p")
     expect shows(program, "The signs are in")
-    expect read_file("gate-signs.txt") == signs.text(area_file.example())
+    expect read_file("gate-signs.txt") == sign_layout.text(area_file.example())
   })
 }
 
@@ -555,7 +555,7 @@ fn expect_signs_unless(is_changed: Bool, program: HostProcess, drawn: Area) {
   write_file("gate-signs.txt", earlier)
   program.type_text("p")
   _ = tasks.sleep(30ms)
-  expect read_file("gate-signs.txt") == if is_changed { earlier } else { signs.text(drawn) }
+  expect read_file("gate-signs.txt") == if is_changed { earlier } else { sign_layout.text(drawn) }
   expect screen(program).contains(if is_changed { refusal } else { "The signs are in" })
 }
 

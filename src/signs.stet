@@ -1,24 +1,17 @@
-// The signs to put up at the lift gates, as plain text. Skiers from every village pass the same
-// gate, so each sign has a row for each village and a column for each level.
-import unicode
+// Works out what's in each cell of the signs for the lift gates. Skiers from every village pass the
+// same gate, so each sign has a row for each village and a column for each level.
 import ./area { Area, Level }
 import ./clock_text
-import ./closures
 import ./gates { Gate }
 import ./journey { Delay, gets_home_despite, minutes_lost }
 import ./timetable { Departure, Skier, solve }
-import ./wording {
-  NameCounts, end_of_day_text, level_title, lift_details, run_details, warning_text,
-}
-
-// Every sign begins with this.
-pub const rule = "=".repeat(72)
+import ./wording { level_title, warning_text }
 
 // `rows` is the sign's table, cell by cell.
-data Sign { gate: Gate, rows: List<List<Text>> }
+pub data Sign { gate: Gate, rows: List<List<Text>> }
 
 // Returns a sign for each lift, in order of their names. There are none if there are no villages.
-fn all_signs(area: Area) -> List<Sign> {
+pub fn all_signs(area: Area) -> List<Sign> {
   claim area.villages().is_empty() or result.map(sign => sign.gate.id) == gates.lifts_by_name(area)
   claim every sign in result { is_right(area, sign) }
 
@@ -44,9 +37,17 @@ spec fn is_right(area: Area, sign: Sign) -> Bool {
       sign.rows[at + 1][0] == area.junctions[home].name and every level: Level {
         time = gates.last_starts(area, Skier { home, level })[sign.gate.id]
         sign.rows[0][Int(level) + 1] == level_title(level)
-          and sign.rows[at + 1][Int(level) + 1] == warning_text(rounded_down(time))
+          and cell(sign, at, level) == warning_text(rounded_down(time))
       }
     }
+}
+
+// What's printed for a village and a level, where `at` is the village's position among the
+// villages.
+spec fn cell(sign: Sign, at: Size, level: Level) -> Text {
+  require at + 1 < sign.rows.size and Int(level) + 1 < sign.rows[at + 1].size
+
+  sign.rows[at + 1][Int(level) + 1]
 }
 
 fn titles() -> List<Text> {
@@ -61,88 +62,6 @@ fn village_row(area: Area, home: Size, gate: Gate) -> List<Text> {
 // a gate's time is already the last safe minute.
 fn rounded_down(departure: Departure) -> Departure {
   if departure is :by(time) { :by(time - time % 5) } else { departure }
-}
-
-// Returns none if the area has no lifts or no villages.
-pub fn text(area: Area) -> Text? {
-  signs = all_signs(area)
-  if signs.is_empty() { return none }
-
-  // Each sign says which closures it allows for, so that one that's out of date can be spotted.
-  closed = closed_run_titles(area)
-  last_line = if closed.is_empty() {
-    "These times are for a day with every run open."
-  } else {
-    "Closed runs: {closed.join(", ")}."
-  }
-
-  footer = if end_of_day_text(area.end_of_day) is some(line) {
-    "{line}\n{last_line}"
-  } else {
-    last_line
-  }
-
-  signs.map(sign => "{heading(area, sign.gate)}\n{table_text(sign.rows)}\n{footer}\n").join("\n")
-}
-
-// A run that shares its name with another, open or closed, is given with enough to tell which it
-// is.
-fn closed_run_titles(area: Area) -> List<Text> {
-  names = NameCounts.among(area, link => link.kind is :run(_))
-  closures.closed_runs(area).map(link => {
-    :run(run) = link.kind else panic("only runs are closed")
-    if names.is_shared(link.name) {
-      "{isolated(link.name)} ({run_details(area, link, run, isolated)})"
-    } else {
-      isolated(link.name)
-    }
-  })
-}
-
-fn heading(area: Area, gate: Gate) -> Text {
-  """
-    {rule}
-    {isolated(gate.link.name)}, closes at {clock_text.format(gate.lift.closes)}
-    {lift_details(area, gate.link, gate.lift, isolated)}
-
-    To ride this lift and still get home, join the queue no later than:
-
-    """
-}
-
-// The names are isolated last, since `format_table` doesn't let marks of direction through.
-fn table_text(rows: [List<Text>]) -> Text {
-  var text = ""
-  for at, line in unicode.format_table(rows, []).lines() {
-    name = rows[at][0]
-    times = line.strip_prefix(name) else panic("a row begins with its first cell")
-    text.add("{isolated(name)}{times}\n")
-  }
-
-  text
-}
-
-// Every name goes onto a sign through this. Right-to-left text would draw the times and words
-// beside it into its own direction, so such a name is put between Unicode's isolates, which take no
-// room. The left-to-right marks around those are for viewers that don't know isolates.
-fn isolated(name: Str) -> Text {
-  if not name.chars.any(is_right_to_left) { return name }
-  "\u{200e}\u{2068}{name}\u{2069}\u{200e}"
-}
-
-// These are the blocks that Unicode keeps for right-to-left scripts. They include Arabic's digits,
-// which can reorder a line too.
-fn is_right_to_left(char: Char) -> Bool {
-  char is '\u{590}'..='\u{8ff}' | '\u{fb1d}'..='\u{fdff}' | '\u{fe70}'..='\u{fefe}'
-    | '\u{10800}'..='\u{10fff}' | '\u{1e800}'..='\u{1efff}'
-}
-
-// What's printed for a village and a level, where `at` is the village's position among the
-// villages.
-spec fn cell(sign: Sign, at: Size, level: Level) -> Text {
-  require at + 1 < sign.rows.size and Int(level) + 1 < sign.rows[at + 1].size
-
-  sign.rows[at + 1][Int(level) + 1]
 }
 
 // A cell says "don't ride" exactly where the table of gates does. Any other reads as a time on a

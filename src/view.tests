@@ -2,7 +2,7 @@
 import random
 import ./area { Area, EndOfDay, Junction, Link, MarginMinutes, Name, Spot }
 import ./area_file
-import ./signs
+import ./sign_layout
 import ./samples {
   clock, homeward, junction, lift, long_and_short, one_chair, run, top, two_valleys, vale,
   with_closing, with_end_of_day,
@@ -641,7 +641,7 @@ test "a lift that closes after midnight gives that morning's times, in the table
   expect has_row(screen, "Night gondola 00:45 00:39 00:39 00:39 00:39")
 
   printed =
-    (signs.text(app.area) else "").lines().filter(line => line.starts_with("Vale")).join("\n")
+    (sign_layout.text(app.area) else "").lines().filter(line => line.starts_with("Vale")).join("\n")
   expect printed == """
     Vale          00:20    00:20   00:20  00:20
     Vale          00:35    00:35   00:35  00:35

@@ -50,12 +50,6 @@ pub fn lift_details(area: Area, link: Link, lift: Lift, shown: fn(Str) -> Text) 
   "{shown(from)} to {shown(to)}, {link.minutes} min, queue {lift.queue} min"
 }
 
-// Two runs that agree in all of this are alike to a skier, so it doesn't matter which is closed.
-pub fn run_details(area: Area, link: Link, run: Run, shown: fn(Str) -> Text) -> Text {
-  (from, to) = (area.junctions[link.from].name, area.junctions[link.to].name)
-  "{shown(from)} to {shown(to)}, {run.difficulty.name}, {link.minutes} min{closing_note(run)}"
-}
-
 // This goes at the end of what's said about a run. It's empty if the run has no closing time.
 pub fn closing_note(run: Run) -> Text {
   if run.closes is some(time) { ", closes {clock_text.format(time)}" } else { "" }

@@ -126,6 +126,26 @@ pub fn reopened(area: Area) -> Area {
   open
 }
 
+// Returns how the line about closures should end, below the map.
+pub fn junction_counts(area: Area, skier: Skier) -> Text {
+  var cut_off = 0, earlier = 0
+  for id in 0..area.junctions.size {
+    today = leave_by(area, skier, id)
+    if today == leave_by(reopened(area), skier, id) { continue }
+    if today == "no way" { cut_off += 1 } else { earlier += 1 }
+  }
+
+  if cut_off + earlier == 0 { return "no junction's time changes." }
+  "{cut_off.with_noun("junction", "junctions")} cut off, {earlier} to leave earlier."
+}
+
+// Returns how the line about closures should end, below the table of gates.
+pub fn gate_counts(area: Area, home: Size) -> Text {
+  lifts = area.links.filter(link => link.kind is :lift(_))
+  changed = lifts.count(link => warnings(area, home, link) != warnings(reopened(area), home, link))
+  "{changed} of {lifts.size}."
+}
+
 // Returns the words for a run's closing time, if it's a run that has one.
 pub fn run_closing_text(link: Link) -> Text {
   if link.kind is :run(run) and run.closes is some(time) {

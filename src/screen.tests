@@ -1,8 +1,7 @@
 // These tests read whole screens, cell by cell and with their colors, and compare them with the
 // plain search in model.tests.
 import random
-import extra/term_ui as ui
-import extra/tui { Color, Frame, Style }
+import extra/tui
 import ./app { App }
 import ./area { Area, Junction, Level, Link }
 import ./gate_counter { GateCounter }
@@ -11,70 +10,8 @@ import ./model
 import ./samples {
   accented_resort, junction, lookalike_resort, random_resort, respelled_resort, run,
 }
+import ./session { Place, press, press_with_counter, words }
 import ./timetable { Skier }
-import ./view
-
-fn press(edit app: App, keys: Str, size: (Int, Int) = (80, 24)) -> Frame {
-  var counter = GateCounter.new()
-  press_with(edit app, edit counter, keys, size)
-}
-
-// This is for a test that keeps one counter from key to key, as the program does.
-fn press_with(
-  edit app: App,
-  edit counter: GateCounter,
-  keys: Str,
-  size: (Int, Int) = (80, 24),
-) -> Frame {
-  var session = ui.Session.new(size)
-  session.send_keys(keys, uses_alt: false)
-  session.render((edit provider) => with ui.View = edit provider {
-    view.show(edit app, edit counter)
-  })
-}
-
-data Cell { char: Char, style: Style }
-
-// Returns the first of the three rows of details, which are just below the map.
-fn details_row(area: Area, frame: Frame) -> Int {
-  frame.rows - 5 - model.end_of_day_lines(area).size
-}
-
-// Returns the rows between the header and the details.
-fn map_cells(frame: Frame, area: Area) -> List<List<Cell>> {
-  frame.runs()[1..details_row(area, frame)]
-    .map(runs => runs.flat_map(run => run.text.char_list()
-      .map(char => Cell { char, style: run.style })))
-}
-
-fn text_of(cells: [Cell]) -> Text {
-  var text = ""
-  for cell in cells { text.push_char(cell.char) }
-  text
-}
-
-const shade = Color.numbered(252)
-
-// What's drawn in a junction's spot, which is 11 columns by 2 rows.
-data Place { label: Text, is_shaded: Bool }
-
-// Finds the junction by its name, and returns none if that's out of sight.
-fn place(cells: [List<Cell>], name: Str) -> Place? {
-  for row, line in cells {
-    (before, some(_)) = text_of(line).cut_text(name) else continue
-    left = before.char_count() / 11 * 11
-    (above, below) = (line[left..left + 11], cells[row + 1][left..left + 11])
-
-    // A label is the only thing that's written in white.
-    label = text_of(below.filter(cell => cell.style.color == :numbered(255)))
-    return Place {
-      label: label.trim_chars(ascii_set(" []<>^v")),
-      is_shaded: (above + below).any(cell => cell.style.background == shade),
-    }
-  }
-
-  none
-}
 
 fn expected_place(area: Area, skier: Skier, id: Size) -> Place {
   today = model.leave_by(area, skier, id)
@@ -99,9 +36,9 @@ test "every label, mark and shade on the map agrees with a plain search" (
 ) {
   var app = App.new(random_resort(seed))
   skier = choose_skier(edit app, turns, level)
-  cells = map_cells(press(edit app, ""), app.area)
+  screen = press(edit app, "")
   for id, junction in app.area.junctions {
-    expect place(cells, junction.name) == expected_place(app.area, skier, id)
+    expect screen.place(junction.name) == expected_place(app.area, skier, id)
   }
 }
 
@@ -113,9 +50,9 @@ test "they still agree when the map has scrolled" (seed: u64, level: Level) {
   // This leaves the map a single row of spots.
   size = (35, 10 + model.end_of_day_lines(app.area).size)
   for _ in 0..6 {
-    cells = map_cells(press(edit app, "\t", size), app.area)
+    screen = press(edit app, "\t", size)
     for id, junction in app.area.junctions {
-      shown = place(cells, junction.name)
+      shown = screen.place(junction.name)
       expect shown == expected[id] or (shown is none and junction.spot != app.cursor)
     }
   }
@@ -148,10 +85,10 @@ test "the map is up to date after every edit" (seed: u64, level: Level, edits: E
   var app = App.new(random_resort(seed))
   _ = choose_skier(edit app, 0, level)
   for made in edits {
-    cells = map_cells(press(edit app, key(made)), app.area)
+    screen = press(edit app, key(made))
     skier = app.skier() else continue
     for id, junction in app.area.junctions {
-      expect place(cells, junction.name) == expected_place(app.area, skier, id)
+      expect screen.place(junction.name) == expected_place(app.area, skier, id)
     }
   }
 }
@@ -165,17 +102,10 @@ test "shade doesn't spill onto a neighbor that has a way home" {
   area.add_link(run("Way", 2, 0, :green, 5))
 
   var app = App.new(area)
-  cells = map_cells(press(edit app, ""), app.area)
-  expect place(cells, "Trap") == Place { label: "no way", is_shaded: true }
-  expect place(cells, "Safe") == Place { label: "any time", is_shaded: false }
+  screen = press(edit app, "")
+  expect screen.place("Trap") == Place { label: "no way", is_shaded: true }
+  expect screen.place("Safe") == Place { label: "any time", is_shaded: false }
 }
-
-// Returns the screen's rows, without borders and with one space between words.
-fn rows(frame: Frame) -> List<Text> {
-  frame.text().lines().map(line => words(line.replace("│", " ")))
-}
-
-fn words(line: Str) -> Text { line.words().list().join(" ") }
 
 const titles = ["● green", "■ blue", "▲ red", "◆ black"]
 
@@ -191,24 +121,26 @@ test "the header and the rows below the map agree with a plain search" (
   area = random_resort(seed)
   var app = App.new(area)
   skier = choose_skier(edit app, turns, level)
-  frame = press(edit app, "\t".repeat(turns % 7))
+  screen = press(edit app, "\t".repeat(turns % 7))
   id = app.junction() else panic("Tab goes to a junction")
-  expect rows(frame)[0].contains("Home: {area.junctions[skier.home].name} (v)")
-  details = details_row(area, frame)
-  expect rows(frame)[details + 3..22] == model.end_of_day_lines(area)
-  expect rows(frame)[details + 1]
+  expect screen.rows()[0].contains("Home: {area.junctions[skier.home].name} (v)")
+
+  // The three rows of details are just below the map.
+  details = 19 - model.end_of_day_lines(area).size
+  expect screen.rows()[details + 3..22] == model.end_of_day_lines(area)
+  expect screen.rows()[details + 1]
     == "Leave by {by_level(it => model.leave_by(area, Skier { ..skier, level: it }, id))}"
 
   // The chosen level stands out, in the header and among the times.
   (today, title) = (model.leave_by(area, skier, id), titles[Int(level)])
-  highlighted = ui.highlighted_text(frame).lines().map(line => words(line))
+  highlighted = screen.highlighted_text.lines().map(line => words(line))
   expect highlighted[0] == "{Int(level) + 1} {title}" and highlighted.last() == "{title} {today}"
 
   usual = model.leave_by(model.reopened(area), skier, id)
-  expect rows(frame)[details].ends_with("({usual} with every run open)") == (usual != today)
+  expect screen.rows()[details].ends_with("({usual} with every run open)") == (usual != today)
 
   for link in area.links.filter(link => link.from == id) {
-    shown = rows(press(edit app, " "))
+    shown = press(edit app, " ").rows()
     expect shown[details].starts_with(
       "{link.name} to {area.junctions[link.to].name}: {link.minutes} min"
     )
@@ -233,7 +165,7 @@ test "the table of gates agrees with a plain search" (seed: u64, turns: u8, leve
     }
   }
 
-  shown = rows(press(edit app, "g", (80, 50)))
+  shown = press(edit app, "g", (80, 50)).rows()
   expect shown[1].contains("get home to {area.junctions[skier.home].name}")
   expect shown[2..46].filter(row => not row.is_empty()) == expected
   below = model.end_of_day_lines(area)
@@ -256,34 +188,14 @@ fn long_named_resort(seed: u64) -> Area {
   area
 }
 
-fn junction_counts(area: Area, skier: Skier) -> Text {
-  var cut_off = 0, earlier = 0
-  for id in 0..area.junctions.size {
-    today = model.leave_by(area, skier, id)
-    if today == model.leave_by(model.reopened(area), skier, id) { continue }
-    if today == "no way" { cut_off += 1 } else { earlier += 1 }
-  }
-
-  if cut_off + earlier == 0 { return "no junction's time changes." }
-  "{cut_off.with_noun("junction", "junctions")} cut off, {earlier} to leave earlier."
-}
-
-fn gate_counts(area: Area, home: Size) -> Text {
-  lifts = area.links.filter(link => link.kind is :lift(_))
-  changed = lifts.count(
-    link => model.warnings(area, home, link) != model.warnings(model.reopened(area), home, link)
-  )
-  "{changed} of {lifts.size}."
-}
-
 test "the count of changed gates is up to date after every edit" (seed: u64, edits: Edits) {
   var app = App.new(random_resort(seed)), counter = GateCounter.new()
-  _ = press_with(edit app, edit counter, "g")
+  _ = press_with_counter(edit app, edit counter, ["g"])
   for made in edits {
-    line = rows(press_with(edit app, edit counter, "g{key(made)}g"))[22]
+    line = press_with_counter(edit app, edit counter, ["g{key(made)}g"]).rows()[22]
     skier = app.skier() else return
     if model.reopened(app.area) != app.area {
-      expect line.ends_with(": {gate_counts(app.area, skier.home)}")
+      expect line.ends_with(": {model.gate_counts(app.area, skier.home)}")
     }
   }
 }
@@ -303,7 +215,7 @@ test "the line about closures is true of all that it names, and only its names a
   var app = App.new(area)
   skier = choose_skier(edit app, turns, level)
   columns = 80 + Int(turns) % 16
-  line = rows(press(edit app, if is_on_table { "g" } else { "" }, (columns, 24)))[22]
+  line = press(edit app, if is_on_table { "g" } else { "" }, (columns, 24)).rows()[22]
   closed = area.links.filter(link => link.kind is :run(run) and not run.is_open)
   if closed.is_empty() {
     expect line == ""
@@ -317,9 +229,9 @@ test "the line about closures is true of all that it names, and only its names a
   }
 
   (scope, counts) = if is_on_table {
-    ("Gates changed for", gate_counts(area, skier.home))
+    ("Gates changed for", model.gate_counts(area, skier.home))
   } else {
-    ("{["Green", "Blue", "Red", "Black"][Int(level)]} to", junction_counts(area, skier))
+    ("{["Green", "Blue", "Red", "Black"][Int(level)]} to", model.junction_counts(area, skier))
   }
 
   village = area.junctions[skier.home].name
@@ -343,7 +255,7 @@ data GateEntry { about: Text, times: Text }
 test "gates that could be taken for each other in the table give the same times" (seed: u64) {
   var app = App.new(lookalike_resort(seed)), entries = List<GateEntry>()
   table_end = 197 - model.end_of_day_lines(app.area).size
-  for row in rows(press(edit app, "g", (80, 200)))[3..table_end] {
+  for row in press(edit app, "g", (80, 200)).rows()[3..table_end] {
     // An entry begins with the row that has its closing time.
     if row.cut_text("16:30") is (name, some(times)) {
       entries.push(GateEntry { about: name, times })
@@ -368,7 +280,7 @@ test "a gate has its details exactly if another's name reads the same, however i
     .map(id => lifts.count(other => plain.links[other].name == plain.links[id].name) > 1)
 
   var app = App.new(area), has_details = List<Bool>()
-  for row in rows(press(edit app, "g", (80, 60))) {
+  for row in press(edit app, "g", (80, 60)).rows() {
     if row.contains(" 16:") and not row.starts_with("Off the runs") { has_details.push(false) }
     if row.contains(" min, queue ") { has_details[has_details.size - 1] = true }
   }
@@ -383,11 +295,10 @@ test "the route that's shown is for the chosen junction, village and level" (
 ) {
   var app = App.new(random_resort(seed))
   skier = choose_skier(edit app, turns, level)
-  screen = press(edit app, "{"\t".repeat(turns % 7)}\r").text()
+  screen = press(edit app, "{"\t".repeat(turns % 7)}\r")
   start = app.junction() else panic("Tab goes to a junction")
   expect screen.contains("The way home for a {level.name} skier")
-  shown =
-    screen.lines().filter_map(line => line.split_text("│").get(1).map(inside => words(inside)))
+  shown = screen.dialog_rows()
   expected = itinerary.lines(app.area, skier, start).map(line => words(line))
 
   // The sentence for "no way" takes two rows if it names the margin.

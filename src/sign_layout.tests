@@ -6,6 +6,7 @@ import ./samples {
   namesake_resort, one_chair, peak, random_resort, respelled_resort, run, short, steep, two_valleys,
   vale, west, with_closing, with_end_of_day,
 }
+import ./session { words }
 import ./wording { warning_text }
 
 test "a sign has a row for each village and a column for each level" {
@@ -208,7 +209,7 @@ test "every line of every sign agrees with a plain search" (seed: u64) {
 
   signs = text(area) else ""
   printed = signs.lines().filter(line => not line.is_blank())
-  expect printed.map(line => line.words().list().join(" ")) == expected
+  expect printed.map(line => words(line)) == expected
 }
 
 // Returns a `namesake_resort` in which every name begins with this word.
@@ -267,7 +268,7 @@ test "signs with no right-to-left text have no marks of direction" (seed: u64) {
 fn printed_row(area: Area, village: Str) -> Text {
   (_, some(rows)) = (text(area) else "").cut_text("Home village") else panic("there's a sign")
   row = rows.lines().first_where(line => line.starts_with(village)) else panic("it has a row")
-  row.trim_prefix(village).words().list().join(" ")
+  words(row.trim_prefix(village))
 }
 
 // Returns the first gate's times for Vale, as the table of gates has them.

@@ -1,56 +1,22 @@
-// A Session runs the view with no terminal.
+// These tests try the keys and the forms on examples.
 import random
 import ./area { Area, EndOfDay, Junction, Link, MarginMinutes, Name, Spot }
 import ./area_file
-import ./sign_layout
 import ./samples {
   clock, homeward, junction, lift, long_and_short, one_chair, run, top, two_valleys, vale,
   with_closing, with_end_of_day,
 }
-
-const up = "\x1b[A"
-const down = "\x1b[B"
-const right = "\x1b[C"
-const left = "\x1b[D"
-const escape = "\x1b"
-const back_tab = "\x1b[Z"
-const page_up = "\x1b[5~"
-const page_down = "\x1b[6~"
-
-// Types the keys, and returns the text on the screen.
-fn press(edit app: App, keys: Str, size: (Int, Int) = (80, 24)) -> Text {
-  var session = ui.Session.new(size), counter = GateCounter.new()
-  session.send_keys(keys, uses_alt: false)
-  session
-    .render((edit provider) => with ui.View = edit provider { show(edit app, edit counter) })
-    .text()
+import ./session {
+  Screen, back_tab, down, escape, left, page_down, page_up, press, press_with_counter, right, up,
 }
+import ./sign_layout
 
-fn screen_after(keys: Str) -> Text {
+fn screen_after(keys: Str) -> Screen {
   var app = App.new(two_valleys())
   press(edit app, keys)
 }
 
-// Returns the label on the map that's right below this junction's name.
-fn label(screen: Str, name: Str) -> Text {
-  lines = screen.lines()[1..].map(line => line.char_list())
-  for row, line in screen.lines()[1..] {
-    (before, some(_)) = line.cut_text(name) else continue
-    middle = before.char_count() + name.char_count() / 2
-    var text = ""
-    for char in lines[row + 1].first_items(middle + 5)[max(middle - 5, 0)..] {
-      if char is 'a'..='z' | 'A'..='Z' | '0'..='9' | ':' | ' ' | '▼' { text.push_char(char) }
-    }
-
-    return text.trim()
-  }
-
-  panic("{name} isn't on the map")
-}
-
-fn labels(screen: Str) -> List<Text> {
-  ["West", "Peak", "Ledge", "East"].map(name => label(screen, name))
-}
+fn labels(screen: Screen) -> List<Text> { screen.labels(["West", "Peak", "Ledge", "East"]) }
 
 test "every junction is labeled for the chosen village and level" {
   expect labels(screen_after("")) == ["HOME", "any time", "15:24", "15:49"]
@@ -65,14 +31,14 @@ test "the labels give altitudes until a junction is made a village" {
   area.change_junction(vale, Junction { ..area.junctions[vale], is_village: false })
   var app = App.new(area)
   screen = press(edit app, "")
-  expect ["Top", "Vale", "Low"].map(name => label(screen, name)) == ["2000 m", "1000 m", "800 m"]
+  expect screen.labels(["Top", "Vale", "Low"]) == ["2000 m", "1000 m", "800 m"]
   expect not screen.contains("░")
-  expect has_row(screen, "Make a junction a village, to see the times for getting there.")
+  expect screen.has_row("Make a junction a village, to see the times for getting there.")
 
   expect press(edit app, "\te\r\rmaybe\r")
     .contains("Answer y if skiers can stay here, and n if not.")
   corrected = press(edit app, "\r\r\x15YES\r")
-  expect label(corrected, "Vale") == "HOME" and label(corrected, "Low") == "15:52"
+  expect corrected.label("Vale") == "HOME" and corrected.label("Low") == "15:52"
 }
 
 test "only places that have no way home are shaded" {
@@ -99,7 +65,7 @@ test "the map scrolls to the cursor, which stops at its edge" {
   area.add_junction(junction("Faraway", 999, -999, 0))
   var app = App.new(area)
   expect not press(edit app, "").contains("Faraway")
-  expect label(press(edit app, "\t\t{up}{right}"), "Faraway") == "no way"
+  expect press(edit app, "\t\t{up}{right}").label("Faraway") == "no way"
   _ = press(edit app, "{down}{left}")
   expect app.cursor == Spot { x: 998, y: -998 }
 }
@@ -108,11 +74,11 @@ test "the map's edges point to the junctions that are out of sight" {
   var area = one_chair()
   area.add_junction(junction("Far", 20, 20, 700))
   var app = App.new(area)
-  from_top = press(edit app, "").lines()[1..19].map(line => copy line)
+  from_top = press(edit app, "").exact_rows()[1..19]
   expect from_top.any(row => row.char_list().get(79) == '>') and from_top[17].contains("v")
   expect not from_top.any(row => row.contains("<") or row.contains("^"))
 
-  from_far = press(edit app, back_tab).lines()[1..19].map(line => copy line)
+  from_far = press(edit app, back_tab).exact_rows()[1..19]
   expect from_far.any(row => row.starts_with("<")) and from_far[0].contains("^")
   expect not from_far.any(row => row.contains(">") or row.contains("v"))
 }
@@ -159,14 +125,14 @@ test "the list of ways out begins just before the one that's selected" {
     "Ways out … ■ Third  ■ Fourth",
     whole,
   ] {
-    expect press(edit app, " ").lines()[21].trim_end() == list
+    expect press(edit app, " ").exact_rows()[21] == list
   }
 }
 
 test "the rows below the map say when there's no way out, or no junction" {
   var app = App.new(one_chair())
-  expect press(edit app, "\t").lines()[21].trim_end() == "Ways out   none"
-  expect press(edit app, right).lines()[19..23].join("").trim_end() == "Open snow"
+  expect press(edit app, "\t").exact_rows()[21] == "Ways out   none"
+  expect press(edit app, right).rows()[19..23] == ["Open snow", "", "", ""]
 }
 
 test "Enter shows the route, which follows the level" {
@@ -195,9 +161,7 @@ test "Page Down and Page Up scroll a route that's too long for the screen" {
 // Returns the words of the route from Low, where the lift closes at 00:10.
 fn route_at_midnight(margin: MarginMinutes, level: Str) -> Text {
   var app = App.new(with_end_of_day(one_chair(closes: clock(0, 10)), margin: margin))
-  screen = press(edit app, "{level}\t\t\r")
-  inside = screen.lines().filter_map(line => line.split_text("│").get(1).map(it => copy it.trim()))
-  inside.join(" ")
+  press(edit app, "{level}\t\t\r").dialog_rows().join(" ")
 }
 
 test "a route that's only ruled out by the margin says so" {
@@ -244,7 +208,7 @@ test "what the map says of a closure names the level and the village" {
     ("Forest", "v3", "Forest is closed. Red to Roche: 0 junctions cut off, 1 to leave earlier."),
   )
   var app = example_without(closed)
-  expect has_row(press(edit app, keys), line)
+  expect press(edit app, keys).has_row(line)
 }
 
 test "the table of gates counts the gates that a closure changes, whichever level is chosen" {
@@ -254,7 +218,7 @@ test "the table of gates counts the gates that a closure changes, whichever leve
     ("Forest", "v", "Forest is closed. Gates changed for Roche: 0 of 6."),
   )
   var app = example_without(closed)
-  expect has_row(press(edit app, "{keys}{each(1..5)}g"), line)
+  expect press(edit app, "{keys}{each(1..5)}g").has_row(line)
 }
 
 test "only a run can be closed, and the notice goes at the next key" {
@@ -269,7 +233,7 @@ test "a junction is placed, with what was typed or else what was suggested" {
     junction("Top", 3, 1, 2800),
     Junction { ..junction("Junction 1", 3, 3, 2250), is_village: true },
   ]
-  expect label(screen, "Top") == "no way" and label(screen, "Junction 1") == "HOME"
+  expect screen.label("Top") == "no way" and screen.label("Junction 1") == "HOME"
 }
 
 test "a form that's refused says why, and can be corrected or canceled" {
@@ -304,8 +268,7 @@ test "an area is drawn from nothing, and gets its times" {
   _ = press(edit app, "l\t\rChair\r15:45\r7\r6\r")
   screen = press(edit app, "r\t\rLong\rRed\r14\r\r3")
   expect app.area.links == [lift("Chair", 2, 0, clock(15, 45), 7, 6), run("Long", 0, 1, :red, 14)]
-  expect ["Vale", "Top", "Hut"].map(name => label(screen, name)).join(", ")
-    == "HOME, any time, 15:37"
+  expect screen.labels(["Vale", "Top", "Hut"]).join(", ") == "HOME, any time, 15:37"
 }
 
 test "l, r and m each say where to take the cursor" {
@@ -315,7 +278,7 @@ test "l, r and m each say where to take the cursor" {
     ("{escape}r", "Go to the foot of the run from Top, and press Enter."),
     ("{escape}m", "Go to the new spot for Top, and press Enter."),
   ] {
-    expect has_row(press(edit app, keys), prompt)
+    expect press(edit app, keys).has_row(prompt)
   }
 }
 
@@ -328,7 +291,7 @@ test "a link needs another junction to end at, and a run needs a lower one" {
 }
 
 test "editing a lift changes the times" {
-  expect label(screen_after("\t e\r15:00\r20\r\r"), "East") == "14:39"
+  expect screen_after("\t e\r15:00\r20\r\r").label("East") == "14:39"
 }
 
 test "a closed run stays closed when it's edited" {
@@ -359,7 +322,7 @@ test "a run's closing time is checked, and a lift has to have one" {
   expect screen_after(" e\rnone\r\r\r").contains("such as 16:30")
 }
 
-fn top_and_low(screen: Str) -> List<Text> { [label(screen, "Top"), label(screen, "Low")] }
+fn top_and_low(screen: Screen) -> List<Text> { screen.labels(["Top", "Low"]) }
 
 test "a closing time isn't marked as a closure, and outlasts one" {
   var app = App.new(long_and_short())
@@ -397,11 +360,11 @@ test "a bad dusk or margin changes neither, and the form says why" {
 test "the end of the day brings the example's times forward, and one u takes it back" {
   var app = App.new(area_file.example())
   screen = press(edit app, "t16:45\r10\r")
-  expect ["Mont Clair", "Larches", "Lac Noir", "Roche"].map(name => label(screen, name))
+  expect screen.labels(["Mont Clair", "Larches", "Lac Noir", "Roche"])
     == ["16:01", "16:20", "15:37", "15:08"]
-  expect has_row(screen, "Off the runs by 16:45. Times keep 10 min in hand.")
+  expect screen.has_row("Off the runs by 16:45. Times keep 10 min in hand.")
   expect not screen.contains("▼")
-  expect label(press(edit app, "u"), "Mont Clair") == "any time" and app.area == area_file.example()
+  expect press(edit app, "u").label("Mont Clair") == "any time" and app.area == area_file.example()
 }
 
 test "a run's closing time adds to dusk and the margin, until it's cleared" {
@@ -410,10 +373,9 @@ test "a run's closing time adds to dusk and the margin, until it's cleared" {
   without = press(edit app, "\t\t\t\t\t ")
   screen = press(edit app, "e\r\r\r16:00\r")
   expect screen.contains("Wolf to Larches: 12 min, blue, closes 16:00")
-  expect ["Col du Loup", "Mont Clair", "Lac Noir", "Roche", "Moulin"].map(
-    name => label(screen, name)
-  ) == ["15:49", "15:42", "15:27", "14:58", "15:16"]
-  expect label(press(edit app, "4"), "Mont Clair") == "16:11"
+  expect screen.labels(["Col du Loup", "Mont Clair", "Lac Noir", "Roche", "Moulin"])
+    == ["15:49", "15:42", "15:27", "14:58", "15:16"]
+  expect press(edit app, "4").label("Mont Clair") == "16:11"
   expect press(edit app, "2e\r\r\rnone\r") == without
 }
 
@@ -427,19 +389,19 @@ test "what the times allow for hides no warning, summary or notice, and isn't hi
   app.has_file_changed = true
   screen = press(edit app, "")
   line = "Off the runs by 17:00. Times keep 120 min in hand."
-  expect has_row(screen, line) and screen.contains("The file has changed.")
-  expect has_row(screen, "Homeward is closed. {summary}")
+  expect screen.has_row(line) and screen.contains("The file has changed.")
+  expect screen.has_row("Homeward is closed. {summary}")
 
   app.save_problem = "the disk is full"
   app.notice = "Not printed."
   expect [line, "Not saved: the disk is full", "Not printed."].all(
-    row => has_row(press(edit app, ""), row)
+    row => press(edit app, "").has_row(row)
   )
 }
 
 test "a dusk and a margin that are set on the empty map stay for the example" {
   var app = App.new(Area.new())
-  expect label(press(edit app, "t16:45\r10\rx"), "Mont Clair") == "16:01"
+  expect press(edit app, "t16:45\r10\rx").label("Mont Clair") == "16:01"
 }
 
 test "deleting a link leaves its junctions" {
@@ -450,11 +412,9 @@ test "deleting a link leaves its junctions" {
 
 test "d names the junction that it deleted, or says that there's none" {
   var app = App.new(one_chair())
-  expect has_row(press(edit app, "\t{right}d"), "There's nothing here to delete.")
-  expect has_row(
-    press(edit app, "{left}d"),
-    "Deleted Vale, with its lifts and runs. Press u to undo.",
-  )
+  expect press(edit app, "\t{right}d").has_row("There's nothing here to delete.")
+  expect press(edit app, "{left}d")
+    .has_row("Deleted Vale, with its lifts and runs. Press u to undo.")
 }
 
 test "u takes back each kind of edit" {
@@ -556,15 +516,9 @@ const moves: [Str] = [
 ]
 
 test "after any keys, the area can be saved and read back, and undone to the start" (seed: u64) {
-  var rng = random.new(seed), app = App.new(two_valleys()), session = ui.Session.new((40, 16))
-  for _ in 0..40 {
-    session.send_keys(moves[rng.below(moves.size)], uses_alt: false)
-  }
-
-  var counter = GateCounter.new()
-  _ = session.render((edit provider) => with ui.View = edit provider {
-    show(edit app, edit counter)
-  })
+  var rng = random.new(seed), app = App.new(two_valleys()), counter = GateCounter.new()
+  groups = List.filled_by(40, _ => moves[rng.below(moves.size)])
+  _ = press_with_counter(edit app, edit counter, groups, (40, 16))
 
   read = area_file.decode(area_file.encode(app.area))
   expect read.junctions == app.area.junctions and read.end_of_day == app.area.end_of_day
@@ -574,17 +528,11 @@ test "after any keys, the area can be saved and read back, and undone to the sta
   expect app.area == two_valleys()
 }
 
-fn has_row(screen: Str, row: Str) -> Bool {
-  screen.lines().any(line => line.replace("│", "").words().list().join(" ") == row)
-}
-
 test "g lists every gate's warning times for the chosen village" {
-  expect has_row(screen_after("g"), "East chair 16:00 don't ride 15:49 15:49 15:49")
-  expect has_row(screen_after("gv"), "West chair 16:30 16:24 16:24 16:24 16:24")
-  expect has_row(
-    screen_after("\t\t cg"),
-    "West chair 16:30 don't ride don't ride don't ride don't ride",
-  )
+  expect screen_after("g").has_row("East chair 16:00 don't ride 15:49 15:49 15:49")
+  expect screen_after("gv").has_row("West chair 16:30 16:24 16:24 16:24 16:24")
+  expect screen_after("\t\t cg")
+    .has_row("West chair 16:30 don't ride don't ride don't ride don't ride")
   expect screen_after("gg") == screen_after("")
   expect screen_after("d\tdg").contains("Make a junction a village first.")
 }
@@ -605,7 +553,7 @@ fn rows_for_two_lifts(take first: Name, take second: Name) -> List<Text> {
   area.add_junction(junction("Far", 2, 7, 700))
   area.add_link(lift(second, 3, top, closes: clock(16, 0), queue: 25, ride: 10))
   var app = App.new(area)
-  press(edit app, "g").lines()[3..7].map(line => line.replace("│", "").trim())
+  press(edit app, "g").exact_rows()[3..7].map(row => row.replace("│", "").trim())
 }
 
 test "it tells apart lifts whose names differ only in a space, or in how an accent is encoded" {
@@ -628,7 +576,7 @@ test "the table of gates shows the end of a long name" {
 
 test "the screen is to the minute, though the signs are rounded" {
   var app = App.new(one_chair())
-  expect label(press(edit app, ""), "Low") == "15:52"
+  expect press(edit app, "").label("Low") == "15:52"
   expect press(edit app, "g").contains("don't ride  15:52       15:52       15:52")
   expect press(edit app, "g\t\t").contains("■ blue 15:52")
   expect press(edit app, "\r").contains("Leave Low by 15:52.")
@@ -637,8 +585,8 @@ test "the screen is to the minute, though the signs are rounded" {
 test "a lift that closes after midnight gives that morning's times, in the table and on the signs" {
   var app = App.new(one_chair())
   screen = press(edit app, " d dl\t\rNight gondola\r00:45\r5\r10\rg")
-  expect has_row(screen, "Chair 16:00 00:22 00:22 00:22 00:22")
-  expect has_row(screen, "Night gondola 00:45 00:39 00:39 00:39 00:39")
+  expect screen.has_row("Chair 16:00 00:22 00:22 00:22 00:22")
+  expect screen.has_row("Night gondola 00:45 00:39 00:39 00:39 00:39")
 
   printed =
     (sign_layout.text(app.area) else "").lines().filter(line => line.starts_with("Vale")).join("\n")
@@ -652,5 +600,5 @@ test "? shows all of the help, and the line of keys fits in 80 columns" {
   for line in help_text.lines() { expect screen_after("?").contains(line) }
   expect screen_after("?").contains("rounded down to a five-minute mark")
   expect screen_after("??") == screen_after("")
-  expect screen_after(each("", " ", "\t\t ", up, "g")).trim_end().ends_with("q quit")
+  expect screen_after(each("", " ", "\t\t ", up, "g")).rows()[23].ends_with("q quit")
 }

@@ -3,7 +3,7 @@ import tasks
 import server/scenarios {
   HostProcess, main_host, read_file, remove_file, run_command, start_command, write_file,
 }
-import ./area { Area, Junction }
+import ./area { Area, Junction, Name }
 import ./area_file
 import ./machine {
   close_far_side, close_homeward, example_file, saved_area, screen, shows, start, with_area_file,
@@ -123,69 +123,6 @@ test "the planner's own change is printed, and never warned of" with scenarios {
   })
 }
 
-// `revert` writes what the file held when it was opened, and `put_back` what the program last read
-// or saved. They differ once there's been a save.
-type Move = rename | print | pause | overwrite | revert | put_back | remove
-
-// What the program last read or saved, and what something else last left in the file.
-type FileHistory { own: Text, outside: Text? = none }
-
-// Anything in the file that the test didn't put there is the program's own save.
-fn FileHistory.is_changed(edit self) -> Bool {
-  contents = read_file("area.json") else return false
-  if @outside != contents { @own = contents }
-  contents != @own
-}
-
-fn FileHistory.write(edit self, take contents: Text?) {
-  if contents is some(text) { write_file("area.json", text) } else { remove_file("area.json") }
-  @outside = contents
-}
-
-fn expect_signs_unless(is_changed: Bool, program: HostProcess, drawn: Area) {
-  earlier = "{"=".repeat(72)}\nearlier signs"
-  write_file("gate-signs.txt", earlier)
-  program.type_text("p")
-  _ = tasks.sleep(30ms)
-  expect read_file("gate-signs.txt") == if is_changed { earlier } else { sign_layout.text(drawn) }
-  expect screen(program).contains(if is_changed { refusal } else { "The signs are in" })
-}
-
-test "whatever is done to the file, there's a warning and no signs exactly while it's changed"
-    with scenarios {
-  set_time_limit(120s)
-  with_area_file(() => {
-    program = start()
-    expect shows(program, "HOME")
-    var drawn = two_valleys(), history = FileHistory { own: area_file.encode(two_valleys()) }
-    for number in 0..3 {
-      is_changed = history.is_changed()
-      match each(Move.all) {
-        :rename => {
-          program.type_text("eWest {number}\r\r\r")
-          drawn.change_junction(west, Junction { ..drawn.junctions[west], name: "West {number}" })
-        }
-        :print => expect_signs_unless(is_changed, program, drawn)
-        :pause => _ = tasks.sleep(1s)
-        :overwrite => history.write("edit {number}")
-        :revert => history.write(area_file.encode(two_valleys()))
-        :put_back => history.write(history.own)
-        :remove => history.write(none)
-      }
-
-      _ = tasks.sleep(30ms)
-    }
-
-    _ = tasks.sleep(1970ms)
-    is_changed = history.is_changed()
-    is_unsaved = history.own != area_file.encode(drawn)
-    shown = screen(program)
-    expect shown.contains("Not saved") == is_unsaved
-    expect shown.contains(change_warning) == (is_changed and not is_unsaved)
-    expect_signs_unless(is_changed, program, drawn)
-  })
-}
-
 test "a change from outside is noticed even if it matches an earlier save that failed"
     with scenarios {
   with_area_file(() => {
@@ -218,58 +155,116 @@ test "a save that fails at any step isn't taken for a change from outside" with 
   })
 }
 
-// What the planner does, and what something else does to her file meanwhile.
-type Event = rename | print | pause | overwrite | remove
+// What the planner does, and what something else does to her file meanwhile. `revert` writes what
+// the file held when it was opened, and `put_back` what the program last read or saved. They differ
+// once there's been a save.
+type Event = rename | print | pause | overwrite | remove | revert | put_back
 
-// `other_contents` is what something else has left in the file, if that's still there.
-data Outcome { drawn: Area, other_contents: Text? = none }
+// What has come of the events so far.
+type History {
+  events_played: Size = 0,
+  // The area as the planner has drawn it.
+  drawn: Area,
+  // What the program last read or saved.
+  own: Text,
+  // What something else last left in the file.
+  outside: Text? = none,
+}
 
-fn play(program: HostProcess, events: [Event]) -> Outcome {
-  expect shows(program, "HOME")
-  var outcome = Outcome { drawn: two_valleys() }
-  for number, event in events {
-    match event {
-      :rename => {
-        program.type_text("eWest {number}\r\r\r")
-        renamed = Junction { ..outcome.drawn.junctions[west], name: "West {number}" }
-        outcome.drawn.change_junction(west, renamed)
-      }
-      :print => program.type_text("p")
-      :pause => _ = tasks.sleep(1s)
-      :overwrite => {
-        contents = "edit {number}"
-        write_file("area.json", contents)
-        outcome.other_contents = contents
-      }
-      :remove => {
-        remove_file("area.json")
-        outcome.other_contents = none
-      }
+fn History.new() -> History {
+  History { drawn: two_valleys(), own: area_file.encode(two_valleys()) }
+}
+
+fn History.play(edit self, program: HostProcess, event: Event) {
+  @notice_any_save()
+  match event {
+    :rename => {
+      name: Name = "West {@events_played}"
+      program.type_text("e{name}\r\r\r")
+      @drawn.change_junction(west, Junction { ..@drawn.junctions[west], name })
     }
-
-    _ = tasks.sleep(30ms)
+    :print => program.type_text("p")
+    :pause => _ = tasks.sleep(1s)
+    :overwrite => @write("edit {@events_played}")
+    :remove => @write(none)
+    :revert => @write(area_file.encode(two_valleys()))
+    :put_back => @write(@own)
   }
 
-  outcome
+  @events_played += 1
+  _ = tasks.sleep(30ms)
+}
+
+fn History.write(edit self, take contents: Text?) {
+  if contents is some(text) { write_file("area.json", text) } else { remove_file("area.json") }
+  @outside = contents
+}
+
+// Anything in the file that the test didn't put there is the program's own save.
+fn History.notice_any_save(edit self) {
+  if read_file("area.json") is some(contents) and @outside != contents { @own = contents }
+}
+
+fn History.is_changed(edit self) -> Bool {
+  @notice_any_save()
+  read_file("area.json") is some(contents) and contents != @own
 }
 
 test "whatever is done to the file, and whenever, nobody's work is lost" with scenarios {
   with_area_file(() => {
-    events = [each(Event.all), each(Event.all), each(Event.all)]
+    // After any of these, what's left from outside can't be taken for the program's own save.
+    events = List.filled_by(3, _ => each(Event.rename, :print, :pause, :overwrite, :remove))
     signs_path = each("signs.txt", "area.json")
     program = start_command("--signs {signs_path} area.json", has_terminal: true)
-    Outcome { drawn, other_contents } = play(program, events)
+    expect shows(program, "HOME")
+    var history = History.new()
+    for event in events { history.play(program, event) }
     program.type_text("q")
     exit_code = program.wait_for_exit(5s)
 
-    if other_contents is not none { expect read_file("area.json") == other_contents }
+    History { drawn, outside, .. } = history
+    if outside is not none { expect read_file("area.json") == outside }
     if not events.has(:rename) {
       expect exit_code == 0
-    } else if other_contents is none {
+    } else if outside is none {
       expect exit_code == 0 and saved_area() == drawn
     } else {
       expect exit_code == 1
       expect program.terminal_output().replace("\r\n", "\n").contains(area_file.encode(drawn))
     }
+  })
+}
+
+fn expect_signs_unless_changed(program: HostProcess, edit history: History) {
+  is_changed = history.is_changed()
+  earlier = "{"=".repeat(72)}\nearlier signs"
+  write_file("gate-signs.txt", earlier)
+  history.play(program, :print)
+  expect read_file("gate-signs.txt")
+    == if is_changed { earlier } else { sign_layout.text(history.drawn) }
+  expect screen(program).contains(if is_changed { refusal } else { "The signs are in" })
+}
+
+test "whatever is done to the file, there's a warning and no signs exactly while it's changed"
+    with scenarios {
+  set_time_limit(120s)
+  with_area_file(() => {
+    program = start()
+    expect shows(program, "HOME")
+    var history = History.new()
+    for _ in 0..3 {
+      match each(Event.all) {
+        :print => expect_signs_unless_changed(program, edit history)
+        event => history.play(program, event)
+      }
+    }
+
+    _ = tasks.sleep(1970ms)
+    is_changed = history.is_changed()
+    is_unsaved = history.own != area_file.encode(history.drawn)
+    shown = screen(program)
+    expect shown.contains("Not saved") == is_unsaved
+    expect shown.contains(change_warning) == (is_changed and not is_unsaved)
+    expect_signs_unless_changed(program, edit history)
   })
 }

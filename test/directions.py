@@ -2,18 +2,14 @@
 """Prints signs with right-to-left names, and has ICU lay them out, as it does for browsers."""
 import ctypes
 import ctypes.util
-import fcntl
 import json
 import os
-import pty
 import random
 import re
-import select
-import struct
-import subprocess
 import sys
-import termios
 import unicodedata
+
+from running import Program
 
 LIBRARY = ctypes.util.find_library("icuuc")
 if not LIBRARY or ".so." not in LIBRARY:
@@ -47,32 +43,13 @@ def laid_out(line, direction=AUTOMATIC):
     return visible(output.raw.decode("utf-16-le"))
 
 
-def wait_for(terminal, text):
-    output = b""
-    while text.encode() not in output:
-        assert select.select([terminal], [], [], 30)[0], f"it didn't show {text!r}"
-        output += os.read(terminal, 1 << 16)
-
-
 def printed_lines(area):
     with open("area.json", "w") as file:
         json.dump(area, file)
-    terminal, child_side = pty.openpty()
-    fcntl.ioctl(child_side, termios.TIOCSWINSZ, struct.pack("HHHH", 24, 80, 0, 0))
-    program = subprocess.Popen(
-        [os.environ["PROGRAM"], "area.json"],
-        stdin=child_side, stdout=child_side, stderr=child_side,
-        env={**os.environ, "TERM": "xterm-256color"},
-    )
-    try:
-        wait_for(terminal, "Last Lift Home")
-        os.write(terminal, b"p")
-        wait_for(terminal, "gate-signs.txt")
-    finally:
-        program.kill()
-        program.wait()
-        os.close(terminal)
-        os.close(child_side)
+    with Program() as program:
+        program.wait_for("Last Lift Home")
+        program.type("p")
+        program.wait_for("gate-signs.txt")
     with open("gate-signs.txt", encoding="utf-8") as file:
         return file.read().splitlines()
 

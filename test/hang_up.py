@@ -1,41 +1,21 @@
 #!/usr/bin/env python3
 """Closes the built program's terminal straight after an edit, which still mustn't be lost."""
-import fcntl
 import glob
 import json
 import os
-import pty
-import select
 import signal
-import struct
-import subprocess
-import termios
 
-
-def wait_for(terminal, text):
-    output = b""
-    while text.encode() not in output:
-        assert select.select([terminal], [], [], 30)[0], f"it didn't show {text!r}"
-        output += os.read(terminal, 1 << 16)
+from running import Program
 
 
 def draw_and_hang_up(meanwhile=lambda: None):
-    terminal, child_side = pty.openpty()
-    fcntl.ioctl(child_side, termios.TIOCSWINSZ, struct.pack("HHHH", 24, 80, 0, 0))
-    program = subprocess.Popen(
-        [os.environ["PROGRAM"], "area.json"],
-        stdin=child_side, stdout=child_side, stderr=child_side,
-        env={**os.environ, "TERM": "xterm-256color"},
-    )
-    try:
-        wait_for(terminal, "An empty map")
+    with Program() as program:
+        program.wait_for("An empty map")
         meanwhile()
-        os.write(terminal, b"x")
-        wait_for(terminal, "Sapins")
-        os.close(terminal)
-        assert program.wait(30) == -signal.SIGHUP
-    finally:
-        program.kill()
+        program.type("x")
+        program.wait_for("Sapins")
+        program.hang_up()
+        assert program.wait_for_exit() == -signal.SIGHUP
 
 
 def holds_example(path):

@@ -4,16 +4,12 @@
 The junctions form one long chain, listed in the order that's slowest to search, so that the way
 home from its far end has 2,000 links.
 """
-import fcntl
 import json
 import os
-import pty
 import re
-import select
-import struct
-import subprocess
-import termios
 import time
+
+from running import Program
 
 JUNCTIONS = 2000
 VILLAGES = 10
@@ -42,57 +38,37 @@ def make_area():
     return {"junctions": junctions, "lifts": lifts, "runs": runs}
 
 
-def press(terminal, keys, expected):
-    """Types the keys, waits for the text, and prints how long that took.
-
-    It types nothing while it waits, not even Ctrl-L, since any key clears a notice and puts off the
-    next frame. Only changes are drawn, so the text has to be new.
-    """
-    start, output = time.monotonic(), b""
-    os.write(terminal, keys.encode())
-    while expected.encode() not in output:
-        assert time.monotonic() - start < 30, f"{keys!r} didn't show {expected!r}"
-        if select.select([terminal], [], [], 0.5)[0]:
-            output += os.read(terminal, 1 << 16)
+def press(program, keys, expected):
+    """Types the keys, waits for the text, and prints how long that took."""
+    start = time.monotonic()
+    program.type(keys)
+    program.wait_for(expected)
     print(f"{keys!r}: {time.monotonic() - start:.2f} s")
 
 
 with open("area.json", "w") as file:
     json.dump(make_area(), file)
 
-terminal, child_side = pty.openpty()
-fcntl.ioctl(child_side, termios.TIOCSWINSZ, struct.pack("HHHH", 50, 160, 0, 0))
-program = subprocess.Popen(
-    [os.environ["PROGRAM"], "area.json"],
-    stdin=child_side, stdout=child_side, stderr=child_side,
-    env={**os.environ, "TERM": "xterm-256color"},
-)
-try:
-    press(terminal, "", "J0, 4000 m")
-    press(terminal, "\r", "Leave J0 at any time")
-    press(terminal, "\r c", "Step 0 is closed. Blue to J1991: 1 junction cut off")
-    press(terminal, "g", "Lift 1000")
-    press(terminal, REDRAW, "Step 0 is closed. Gates changed for J1991: 1 of 2000.")
-    press(terminal, "p", "The signs are in gate-signs.txt")
-    press(terminal, "g", "Step 0 to J1")
+with Program(columns=160, rows=50) as program:
+    press(program, "", "J0, 4000 m")
+    press(program, "\r", "Leave J0 at any time")
+    press(program, "\r c", "Step 0 is closed. Blue to J1991: 1 junction cut off")
+    press(program, "g", "Lift 1000")
+    press(program, REDRAW, "Step 0 is closed. Gates changed for J1991: 1 of 2000.")
+    press(program, "p", "The signs are in gate-signs.txt")
+    press(program, "g", "Step 0 to J1")
 
     with open("area.json", "a") as file:
         file.write(" ")
-    press(terminal, "", "The file has changed.")
-    press(terminal, "p", "Not printed: something else")
+    press(program, "", "The file has changed.")
+    press(program, "p", "Not printed: something else")
     os.truncate("area.json", os.path.getsize("area.json") - 1)
     os.rename("gate-signs.txt", "first-signs.txt")
 
-    press(terminal, "t23:59\r120\r", "Off the runs by 23:59. Times keep 120 min in hand.")
-    press(terminal, "p", "The signs are in gate-signs.txt")
-    os.write(terminal, b"q")
-    deadline = time.monotonic() + 30
-    while program.poll() is None and time.monotonic() < deadline:
-        if select.select([terminal], [], [], 0.1)[0]:
-            os.read(terminal, 1 << 16)
-    assert program.returncode == 0
-finally:
-    program.kill()
+    press(program, "t23:59\r120\r", "Off the runs by 23:59. Times keep 120 min in hand.")
+    press(program, "p", "The signs are in gate-signs.txt")
+    program.type("q")
+    assert program.wait_for_exit() == 0
 
 with open("area.json") as file:
     assert [run["name"] for run in json.load(file)["runs"] if run.get("closed")] == ["Step 0"]

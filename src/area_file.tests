@@ -1,4 +1,5 @@
-import ./samples { clock, random_area, steep, two_valleys, with_closing, with_end_of_day }
+import ./random_samples { random_area }
+import ./samples { clock, steep, two_valleys, with_closing, with_end_of_day }
 
 test "an area reads back as it was saved, with its lifts first" (seed: u64, junction: Junction) {
   var area = random_area(seed)

@@ -1,6 +1,7 @@
 import ./area { Level }
 import ./model
-import ./samples { homeward, random_resort, steep, two_valleys, west }
+import ./random_samples { random_resort }
+import ./samples { homeward, steep, two_valleys, west }
 
 test "the map's line counts the closed runs, and the junctions that they affect" {
   skier = Skier { home: west, level: :red }

@@ -1,7 +1,8 @@
 import ./model
+import ./random_samples { random_resort }
 import ./samples {
-  clock, east, four_levels, junction, lift, peak, random_resort, run, two_valleys, vale, west,
-  with_end_of_day, with_gondola,
+  clock, east, four_levels, junction, lift, peak, run, two_valleys, vale, west, with_end_of_day,
+  with_gondola,
 }
 import ./wording { warning_text }
 

@@ -1,9 +1,9 @@
 import ./area { Level }
 import ./model
+import ./random_samples { random_area, random_resort }
 import ./samples {
-  clock, east, four_levels, junction, ledge, lift, long_and_short, low, peak, random_area,
-  random_resort, spur, short, top, two_valleys, vale, west, with_closing, with_end_of_day,
-  with_gondola,
+  clock, east, four_levels, junction, ledge, lift, long_and_short, low, peak, spur, short, top,
+  two_valleys, vale, west, with_closing, with_end_of_day, with_gondola,
 }
 
 test "each step has its time, and each lift its queue" {

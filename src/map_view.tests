@@ -2,7 +2,8 @@ import random
 import ./area { Junction }
 import ./itinerary
 import ./model
-import ./samples { clock, junction, lift, long_and_short, random_resort, run, steep, two_valleys }
+import ./random_samples { random_resort }
+import ./samples { clock, junction, lift, long_and_short, run, steep, two_valleys }
 
 // Returns the marks of the links that are drawn in this way, in the order of the help's legend.
 fn marks(app: App, is_wanted: fn(Style) -> Bool) -> Text {

@@ -1,15 +1,16 @@
 // These tests read whole screens, cell by cell and with their colors, and compare them with the
 // plain search in model.tests.
-import random
 import extra/tui
 import ./app { App }
 import ./area { Area, Junction, Level, Link }
 import ./gate_counter { GateCounter }
 import ./itinerary
 import ./model
-import ./samples {
-  accented_resort, junction, lookalike_resort, random_resort, respelled_resort, run,
+import ./random_samples {
+  random_resort, resort_with_invisible_differences, resort_with_long_names,
+  resort_with_similar_names, resort_with_twin_lifts,
 }
+import ./samples { junction, run }
 import ./session { Place, press, press_with_counter, words }
 import ./timetable { Skier }
 
@@ -172,22 +173,6 @@ test "the table of gates agrees with a plain search" (seed: u64, turns: u8, leve
   expect shown[48 - below.size..48] == below
 }
 
-// Returns a `random_resort` in which the names are of many lengths, and some have wide letters.
-fn long_named_resort(seed: u64) -> Area {
-  var rng = random.new(seed), area = random_resort(seed)
-  for id, junction in copy area.junctions {
-    name = junction.name + ["x", "山"][rng.below(2)].repeat(rng.below(40))
-    area.change_junction(id, Junction { ..junction, name })
-  }
-
-  for id, link in copy area.links {
-    name = link.name + ["y", "谷"][rng.below(2)].repeat(rng.below(40))
-    area.change_link(id, Link { ..link, name })
-  }
-
-  area
-}
-
 test "the count of changed gates is up to date after every edit" (seed: u64, edits: Edits) {
   var app = App.new(random_resort(seed)), counter = GateCounter.new()
   _ = press_with_counter(edit app, edit counter, ["g"])
@@ -211,7 +196,7 @@ test "the line about closures is true of all that it names, and only its names a
   level: Level,
   is_on_table: Bool,
 ) {
-  area = each(random_resort(seed), long_named_resort(seed))
+  area = each(random_resort(seed), resort_with_long_names(seed))
   var app = App.new(area)
   skier = choose_skier(edit app, turns, level)
   columns = 80 + Int(turns) % 16
@@ -253,7 +238,7 @@ test "the line about closures is true of all that it names, and only its names a
 data GateEntry { about: Text, times: Text }
 
 test "gates that could be taken for each other in the table give the same times" (seed: u64) {
-  var app = App.new(lookalike_resort(seed)), entries = List<GateEntry>()
+  var app = App.new(resort_with_twin_lifts(seed)), entries = List<GateEntry>()
   table_end = 197 - model.end_of_day_lines(app.area).size
   for row in press(edit app, "g", (80, 200)).rows()[3..table_end] {
     // An entry begins with the row that has its closing time.
@@ -273,7 +258,7 @@ test "gates that could be taken for each other in the table give the same times"
 test "a gate has its details exactly if another's name reads the same, however it's spelled" (
   seed: u64,
 ) {
-  (plain, area) = (accented_resort(seed), respelled_resort(seed))
+  (plain, area) = (resort_with_similar_names(seed), resort_with_invisible_differences(seed))
   lifts = List.filled_by(area.links.size, id => id).filter(id => area.links[id].kind is :lift(_))
   expected = lifts
     .sorted_by(id => area.links[id].name[..])

@@ -1,10 +1,13 @@
 import ./area { Junction, Name }
 import ./area_file
 import ./model
+import ./random_samples {
+  random_resort, resort_with_invisible_differences, resort_with_prefixed_names,
+  resort_with_similar_names, resort_with_twin_lifts, resort_with_twin_runs,
+}
 import ./samples {
-  accented_resort, clock, four_levels, homeward, lift, long, long_and_short, lookalike_resort, low,
-  namesake_resort, one_chair, peak, random_resort, respelled_resort, run, short, steep, two_valleys,
-  vale, west, with_closing, with_end_of_day,
+  clock, four_levels, homeward, lift, long, long_and_short, low, one_chair, peak, run, short, steep,
+  two_valleys, vale, west, with_closing, with_end_of_day,
 }
 import ./session { words }
 import ./wording { warning_text }
@@ -106,14 +109,14 @@ test "two lifts that run side by side under one name have different headings" {
 
 test "signs that could be taken for each other give the same times" (seed: u64) {
   var times_by_heading = Map<Text, Text>()
-  for sign in (text(lookalike_resort(seed)) else "").split_text(rule) {
+  for sign in (text(resort_with_twin_lifts(seed)) else "").split_text(rule) {
     (top, some(times)) = sign.cut_text("Home village") else continue
     expect times_by_heading.get_or_insert(top, times.trim()) == times.trim()
   }
 }
 
 test "signs that list the same closures are for the same closed runs" (seed: u64) {
-  open = model.reopened(namesake_resort(seed))
+  open = model.reopened(resort_with_twin_runs(seed))
   var closed_by_line = Map<Text, Link>()
   for id, link in open.links {
     if link.kind is :lift(_) { continue }
@@ -125,7 +128,8 @@ test "signs that list the same closures are for the same closed runs" (seed: u64
 test "a closed run has its details exactly if another's name reads the same, however it's spelled" (
   seed: u64,
 ) {
-  (plain, open) = (accented_resort(seed), model.reopened(respelled_resort(seed)))
+  (plain, open) =
+    (resort_with_similar_names(seed), model.reopened(resort_with_invisible_differences(seed)))
   for id, link in open.links {
     if link.kind is :lift(_) { continue }
     signs = text(open.with_run(id, is_open: false)) else return
@@ -180,7 +184,7 @@ fn model_closures(area: Area) -> List<Text> {
 }
 
 test "every line of every sign agrees with a plain search" (seed: u64) {
-  area = each(random_resort(seed), namesake_resort(seed))
+  area = each(random_resort(seed), resort_with_twin_runs(seed))
   closed = model_closures(area)
   var expected = List<Text>()
   for link in area.links.sorted_by(link => link.name[..]) {
@@ -212,28 +216,14 @@ test "every line of every sign agrees with a plain search" (seed: u64) {
   expect printed.map(line => words(line)) == expected
 }
 
-// Returns a `namesake_resort` in which every name begins with this word.
-fn resort_in(seed: u64, word: Str) -> Area {
-  var area = namesake_resort(seed)
-  for id, junction in copy area.junctions {
-    area.change_junction(id, Junction { ..junction, name: "{word} {junction.name}" })
-  }
-
-  for id, link in copy area.links {
-    area.change_link(id, Link { ..link, name: "{word} {link.name}" })
-  }
-
-  area
-}
-
 // By Unicode's rules, what's between U+2068 and U+2069 takes its own direction, and can't move
 // anything around it. test/directions.py lays out such lines, where ICU is installed.
 test "right-to-left text is kept apart from the rest of a sign, and nothing else changes" (
   seed: u64,
 ) {
   word = each("فاريا", "חרמון", "١٢٣٤٥", "𞤀𞤣𞤤𞤢𞤥")
-  latin = text(resort_in(seed, "Zzzzz")) else return
-  signs = text(resort_in(seed, word)) else ""
+  latin = text(resort_with_prefixed_names(seed, "Zzzzz")) else return
+  signs = text(resort_with_prefixed_names(seed, word)) else ""
   for piece in signs.split_text("\u{2069}") {
     (outside, inside) = piece.cut_text("\u{2068}")
     expect not outside.contains(word)
@@ -260,7 +250,8 @@ test "whatever a village is called, its times start in the same columns as the l
 }
 
 test "signs with no right-to-left text have no marks of direction" (seed: u64) {
-  signs = text(resort_in(seed, each("Flégère", "Эльбрус", "白馬", "\u{feff}Ski"))) else ""
+  signs = text(resort_with_prefixed_names(seed, each("Flégère", "Эльбрус", "白馬", "\u{feff}Ski")))
+    else ""
   expect signs.lines().all(line => not line.chars.any(char => char.is_unsafe_to_print()))
 }
 

@@ -1,5 +1,5 @@
 import ./model
-import ./samples { random_resort }
+import ./random_samples { random_resort }
 
 test "a skier who trusts a sign gets home with the whole margin, and gives up under five minutes" (
   seed: u64,

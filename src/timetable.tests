@@ -1,9 +1,10 @@
 import random
 import ./area { Lift }
 import ./model
+import ./random_samples { random_area }
 import ./samples {
-  clock, east, east_chair, far_side, gentle, homeward, junction, ledge, lift, peak, random_area,
-  long, long_and_short, low, run, short, steep, top, two_valleys, vale, west, with_closing,
+  clock, east, east_chair, far_side, gentle, homeward, junction, ledge, lift, peak, long,
+  long_and_short, low, run, short, steep, top, two_valleys, vale, west, with_closing,
   with_end_of_day, with_gondola,
 }
 import ./wording { departure_text }

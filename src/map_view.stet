@@ -1,10 +1,11 @@
-// Draws the piste map: snow, shade, lifts and runs, and each junction's label.
+// Draws the piste map: snow, shade, lifts and runs, and each junction's label. A `Spot` is a square
+// of the map and a `Cell` is a character of the screen, and a `Window` turns one into the other.
 import extra/tui { Color, Frame, Style }
 import ./app { App }
-import ./area { Area, Level, Link, Spot }
+import ./area { Area, Coordinate, Level, Link, Spot }
 import ./closures { Effect }
-import ./marks { Room }
-import ./sketch { Curve, Pen, Point, Sketch, cell_center }
+import ./marks { Mark, Room }
+import ./sketch { Cell, Curve, Pen, Point, Sketch }
 import ./timetable { Departure, solve }
 import ./wording { departure_text, link_mark }
 
@@ -57,23 +58,25 @@ fn Window.shows(self, x: Int, y: Int) -> Bool {
   @left <= x < @left + @width and @top <= y < @top + @height
 }
 
-// Returns the column and row of the middle of a spot's time.
-fn Window.cell(self, spot: Spot) -> (Int, Int) {
-  ((spot.x - @left) * spot_columns + spot_columns / 2, (spot.y - @top) * spot_rows + 1)
+// Returns the cell at the middle of a spot's time.
+fn Window.cell(self, spot: Spot) -> Cell {
+  Cell {
+    column: (spot.x - @left) * spot_columns + spot_columns / 2,
+    row: (spot.y - @top) * spot_rows + 1,
+  }
 }
 
-// Returns the coordinates of the spot that this column and row are in.
-fn Window.spot_at(self, cell: (Int, Int)) -> (Int, Int) {
-  (@left + cell.0.floor_div(spot_columns), @top + cell.1.floor_div(spot_rows))
+// Returns the spot that this cell is in, or none if it's past the edge of the map.
+fn Window.spot_at(self, cell: Cell) -> Spot? {
+  x = try Coordinate.of(@left + cell.column.floor_div(spot_columns))
+  y = try Coordinate.of(@top + cell.row.floor_div(spot_rows))
+  Spot { x, y }
 }
 
-fn Window.point(self, spot: Spot) -> Point {
-  (column, row) = @cell(spot)
-  cell_center(column, row)
-}
+fn Window.point(self, spot: Spot) -> Point { @cell(spot).center() }
 
-// Text that's drawn over the links, from this column on.
-data Label { column: Int, row: Int, text: Text, style: Style }
+// Text that's drawn over the links, from `start` to the right.
+data Label { start: Cell, text: Text, style: Style }
 
 pub fn draw(edit frame: Frame, app: App) {
   window = Window(app, frame)
@@ -83,7 +86,7 @@ pub fn draw(edit frame: Frame, app: App) {
     frame.put(0, row, " ".repeat(frame.columns), Style { background: snow })
   }
 
-  for (column, row) in shaded {
+  for Cell { column, row } in shaded {
     frame.put(column, row, "░", Style { color: :numbered(250), background: shade })
   }
 
@@ -93,71 +96,66 @@ pub fn draw(edit frame: Frame, app: App) {
   }
 
   labels.append(scroll_labels(frame, app.area, window))
-  draw_links(edit frame, app, window, labels, (column, row) => if shaded.has((column, row)) {
-    shade
-  } else {
-    snow
-  })
+  draw_links(edit frame, app, window, labels, cell => if shaded.has(cell) { shade } else { snow })
 
   if app.junction() is none {
-    (column, row) = window.cell(app.cursor)
+    Cell { column, row } = window.cell(app.cursor)
     frame.put(column - 1, row, " + ", Style { color: ink, background: snow, reverse: true })
   }
 
-  for label in labels { frame.put(label.column, label.row, label.text, label.style) }
+  for label in labels {
+    frame.put(label.start.column, label.start.row, label.text, label.style)
+  }
 }
 
 // Returns the cells in an oval around each junction that has no way home. An oval is larger than a
 // spot, so it leaves out the spots of the neighbors that do have a way.
-fn shaded_cells(area: Area, effects: [Effect], window: Window) -> Set<(Int, Int)> {
+fn shaded_cells(area: Area, effects: [Effect], window: Window) -> Set<Cell> {
   require effects.size == area.junctions.size
 
   claim every id, junction in area.junctions {
     if effects[id].today is :no_way {
       not window.shows(junction.spot.x, junction.spot.y) or result.has(window.cell(junction.spot))
     } else {
-      every cell in result {
-        window.spot_at(cell) != (Int(junction.spot.x), Int(junction.spot.y))
-      }
+      every cell in result { window.spot_at(cell) != some(junction.spot) }
     }
   }
 
-  var shaded = Set<(Int, Int)>(), clear = Set<(Int, Int)>()
+  var shaded = Set<Cell>(), clear = Set<Spot>()
   for id, junction in area.junctions {
     invariant every done in 0..id {
       spot = area.junctions[done].spot
       if effects[done].today is :no_way {
         not window.shows(spot.x, spot.y) or shaded.has(window.cell(spot))
       } else {
-        clear.has((spot.x, spot.y))
+        clear.has(spot)
       }
     }
 
     invariant every other in 0..area.junctions.size {
       spot = area.junctions[other].spot
-      effects[other].today is not :no_way or not clear.has((spot.x, spot.y))
+      effects[other].today is not :no_way or not clear.has(spot)
     }
 
     if effects[id].today is not :no_way {
-      clear.add((junction.spot.x, junction.spot.y))
+      clear.add(junction.spot)
     } else if window.shows(junction.spot.x, junction.spot.y) {
       shaded.extend(oval(window.cell(junction.spot)))
     }
   }
 
-  shaded.retain(cell => not clear.has(window.spot_at(cell)))
+  shaded.retain(cell => not (window.spot_at(cell) is some(spot) and clear.has(spot)))
   shaded
 }
 
-fn oval(center: (Int, Int)) -> List<(Int, Int)> {
+fn oval(center: Cell) -> List<Cell> {
   claim result.has(center)
 
-  (column, row) = center
-  var cells = List<(Int, Int)>()
+  var cells = List<Cell>()
   for line, half_width in [4, 7, 7, 4] {
     invariant line <= 2 or cells.has(center)
 
-    for across in -half_width..=half_width { cells.push((column + across, row - 2 + line)) }
+    for across in -half_width..=half_width { cells.push(center.moved(across, line - 2)) }
   }
 
   cells
@@ -168,7 +166,7 @@ fn draw_links(
   app: App,
   window: Window,
   labels: [Label],
-  background: fn(Int, Int) -> Color,
+  background: fn(Cell) -> Color,
 ) {
   curves = link_curves(app.area, window)
   var sketch = Sketch.new(frame.columns, frame.rows)
@@ -187,21 +185,20 @@ fn draw_links(
 
   sketch.paint(edit frame, background)
 
-  for mark in marks.place(curves, room_for_marks(frame, app.area, window, labels)) {
-    (id, (column, row)) = (mark.id, mark.cell)
+  for Mark { id, cell } in marks.place(curves, room_for_marks(frame, app.area, window, labels)) {
     link = app.area.links[id]
     pen = link_pen(link, app.level)
-    for (at, text) in [(column, link_mark(link)), (column + 1, curves[id].arrow())] {
-      ground = if highlighted.has(id) { color } else { background(at, row) }
-      frame.put(at, row, text, Style { color: pen.color, background: ground, bold: true })
+    for (at, text) in [(cell, link_mark(link)), (cell.moved(1, 0), curves[id].arrow())] {
+      ground = if highlighted.has(id) { color } else { background(at) }
+      frame.put(at.column, at.row, text, Style { color: pen.color, background: ground, bold: true })
     }
   }
 }
 
 fn room_for_marks(frame: Frame, area: Area, window: Window, labels: [Label]) -> Room {
-  var taken = Set<(Int, Int)>()
+  var taken = Set<Cell>()
   for label in labels {
-    for across in 0..tui.display_width(label.text) { taken.add((label.column + across, label.row)) }
+    for across in 0..tui.display_width(label.text) { taken.add(label.start.moved(across, 0)) }
   }
 
   spots = area.junctions.map(junction => junction.spot).filter(spot => window.shows(spot.x, spot.y))
@@ -274,7 +271,7 @@ fn junction_labels(app: App, window: Window, id: Size, effect: Effect?) -> List<
     some(it) => (departure_text(it.today), label_color(it.today))
   }
 
-  (column, row) = window.cell(junction.spot)
+  Cell { column, row } = window.cell(junction.spot)
   is_selected = junction.spot == app.cursor
   ground = if effect?.today is some(:no_way) { shade } else { snow }
   name_style = Style { color: ink, background: ground, bold: true, reverse: is_selected }
@@ -286,7 +283,7 @@ fn junction_labels(app: App, window: Window, id: Size, effect: Effect?) -> List<
 }
 
 fn centered(column: Int, row: Int, text: Str, style: Style) -> Label {
-  Label { column: column - tui.display_width(text) / 2, row, text, style }
+  Label { start: Cell { column: column - tui.display_width(text) / 2, row }, text, style }
 }
 
 // These point to each side on which there are junctions out of sight.

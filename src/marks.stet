@@ -1,8 +1,5 @@
 // Finds a place on the map for each link's mark and arrow, which take two cells side by side.
-import ./sketch { Curve }
-
-// A column and a row.
-type Cell = (Int, Int)
+import ./sketch { Cell, Curve }
 
 // `cell` has the mark of link `id`, and the arrow is on its right.
 pub data Mark { id: Size, cell: Cell }
@@ -16,8 +13,7 @@ pub data Room { columns: Size, rows: Size, taken: Set<Cell>, junctions: List<Cel
 pub fn place(curves: [Curve], take room: Room) -> List<Mark> {
   var placed = List<Mark>(), hidden = List<Mark>(), crowded_out = List<Mark>()
   for id, curve in reverse curves {
-    (column, row) = curve.middle().cell()
-    mark = Mark { id, cell: (column - 1, row) }
+    mark = Mark { id, cell: curve.middle().cell().moved(-1, 0) }
     if room.is_free(mark.cell) {
       room.fill(mark.cell)
       placed.push(mark)
@@ -41,9 +37,9 @@ pub fn place(curves: [Curve], take room: Room) -> List<Mark> {
   crowded_out + placed
 }
 
-fn Room.has(self, cell: Cell) -> Bool { 0 <= cell.0 < @columns and 0 <= cell.1 < @rows }
+fn Room.has(self, cell: Cell) -> Bool { 0 <= cell.column < @columns and 0 <= cell.row < @rows }
 
-fn both_cells(first: Cell) -> [Cell; 2] { [first, (first.0 + 1, first.1)] }
+fn both_cells(first: Cell) -> [Cell; 2] { [first, first.moved(1, 0)] }
 
 fn Room.is_free(self, first: Cell) -> Bool {
   both_cells(first).all(cell => @has(cell) and not @taken.has(cell))
@@ -55,18 +51,19 @@ fn Room.fill(edit self, first: Cell) { @taken.extend(both_cells(first)) }
 // it. It stops at the next junction on each side, past which a mark would seem to be another
 // link's.
 fn Room.nearest_free(self, wanted: Cell) -> Cell? {
-  (column, row) = wanted
+  Cell { column, row } = wanted
   var left = -1, right: Int = @columns
-  for (other_column, other_row) in @junctions {
-    if (other_row - row).abs() > 1 { continue }
-    if other_column < column { left = max(left, other_column) }
-    if other_column > column { right = min(right, other_column) }
+  for other in @junctions {
+    if (other.row - row).abs() > 1 { continue }
+    if other.column < column { left = max(left, other.column) }
+    if other.column > column { right = min(right, other.column) }
   }
 
   for distance in 0..max(column - left, right - column) {
     for at in [column - distance - 1, column + distance] {
       for line in [row, row - 1] {
-        if left < at and at + 1 < right and @is_free((at, line)) { return (at, line) }
+        cell = Cell { column: at, row: line }
+        if left < at and at + 1 < right and @is_free(cell) { return cell }
       }
     }
   }

@@ -2,15 +2,25 @@
 // the dots about square.
 import extra/tui { Color, Frame, Style }
 
+// A position on the screen, in characters. It may be outside the frame.
+pub data Cell { column: Int, row: Int }
+
+// Returns the cell that's this many columns to the right, and rows down.
+pub fn Cell.moved(self, across: Int, down: Int) -> Cell {
+  Cell { column: @column + across, row: @row + down }
+}
+
+pub fn Cell.center(self) -> Point {
+  Point { x: F64(@column) * 2.0 + 1.0, y: F64(@row) * 4.0 + 2.0 }
+}
+
 // A position in dots. It may be far outside the sketch.
 pub data Point { x: F64, y: F64 }
 
-pub fn cell_center(column: Int, row: Int) -> Point {
-  Point { x: F64(column) * 2.0 + 1.0, y: F64(row) * 4.0 + 2.0 }
+// Returns the cell that this point is in.
+pub fn Point.cell(self) -> Cell {
+  Cell { column: whole(@x).floor_div(2), row: whole(@y).floor_div(4) }
 }
-
-// Returns the column and row that this point is in.
-pub fn Point.cell(self) -> (Int, Int) { (whole(@x).floor_div(2), whole(@y).floor_div(4)) }
 
 fn whole(dots: F64) -> Int { dots.floor().to_int() else panic("a point is on the map") }
 
@@ -59,13 +69,13 @@ pub type Stroke = dotted | thin | thick
 // A `highlight` is a background color for the cells that the curve crosses.
 pub data Pen { stroke: Stroke, color: Color, highlight: Color? = none }
 
-// A cell has only one color, so it takes that of the last curve to cross it.
-data Cell { dots: u8 = 0, color: Color = :usual, highlight: Color? = none }
+// What's drawn in one cell. It has only one color, so it takes that of the last curve to cross it.
+data Glyph { dots: u8 = 0, color: Color = :usual, highlight: Color? = none }
 
-pub type Sketch { columns: Size, rows: Size, cells: List<Cell> }
+pub type Sketch { columns: Size, rows: Size, glyphs: List<Glyph> }
 
 pub fn Sketch.new(columns: Size, rows: Size) -> Sketch {
-  Sketch { columns, rows, cells: List.filled(columns * rows, Cell {}) }
+  Sketch { columns, rows, glyphs: List.filled(columns * rows, Glyph {}) }
 }
 
 // Halves the curve until each piece is one dot, and skips the pieces that are out of sight. So the
@@ -96,19 +106,19 @@ const dot_bits: [[u8; 2]; 4] = [[0x01, 0x08], [0x02, 0x10], [0x04, 0x20], [0x40,
 
 fn Sketch.set_dot(edit self, x: Int, y: Int, pen: Pen) {
   if not (0 <= x < @columns * 2 and 0 <= y < @rows * 4) { return }
-  edit cell = @cells[y / 4 * @columns + x / 2]
-  cell.dots |= dot_bits[y % 4][x % 2]
-  cell.color = pen.color
-  cell.highlight = pen.highlight else cell.highlight
+  edit glyph = @glyphs[y / 4 * @columns + x / 2]
+  glyph.dots |= dot_bits[y % 4][x % 2]
+  glyph.color = pen.color
+  glyph.highlight = pen.highlight else glyph.highlight
 }
 
-// Paints the cells that have dots. `background` is given a cell's column and row.
-pub fn Sketch.paint(self, edit frame: Frame, background: fn(Int, Int) -> Color) {
-  for index, cell in @cells {
-    if cell.dots == 0 { continue }
-    (column, row) = (index % @columns, index / @columns)
-    braille = Char.of(0x2800 + u32(cell.dots)) else panic("all 256 patterns are characters")
-    style = Style { color: cell.color, background: cell.highlight else background(column, row) }
-    frame.put(column, row, "{braille}", style)
+// Paints the cells that have dots.
+pub fn Sketch.paint(self, edit frame: Frame, background: fn(Cell) -> Color) {
+  for index, glyph in @glyphs {
+    if glyph.dots == 0 { continue }
+    cell = Cell { column: index % @columns, row: index / @columns }
+    braille = Char.of(0x2800 + u32(glyph.dots)) else panic("all 256 patterns are characters")
+    style = Style { color: glyph.color, background: glyph.highlight else background(cell) }
+    frame.put(cell.column, cell.row, "{braille}", style)
   }
 }

@@ -78,10 +78,41 @@ fn Window.point(self, spot: Spot) -> Point { @cell(spot).center() }
 // Text that's drawn over the links, from `start` to the right.
 data Label { start: Cell, text: Text, style: Style }
 
+// The links that stand out, and the color behind them.
+data Highlight { links: Set<Size>, color: Color }
+
+// Each layer covers the ones before it.
 pub fn draw(edit frame: Frame, app: App) {
   window = Window(app, frame)
   effects = app.skier().map(skier => closures.effects(app.area, skier))
   shaded = if effects is some(all) { shaded_cells(app.area, all, window) } else { Set() }
+  draw_ground(edit frame, shaded)
+
+  (curves, highlight) = (link_curves(app.area, window), choose_highlight(app))
+  var sketch = Sketch.new(frame.columns, frame.rows)
+  draw_links(edit sketch, app, curves, highlight)
+  draw_line_to_cursor(edit sketch, app, window)
+  sketch.paint(edit frame, cell => ground_color(shaded, cell))
+
+  // The labels are drawn last, but the marks have to keep clear of them.
+  var labels = List<Label>()
+  for id, _ in app.area.junctions {
+    labels.append(junction_labels(app, window, id, effects.map(all => all[id])))
+  }
+
+  labels.append(scroll_labels(frame, app.area, window))
+  room = room_for_marks(frame, app.area, window, labels)
+  draw_marks(edit frame, app, curves, room, highlight, shaded)
+
+  if app.junction() is none {
+    Cell { column, row } = window.cell(app.cursor)
+    frame.put(column - 1, row, " + ", Style { color: ink, background: snow, reverse: true })
+  }
+
+  for Label { start, text, style } in labels { frame.put(start.column, start.row, text, style) }
+}
+
+fn draw_ground(edit frame: Frame, shaded: Set<Cell>) {
   for row in 0..frame.rows {
     frame.put(0, row, " ".repeat(frame.columns), Style { background: snow })
   }
@@ -89,23 +120,10 @@ pub fn draw(edit frame: Frame, app: App) {
   for Cell { column, row } in shaded {
     frame.put(column, row, "░", Style { color: :numbered(250), background: shade })
   }
+}
 
-  var labels = List<Label>()
-  for id, _ in app.area.junctions {
-    labels.append(junction_labels(app, window, id, effects.map(all => all[id])))
-  }
-
-  labels.append(scroll_labels(frame, app.area, window))
-  draw_links(edit frame, app, window, labels, cell => if shaded.has(cell) { shade } else { snow })
-
-  if app.junction() is none {
-    Cell { column, row } = window.cell(app.cursor)
-    frame.put(column - 1, row, " + ", Style { color: ink, background: snow, reverse: true })
-  }
-
-  for label in labels {
-    frame.put(label.start.column, label.start.row, label.text, label.style)
-  }
+fn ground_color(shaded: Set<Cell>, cell: Cell) -> Color {
+  if shaded.has(cell) { shade } else { snow }
 }
 
 // Returns the cells in an oval around each junction that has no way home. An oval is larger than a
@@ -161,35 +179,36 @@ fn oval(center: Cell) -> List<Cell> {
   cells
 }
 
-fn draw_links(
-  edit frame: Frame,
-  app: App,
-  window: Window,
-  labels: [Label],
-  background: fn(Cell) -> Color,
-) {
-  curves = link_curves(app.area, window)
-  var sketch = Sketch.new(frame.columns, frame.rows)
-  (highlighted, color) = highlight(app)
+fn draw_links(edit sketch: Sketch, app: App, curves: [Curve], highlight: Highlight) {
   for id, link in app.area.links { sketch.draw(curves[id], link_pen(link, app.level)) }
-  for id in highlighted {
-    sketch.draw(curves[id], Pen { ..link_pen(app.area.links[id], app.level), highlight: color })
+  for id in highlight.links {
+    pen = Pen { ..link_pen(app.area.links[id], app.level), highlight: highlight.color }
+    sketch.draw(curves[id], pen)
   }
+}
 
-  // This line follows the cursor while the planner chooses a spot.
+// This line follows the cursor while the planner chooses a spot.
+fn draw_line_to_cursor(edit sketch: Sketch, app: App, window: Window) {
   if app.mode is :placing(placing) and app.junction() != some(placing.start) {
     start = window.point(app.area.junctions[placing.start].spot)
     pen = Pen { stroke: :thin, color: ink, highlight: selection_color }
     sketch.draw(Curve.between(start, window.point(app.cursor), 0.0), pen)
   }
+}
 
-  sketch.paint(edit frame, background)
-
-  for Mark { id, cell } in marks.place(curves, room_for_marks(frame, app.area, window, labels)) {
+fn draw_marks(
+  edit frame: Frame,
+  app: App,
+  curves: [Curve],
+  take room: Room,
+  highlight: Highlight,
+  shaded: Set<Cell>,
+) {
+  for Mark { id, cell } in marks.place(curves, room) {
     link = app.area.links[id]
     pen = link_pen(link, app.level)
     for (at, text) in [(cell, link_mark(link)), (cell.moved(1, 0), curves[id].arrow())] {
-      ground = if highlighted.has(id) { color } else { background(at) }
+      ground = if highlight.links.has(id) { highlight.color } else { ground_color(shaded, at) }
       frame.put(at.column, at.row, text, Style { color: pen.color, background: ground, bold: true })
     }
   }
@@ -210,12 +229,17 @@ fn room_for_marks(frame: Frame, area: Area, window: Window, labels: [Label]) -> 
   }
 }
 
-// Returns the selected link, or else the way home from the cursor, and the color to mark it in.
-fn highlight(app: App) -> (Set<Size>, Color) {
-  if app.mode is :placing(_) { return (Set(), route_color) }
-  if app.selected_link is some(id) { return (Set.of([id]), selection_color) }
-  (some(skier), some(start)) = (app.skier(), app.junction()) else return (Set(), route_color)
-  (Set.of(solve(app.area, skier).route(app.area, skier, start)), route_color)
+// Picks the selected link, or else the way home from the cursor.
+fn choose_highlight(app: App) -> Highlight {
+  nothing = Highlight { links: Set(), color: route_color }
+  if app.mode is :placing(_) { return nothing }
+  if app.selected_link is some(id) {
+    return Highlight { links: Set.of([id]), color: selection_color }
+  }
+
+  (some(skier), some(start)) = (app.skier(), app.junction()) else return nothing
+  route = solve(app.area, skier).route(app.area, skier, start)
+  Highlight { links: Set.of(route), color: route_color }
 }
 
 // A lift is straight and a run bends a little. Links that join the same two junctions bend further

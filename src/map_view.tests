@@ -5,11 +5,17 @@ import ./model
 import ./random_samples { random_resort }
 import ./samples { clock, junction, lift, long_and_short, run, steep, two_valleys }
 
-// Returns the marks of the links that are drawn in this way, in the order of the help's legend.
-fn marks(app: App, is_wanted: fn(Style) -> Bool) -> Text {
+fn drawn(app: App) -> Frame {
   var frame = Frame.new((80, 18))
   draw(edit frame, app)
-  wanted = frame.runs().flat_map(row => row).filter(run => is_wanted(run.style))
+  frame
+}
+
+fn picture(app: App) -> Text { drawn(app).text() }
+
+// Returns the marks of the links that are drawn in this way, in the order of the help's legend.
+fn marks(app: App, is_wanted: fn(Style) -> Bool) -> Text {
+  wanted = drawn(app).runs().flat_map(row => row).filter(run => is_wanted(run.style))
   text = wanted.map(run => run.text).join("")
   ["╥", "●", "■", "▲", "◆", "✕"].map(mark => mark.repeat(text.count(mark))).join("")
 }
@@ -47,7 +53,7 @@ test "the yellow way home has the same links as the steps" (seed: u64, level: Le
     steps = itinerary.lines(app.area, skier, start).filter(
       line => line.contains(" to ") and line.contains(" min") and not line.starts_with("No ")
     )
-    (yellow, color) = highlight(app)
+    Highlight { links: yellow, color } = choose_highlight(app)
     expect color == route_color and yellow.size == steps.size
     for id in yellow {
       link = app.area.links[id]
@@ -63,12 +69,6 @@ test "a run is faint if it's closed or too hard, and otherwise has its own color
   expect marks(at_ledge(two_valleys(), :red), style => style.color == faint_ink) == ""
   expect marks(at_ledge(closed, :red), style => style.color == faint_ink) == "✕"
   expect marks(at_ledge(two_valleys(), :red), style => style.color == :numbered(160)) == "▲"
-}
-
-fn picture(app: App) -> Text {
-  var frame = Frame.new((80, 18))
-  draw(edit frame, app)
-  frame.text()
 }
 
 test "a lift and a run between a junction and the one just below it are shown beside the labels" {
@@ -124,9 +124,8 @@ fn close_pair(seed: u64) -> Area {
 
 // Returns each mark that's on the map with the cell after it, and whether it's in yellow.
 fn drawn_marks(app: App) -> List<(Text, Bool)> {
-  var frame = Frame.new((80, 18)), found = List<(Text, Bool)>()
-  draw(edit frame, app)
-  for runs in frame.runs() {
+  var found = List<(Text, Bool)>()
+  for runs in drawn(app).runs() {
     cells = runs.flat_map(run => run.text.char_list().map(char => (char, run.style.background)))
     for at, (char, ground) in cells {
       if "╥●■▲◆✕".contains("{char}") {

@@ -12,6 +12,9 @@ pub data Room { columns: Size, rows: Size, taken: Set<Cell>, junctions: List<Cel
 // or beside whatever would hide it there. One that has no room stays, below the rest.
 pub fn place(curves: [Curve], take room: Room) -> List<Mark> {
   var placed = List<Mark>(), hidden = List<Mark>(), crowded_out = List<Mark>()
+
+  // Where two marks want the same cells, the later link keeps them, since its line is drawn over
+  // the earlier one's. So the last link goes first.
   for id, curve in reverse curves {
     mark = Mark { id, cell: curve.middle().cell().moved(-1, 0) }
     if room.is_free(mark.cell) {

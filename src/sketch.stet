@@ -46,14 +46,18 @@ pub fn Curve.between_ends(self) -> Point { halfway(@start, @end) }
 // Returns how far apart the ends are, as the dots across plus the dots down.
 pub fn Curve.span(self) -> F64 { (@end.x - @start.x).abs() + (@end.y - @start.y).abs() }
 
+// Each of the eight arrows covers 45°, so a level or upright one is nearest within 22.5° of its
+// axis. There a line goes 1 / tan(22.5°), or about 2.4, times as far along the axis as across it.
+const straight_ratio = 2.4
+
 // Returns the arrow that's nearest to the curve's direction at its middle.
 pub fn Curve.arrow(self) -> Str {
   (across, down) = (@end.x - @start.x, @end.y - @start.y)
-  if across.abs() > 2.4 * down.abs() {
+  if across.abs() > straight_ratio * down.abs() {
     return if across > 0.0 { "→" } else { "←" }
   }
 
-  if down.abs() > 2.4 * across.abs() {
+  if down.abs() > straight_ratio * across.abs() {
     return if down > 0.0 { "↓" } else { "↑" }
   }
 

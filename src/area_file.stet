@@ -16,7 +16,7 @@ data SavedArea {
   runs: List<SavedRun>,
 }
 
-// An area that has no dusk or margin is written as it was before there were any.
+// A file leaves out a dusk that's none, and a margin of 0.
 SavedArea is Json {
   is_saved = true
   omits_defaults = true

@@ -25,6 +25,6 @@ test "every time of day reads back" {
   for time in 0..minutes_in_day { expect parse(format(time)) == time }
 }
 
-test "anything else is refused" {
+test "text that isn't a time of day is refused" {
   expect parse(each("", "16", "16:3", "24:00", "16:60", "-1:00", ":30", "16:30:00", "4pm")) is none
 }

@@ -1,4 +1,4 @@
-// The warning times for each lift's gate.
+// The warning times for each lift's gate, to the minute. signs.stet rounds them for printing.
 import ./area { Area, Level, Lift, Link }
 import ./journey { Delay, arrival, gets_home_despite, is_as_strict, keeps_margin, minutes_lost }
 import ./timetable { Departure, Skier, allows, latest_start, solve }
@@ -60,8 +60,9 @@ pub fn lifts_by_name(area: Area) -> List<Size> {
   lifts
 }
 
-// Joining the queue by the warning time gets the skier onto the lift, and home from its far end.
-pub proof fn heeding_the_sign_gets_home(area: Area, skier: Skier, id: Size, now: Int) {
+// Joining the queue by the exact warning time gets the skier onto the lift, and home from its far
+// end.
+pub proof fn queuing_in_time_gets_home(area: Area, skier: Skier, id: Size, now: Int) {
   require skier.home < area.junctions.size and id < area.links.size
   require allows(last_starts(area, skier)[id], now)
 
@@ -72,7 +73,8 @@ pub proof fn heeding_the_sign_gets_home(area: Area, skier: Skier, id: Size, now:
   timetable.leaving_in_time_gets_home(area, skier, area.links[id].to, arrival(area, now, id))
 }
 
-// It still does if they lose up to the margin in total, in that queue or anywhere after it.
+// A skier who joins the queue in time still gets home if they lose up to the margin in total, in
+// that queue or anywhere after it.
 pub proof fn no_delay_within_the_margin_strands_a_rider(
   area: Area,
   skier: Skier,
@@ -89,7 +91,7 @@ pub proof fn no_delay_within_the_margin_strands_a_rider(
     gets_home_despite(area, skier.home, skier.level, area.links[id].from, now, [id] + route, delays)
   }
 
-  heeding_the_sign_gets_home(area, skier, id, now)
+  queuing_in_time_gets_home(area, skier, id, now)
   if solve(area, skier).route(area, skier, area.links[id].to) returns route
       and delays.size == route.size + 1 {
     timetable.delays_fit_in(
@@ -142,7 +144,8 @@ pub proof fn being_stricter_makes_no_warning_later(
   timetable.being_stricter_makes_no_time_later(strict, lax, skier, strict.links[id].to)
 }
 
-// The same two rules, for the time that a gate lists under the skier's level.
+// Joining the queue by the time that a gate lists under the skier's level gets them home with the
+// whole margin kept. After that time, no route that begins with this lift does.
 pub proof fn a_gate_gives_the_last_safe_time(
   area: Area,
   skier: Skier,
@@ -161,7 +164,7 @@ pub proof fn a_gate_gives_the_last_safe_time(
   }
 
   if allows(gate.times[Int(skier.level)], now) {
-    heeding_the_sign_gets_home(area, skier, gate.id, now)
+    queuing_in_time_gets_home(area, skier, gate.id, now)
   } else {
     riding_later_never_does(area, skier, gate.id, now, onward)
   }

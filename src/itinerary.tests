@@ -2,8 +2,8 @@ import ./area { Level }
 import ./model
 import ./random_samples { random_area, random_resort }
 import ./samples {
-  clock, east, four_levels, junction, ledge, lift, long_and_short, low, peak, spur, short, top,
-  two_valleys, vale, west, with_closing, with_end_of_day, with_gondola,
+  clock, east, four_levels, ledge, lift, long_and_short, low, peak, spur, short, top, two_valleys,
+  vale, west, with_closing, with_end_of_day, with_gondola,
 }
 
 test "each step has its time, and each lift its queue" {
@@ -25,7 +25,7 @@ test "a way home that needs no lift has no times" {
     """
 }
 
-test "it says when there's nowhere to go" {
+test "a route says so if the skier is home already, or has no way there" {
   skier = Skier { home: west, level: :green }
   expect lines(two_valleys(), skier, west).join("\n") == "West is home."
   expect lines(two_valleys(), skier, peak).join("\n")
@@ -231,7 +231,10 @@ test "every line agrees with skiing the route" (seed: u64, level: Level) {
 }
 
 // A route that works at some time of day also works at midnight, so that's the time to try.
-test "when it says that nobody can get home, that's true as it's worded" (seed: u64, level: Level) {
+test "when a route says that nobody can get home, that's true as it's worded" (
+  seed: u64,
+  level: Level,
+) {
   area = random_area(seed)
   for home in 0..area.junctions.size {
     skier = Skier { home, level }

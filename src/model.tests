@@ -89,8 +89,7 @@ pub fn warnings(area: Area, home: Size, lift: Link) -> List<Text> {
   )
 }
 
-// Returns what its sign should say. A time that ends in 1, 2, 6 or 7 goes to the nearest five
-// minutes. For one that ends in 3, 4, 8 or 9 that would be too late, so it goes to the mark before.
+// Returns what a lift's sign should say, which is each warning time rounded down to end in 0 or 5.
 pub fn printed_warnings(area: Area, home: Size, lift: Link) -> List<Text> {
   warnings(area, home, lift).map(text => match text[text.size - 1] {
     '1'..='4' => "{text[..4]}0"

@@ -139,7 +139,7 @@ test "the signs don't go to a file that can't be read, a folder or a device" wit
   })
 }
 
-test "it says so if the signs can't be written" with scenarios {
+test "the screen says so if the signs can't be written" with scenarios {
   with_area_file(() => {
     main_host().edit_disk(disk => disk.free_bytes = 0)
     program = start()
@@ -148,7 +148,7 @@ test "it says so if the signs can't be written" with scenarios {
   })
 }
 
-test "the warning goes once a new area is saved, even if printing the signs saved it"
+test "\"Not saved\" goes once a new area is saved, even if printing the signs saved it"
     with scenarios {
   with_area_file(() => {
     main_host().edit_disk(disk => disk.free_bytes = 0)

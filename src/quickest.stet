@@ -29,7 +29,7 @@ pub fn route(area: Area, home: Size, level: Level, start: Size, now: Size) -> Li
       is_reached_by(visits, home, now + duration(area, other))
     }
   } by {
-    no_route_is_sooner(area, home, level, visits, start, now, other)
+    no_route_beats_the_search(area, home, level, visits, start, now, other)
   }
 
   var route = List<Size>(), at = home

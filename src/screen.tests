@@ -2,7 +2,7 @@
 // plain search in model.tests.
 import extra/tui
 import ./app { App }
-import ./area { Area, Junction, Level, Link }
+import ./area { Area, Junction, Level }
 import ./gate_counter { GateCounter }
 import ./itinerary
 import ./model
@@ -43,7 +43,10 @@ test "every label, mark and shade on the map agrees with a plain search" (
   }
 }
 
-test "they still agree when the map has scrolled" (seed: u64, level: Level) {
+test "the labels and the shade agree with a plain search when the map has scrolled" (
+  seed: u64,
+  level: Level,
+) {
   var app = App.new(random_resort(seed))
   skier = choose_skier(edit app, 0, level)
   expected = List.filled_by(6, id => expected_place(app.area, skier, id))

@@ -75,14 +75,14 @@ test "a closed run that shares its name is given with its ends, difficulty and m
     == "Closed runs: Vale run (Top to Vale, green, 55 min), Vale run (Top to Vale, blue, 9 min)."
 }
 
-test "so is one whose name differs from another's only by a no-break space" {
+test "a closed run has its details if its name differs from another's only by a no-break space" {
   var area = one_chair().with_run(long, is_open: false)
   area.change_link(long, Link { ..area.links[long], name: "Vale run" })
   area.change_link(short, Link { ..area.links[short], name: "Vale\u{a0}run" })
   expect last_line(area) == "Closed runs: Vale run (Top to Vale, blue, 33 min)."
 }
 
-test "those details include its closing time" {
+test "the details of a closed run that shares its name include its closing time" {
   var area = with_closing(long_and_short(), short, clock(16, 5)).with_run(short, is_open: false)
   expect last_line(area) == "Closed runs: Short."
 

@@ -173,7 +173,8 @@ pub proof fn leaving_in_time_gets_home(area: Area, skier: Skier, start: Size, no
   }
 }
 
-// It still does if they lose up to the margin in total, however that's spread along the way.
+// A skier who leaves in time still gets home if they lose up to the margin in total, however that's
+// spread along the way.
 pub proof fn no_delay_within_the_margin_strands_them(
   area: Area,
   skier: Skier,
@@ -252,7 +253,8 @@ pub proof fn closing_a_run_makes_no_time_later(area: Area, skier: Skier, run: Si
   being_stricter_makes_no_time_later(area.with_run(run, is_open: false), area, skier, start)
 }
 
-// Nor does a closing time or a dusk that's new or earlier, more margin, or any mix of these.
+// No time is made later by closed runs, a closing time or a dusk that's new or earlier, more
+// margin, or any mix of these.
 pub proof fn being_stricter_makes_no_time_later(
   strict: Area,
   lax: Area,

@@ -3,9 +3,8 @@ import ./area { Lift }
 import ./model
 import ./random_samples { random_area }
 import ./samples {
-  clock, east, east_chair, far_side, gentle, homeward, junction, ledge, lift, peak, long,
-  long_and_short, low, run, short, steep, top, two_valleys, vale, west, with_closing,
-  with_end_of_day, with_gondola,
+  clock, east_chair, gentle, homeward, junction, ledge, lift, long, long_and_short, low, short,
+  steep, top, two_valleys, vale, west, with_closing, with_end_of_day, with_gondola,
 }
 import ./wording { departure_text }
 
@@ -192,7 +191,10 @@ test "closing any run makes no time later" (seed: u64, level: Level) {
   }
 }
 
-test "nor does a new or an earlier closing time or dusk, or more margin" (seed: u64, level: Level) {
+test "a new or an earlier closing time or dusk, or more margin, makes no time later" (
+  seed: u64,
+  level: Level,
+) {
   (area, skier) = (random_area(seed), Skier { home: 0, level })
   EndOfDay { dusk, margin } = area.end_of_day
   var rng = random.new(seed)

@@ -189,7 +189,7 @@ test "closing a run shades the places that it cuts off, until it's opened again"
   expect screen_after("\t\t cc") == screen_after("\t\t ")
 }
 
-test "it says when a closure doesn't matter to this skier" {
+test "the map says when a closure doesn't matter to this skier" {
   expect screen_after("\t\t\t  c")
     .contains("Steep is closed. Blue to West: no junction's time changes.")
 }
@@ -456,7 +456,7 @@ test "undoing the renaming of home leaves it as home" {
   expect screen_after("v\teOrient\r\r\ru").contains("Home: East")
 }
 
-test "so does undoing the renaming of a village that has been chosen since" {
+test "undoing the renaming of a village that has since been chosen leaves it as home" {
   expect screen_after("\teOrient\r\r\rvu").contains("Home: East")
 }
 
@@ -556,7 +556,7 @@ fn rows_for_two_lifts(take first: Name, take second: Name) -> List<Text> {
   press(edit app, "g").exact_rows()[3..7].map(row => row.replace("│", "").trim())
 }
 
-test "it tells apart lifts whose names differ only in a space, or in how an accent is encoded" {
+test "the table of gates tells apart names that differ only in a space or an accent's encoding" {
   (first, second) = each(("Chair", "Chair "), ("Fl\u{e9}g\u{e8}re", "Fle\u{301}ge\u{300}re"))
   rows = rows_for_two_lifts(first, second)
   for (time, details) in [

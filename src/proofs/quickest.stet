@@ -52,7 +52,8 @@ spec fn room_to_improve(visits: [Visit?]) -> Int {
   visits.sum(visit => if visit is some(it) { Int(it.time) } else { 1 << 57 })
 }
 
-proof fn no_route_is_sooner(
+// Once no link improves on a visit, the search has reached home as soon as any route can.
+proof fn no_route_beats_the_search(
   area: Area,
   home: Size,
   level: Level,
@@ -70,7 +71,7 @@ proof fn no_route_is_sooner(
 
   if route.size > 0 and can_take(area, level, at, now, route[0]) {
     id = route[0]
-    no_route_is_sooner(
+    no_route_beats_the_search(
       area,
       home,
       level,

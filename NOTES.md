@@ -4,10 +4,10 @@
 None.
 
 ## Rules that must always hold
-1. If I leave a junction by the time shown, or join a lift's queue by the time on its sign, and then
-   follow the route shown and lose no more than the margin anywhere on the way, I get home. I board
-   every lift and start every run before it closes, and finish every run by dusk. I'm never sent up a
-   run, down a closed one, or down one that's above my level.
+1. If I leave a junction by the time shown, follow the route shown, and lose no more than the margin
+   anywhere on the way, I get home. If I join a lift's queue by the time on its sign, I can ride it and
+   get home in the same way. I board every lift and start every run before it closes, and finish every
+   run by dusk. I'm never sent up a run, down a closed one, or down one that's above my level.
 2. The time on the screen is the last for which some route promises that, and a place is shaded only
    if none does at any time of day.
 3. If I leave at the time shown, no route that keeps the whole margin gets me home sooner than the
